@@ -1,0 +1,98 @@
+// All that the university supplies. It's checked once, and then serves any number of students.
+import json { Json }
+import time { Date }
+import ./calendar { Calendar, Term }
+import ./editions { Amount, Course, Credits, Edition }
+
+// A catalog as the university writes it, before it has been checked.
+pub data Draft { terms: List<Term>, courses: List<Course>, editions: List<DraftEdition> }
+
+pub data DraftEdition {
+  name: Text,
+  major: Text,
+  opens: Date,
+  closes: Date? = none,
+  required: List<Text> = [],
+  elective_credits: Credits = 0,
+}
+
+pub Draft is Json
+
+pub type Catalog {
+  pub readonly calendar: Calendar,
+  pub readonly courses: Map<Text, Course>,
+  pub readonly editions: List<Edition>,  // The oldest comes first.
+}
+
+pub type CatalogError =
+  | repeated_course(Text)
+  | repeated_edition(Text)
+  | same_opening(Text, Text)
+  | closes_before_opening(Text)
+  | unknown_requirement(edition: Text, code: Text)
+  | repeated_requirement(edition: Text, code: Text)
+  | too_many_credits(Text)
+
+CatalogError is Shown {
+  fn text(self) -> Text {
+    match self {
+      :repeated_course(code) => "the course {code} is listed twice"
+      :repeated_edition(name) => "the edition {name} is listed twice"
+      :same_opening(first, second) => "{first} and {second} open on the same day in the same major"
+      :closes_before_opening(name) => "{name} closes before it opens"
+      :unknown_requirement(name, code) => "{name} requires {code}, which isn't among the courses"
+      :repeated_requirement(name, code) => "{name} requires {code} twice"
+      :too_many_credits(name) => "{name} asks for more credits than can be added up"
+    }
+  }
+}
+
+// Reads a Draft. An unknown field is refused, since a misspelled rule would otherwise not apply.
+pub fn Catalog.from_json(source: [u8]) -> Catalog { Catalog(json.decode_strict<Draft>(source)) }
+
+pub fn Catalog.new(draft: Draft) -> Catalog {
+  calendar = Calendar(draft.terms)
+  courses = index_courses(draft.courses)
+  Catalog { calendar, courses, editions: check_editions(draft.editions, courses) }
+}
+
+fn index_courses(listed: [Course]) -> Map<Text, Course> {
+  var courses = Map<Text, Course>()
+  for course in listed {
+    if courses.has(course.code) { fail CatalogError.repeated_course(course.code) }
+    courses[course.code] = course
+  }
+
+  courses
+}
+
+fn check_editions(drafts: [DraftEdition], courses: Map<Text, Course>) -> List<Edition> {
+  var editions = List<Edition>(), names = Set<Text>(), openings = Map<(Text, Date), Text>()
+  for draft in drafts {
+    if names.has(draft.name) { fail CatalogError.repeated_edition(draft.name) }
+    opening = (copy draft.major, draft.opens)
+    if openings.get(opening) is some(rival) { fail CatalogError.same_opening(rival, draft.name) }
+    names.add(draft.name)
+    openings[opening] = draft.name
+    editions.push(check_edition(draft, courses))
+  }
+
+  editions.sorted_by(edition => edition.opens)
+}
+
+fn check_edition(draft: DraftEdition, courses: Map<Text, Course>) -> Edition {
+  DraftEdition { name, major, opens, closes, elective_credits, .. } = draft
+  if closes is some(last_day) and last_day < opens { fail CatalogError.closes_before_opening(name) }
+
+  // No sum in an audit is larger than this total, so none of those can overflow.
+  var required = List<Course>(), codes = Set<Text>(), total: Amount = elective_credits
+  for code in draft.required {
+    course = courses.get(code) else fail CatalogError.unknown_requirement(name, code)
+    if codes.has(code) { fail CatalogError.repeated_requirement(name, code) }
+    total = total.checked_add(course.credits) else fail CatalogError.too_many_credits(name)
+    codes.add(code)
+    required.push(course)
+  }
+
+  Edition { name, major, opens, closes, required, elective_credits }
+}
