@@ -18,6 +18,7 @@
     {"name": "2026-fall", "starts": "2026-09-01"},
     {"name": "2027-spring", "starts": "2027-01-18"}
   ],
+  "rules": {"max_missed_in_a_row": 1, "max_missed_in_total": 4, "on_major_change": "restart"},
   "courses": [
     {"code": "CS101", "title": "Programming", "credits": 6},
     {"code": "CS111", "title": "Programming I", "credits": 3},

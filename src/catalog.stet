@@ -2,10 +2,16 @@
 import json { Json }
 import time { Date }
 import ./calendar { Calendar, Term }
+import ./continuity { Rules }
 import ./editions { Amount, Course, Credits, Edition }
 
 // A catalog as the university writes it, before it has been checked.
-pub data Draft { terms: List<Term>, courses: List<Course>, editions: List<DraftEdition> }
+pub data Draft {
+  terms: List<Term>,
+  rules: Rules,
+  courses: List<Course>,
+  editions: List<DraftEdition>,
+}
 
 pub data DraftEdition {
   name: Text,
@@ -20,6 +26,7 @@ pub Draft is Json
 
 pub type Catalog {
   pub readonly calendar: Calendar,
+  pub readonly rules: Rules,
   pub readonly courses: Map<Text, Course>,
   pub readonly editions: List<Edition>,  // The oldest comes first.
 }
@@ -53,7 +60,8 @@ pub fn Catalog.from_json(source: [u8]) -> Catalog { Catalog(json.decode_strict<D
 pub fn Catalog.new(draft: Draft) -> Catalog {
   calendar = Calendar(draft.terms)
   courses = index_courses(draft.courses)
-  Catalog { calendar, courses, editions: check_editions(draft.editions, courses) }
+  editions = check_editions(draft.editions, courses)
+  Catalog { calendar, rules: draft.rules, courses, editions }
 }
 
 fn index_courses(listed: [Course]) -> Map<Text, Course> {

@@ -7,7 +7,7 @@ fn edition(name: Str, opens: Str = "2020-08-01", required: [Text] = []) -> Draft
 }
 
 fn catalog_of(editions: [DraftEdition], courses: [Course] = [logic]) -> Catalog {
-  Catalog(Draft { terms: [], courses, editions })
+  Catalog(Draft { terms: [], rules: Rules { max_missed_in_a_row: 1 }, courses, editions })
 }
 
 test "editions are ordered by opening day, and hold their courses" {
