@@ -82,13 +82,22 @@ fn check_editions(drafts: [DraftEdition], courses: Map<Text, Course>) -> List<Ed
     if openings.get(opening) is some(rival) { fail CatalogError.same_opening(rival, draft.name) }
     names.add(draft.name)
     openings[opening] = draft.name
-    editions.push(check_edition(draft, courses))
+    editions.push(check_edition(draft, next_opening(draft, drafts), courses))
   }
 
   editions.sorted_by(edition => edition.opens)
 }
 
-fn check_edition(draft: DraftEdition, courses: Map<Text, Course>) -> Edition {
+// Returns the day on which the next edition of the same major opens.
+fn next_opening(draft: DraftEdition, drafts: [DraftEdition]) -> Date? {
+  later = drafts.filter_map(other => {
+    if other.major == draft.major and other.opens > draft.opens { some(other.opens) } else { none }
+  })
+
+  later.min()
+}
+
+fn check_edition(draft: DraftEdition, replaced: Date?, courses: Map<Text, Course>) -> Edition {
   DraftEdition { name, major, opens, closes, elective_credits, .. } = draft
   if closes is some(last_day) and last_day < opens { fail CatalogError.closes_before_opening(name) }
 
@@ -102,5 +111,5 @@ fn check_edition(draft: DraftEdition, courses: Map<Text, Course>) -> Edition {
     required.push(course)
   }
 
-  Edition { name, major, opens, closes, required, elective_credits }
+  Edition { name, major, opens, closes, replaced, required, elective_credits }
 }

@@ -16,6 +16,13 @@ test "editions are ordered by opening day, and hold their courses" {
   expect catalog.editions[1].required == [logic]
 }
 
+test "an edition is replaced by the next one of its own major" {
+  art = DraftEdition { ..edition("art", "2021-08-01"), major: "Art" }
+  catalog = catalog_of([edition("c", "2024-08-01"), edition("a"), art, edition("b", "2022-08-01")])
+  expect catalog.editions.map(listed => listed.replaced)
+    == [date("2022-08-01"), none, date("2024-08-01"), none]
+}
+
 test "only editions of different majors may open on the same day" {
   expect catalog_of([edition("a"), edition("b")]) fails :same_opening("a", "b")
   expect catalog_of([edition("a"), DraftEdition { ..edition("b"), major: "Art" }]).editions.size

@@ -14,7 +14,10 @@ pub data Edition {
   name: Text,
   major: Text,
   opens: Date,
-  closes: Date? = none,  // The last day on which a term can start under this edition.
+  closes: Date? = none,    // The last day on which a term can start under this edition.
+  replaced: Date? = none,  // The day on which the major's next edition opens.
   required: List<Course> = [],
   elective_credits: Credits = 0,
-}
+} where replaced is none or replaced is some(day) and opens < day
+
+pub fn Edition.is_closed(self, day: Date) -> Bool { @closes is some(last_day) and last_day < day }
