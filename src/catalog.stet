@@ -64,6 +64,14 @@ pub fn Catalog.new(draft: Draft) -> Catalog {
   Catalog { calendar, rules: draft.rules, courses, editions }
 }
 
+pub fn Catalog.edition(self, name: Str) -> read Edition? {
+  @editions.first_where(edition => edition.name == name)
+}
+
+pub fn Catalog.has_major(self, name: Str) -> Bool {
+  @editions.any(edition => edition.major == name)
+}
+
 fn index_courses(listed: [Course]) -> Map<Text, Course> {
   var courses = Map<Text, Course>()
   for course in listed {

@@ -1,10 +1,9 @@
 // These tests run the real main on a simulated machine.
 import server/scenarios { CommandResult, run_command, write_file }
-
-const university: [u8] = embed "../examples/university.json"
+import ./helpers { university_json }
 
 fn with_tool(scene: fn()) {
-  scenarios.run(main, autostart: false, files: [("university.json", university)], scene)
+  scenarios.run(main, autostart: false, files: [("university.json", university_json)], scene)
 }
 
 fn refusal(message: Str) -> CommandResult {
@@ -16,7 +15,7 @@ test "check accepts the example, and says what is wrong with another catalog" wi
     expect run_command("check university.json")
       == CommandResult { stdout: "The catalog is valid: 17 terms, 16 courses and 4 editions.\n" }
 
-    write_file("bad.json", (university.utf8_lossy()).replace("CS-2022", "CS-2019"))
+    write_file("bad.json", university_json.utf8_lossy().replace("CS-2022", "CS-2019"))
     expect run_command("check bad.json") == refusal("bad.json: the edition CS-2019 is listed twice")
   })
 }
