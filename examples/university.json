@@ -58,5 +58,12 @@
       "required": ["MA101", "MA120", "MA130", "MA210", "CS111"],
       "elective_credits": 18
     }
+  ],
+  "equivalences": [
+    {"from": ["CS101"], "to": ["CS111", "CS112"]},
+    {"from": ["CS111", "CS112"], "to": ["CS101"]},
+    {"from": ["CS210", "CS220"], "to": ["CS250"]},
+    {"from": ["CS310", "CS320"], "to": ["CS350"]},
+    {"from": ["MA120", "MA130"], "to": ["MA150"], "one_is_enough": true}
   ]
 }

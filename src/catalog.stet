@@ -4,6 +4,7 @@ import time { Date }
 import ./calendar { Calendar, Term }
 import ./continuity { Rules }
 import ./editions { Amount, Course, Credits, Edition }
+import ./equivalence { Row, Table }
 
 // A catalog as the university writes it, before it has been checked.
 pub data Draft {
@@ -11,6 +12,7 @@ pub data Draft {
   rules: Rules,
   courses: List<Course>,
   editions: List<DraftEdition>,
+  equivalences: List<Row> = [],
 }
 
 pub data DraftEdition {
@@ -29,6 +31,7 @@ pub type Catalog {
   pub readonly rules: Rules,
   pub readonly courses: Map<Text, Course>,
   pub readonly editions: List<Edition>,  // The oldest comes first.
+  pub readonly equivalences: Table,
 }
 
 pub type CatalogError =
@@ -39,6 +42,8 @@ pub type CatalogError =
   | unknown_requirement(edition: Text, code: Text)
   | repeated_requirement(edition: Text, code: Text)
   | too_many_credits(Text)
+  | unknown_equivalent(row: Int, code: Text)
+  | repeated_equivalent(row: Int, code: Text)
 
 CatalogError is Shown {
   fn text(self) -> Text {
@@ -50,6 +55,8 @@ CatalogError is Shown {
       :unknown_requirement(name, code) => "{name} requires {code}, which isn't among the courses"
       :repeated_requirement(name, code) => "{name} requires {code} twice"
       :too_many_credits(name) => "{name} asks for more credits than can be added up"
+      :unknown_equivalent(row, code) => "equivalences[{row}]: {code} isn't among the courses"
+      :repeated_equivalent(row, code) => "equivalences[{row}]: {code} is named twice"
     }
   }
 }
@@ -61,7 +68,8 @@ pub fn Catalog.new(draft: Draft) -> Catalog {
   calendar = Calendar(draft.terms)
   courses = index_courses(draft.courses)
   editions = check_editions(draft.editions, courses)
-  Catalog { calendar, rules: draft.rules, courses, editions }
+  equivalences = check_equivalences(draft.equivalences, courses)
+  Catalog { calendar, rules: draft.rules, courses, editions, equivalences }
 }
 
 pub fn Catalog.edition(self, name: Str) -> read Edition? {
@@ -120,4 +128,19 @@ fn check_edition(draft: DraftEdition, replaced: Date?, courses: Map<Text, Course
   }
 
   Edition { name, major, opens, closes, replaced, required, elective_credits }
+}
+
+// A row that names a course twice is refused. With A and A in `from`, one pass would earn a merged
+// course, and with A on both sides, a pass in the new A couldn't be told from one in the old.
+fn check_equivalences(rows: [Row], courses: Map<Text, Course>) -> Table {
+  for index, row in rows {
+    var named = Set<Text>()
+    for code in row.from + row.to {
+      if not courses.has(code) { fail CatalogError.unknown_equivalent(index, code) }
+      if named.has(code) { fail CatalogError.repeated_equivalent(index, code) }
+      named.add(code)
+    }
+  }
+
+  Table(rows)
 }

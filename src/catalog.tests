@@ -62,3 +62,19 @@ test "negative credits and misspelled fields are refused" {
     ..,
   }
 }
+
+test "an equivalence has to name different courses of the catalog on both sides" {
+  courses = index_courses([logic])
+  expect check_equivalences(
+    [Row { from: ["LOGIC"], to: ["ART"] }],
+    courses,
+  ) fails :unknown_equivalent(0, "ART")
+  expect check_equivalences(
+    [Row { from: ["LOGIC"], to: ["LOGIC"] }],
+    courses,
+  ) fails :repeated_equivalent(0, "LOGIC")
+  expect Catalog.from_json(`{"equivalences": [{"from": [], "to": ["LOGIC"]}]}`) fails json.Error {
+    path: "equivalences[0].from",
+    ..,
+  }
+}

@@ -1,0 +1,188 @@
+// The table of equivalent courses, which carries passes through renames, splits and merges.
+import json { Json }
+
+// Having all the courses in `from` earns all those in `to`, but not the other way around.
+pub data Row { from: Codes, to: Codes, one_is_enough: Bool = false }
+
+pub type Codes = List<Text> where not it.is_empty(), "must name a course"
+
+pub Row is Json
+
+pub type Table { pub readonly rows: List<Row>, rows_from: Map<Text, List<Size>> }
+  claim every _, indexes in @rows_from {
+    every index in indexes { index < @rows.size }
+  }
+  claim every index, row in @rows {
+    every code in row.from { @rows_from.get(code) is some(indexes) and indexes.has(index) }
+  }
+
+pub fn Table.new(rows: [Row]) -> Table {
+  claim result.rows == rows
+
+  var rows_from = Map<Text, List<Size>>()
+  for index, row in rows {
+    for code in row.from { rows_from.get_or_insert(code, []).push(index) }
+  }
+
+  Table { rows: copy rows, rows_from }
+}
+
+// For each course that a student is credited with, the positions of the passes that first earned
+// it.
+pub type Earned = Map<Text, Set<Int>>
+
+// Carries each pass in turn as far as the table takes it. A course in `required` counts as itself
+// and goes no further, so that an edition which lists both an old course and its replacement needs
+// both.
+pub fn Table.carry(self, passed: [Text], required: Set<Text>) -> Earned {
+  // Every pass is credited, and so is all that the table gives for what is credited.
+  claim every code in passed { result.has(code) }
+  claim honors(@rows, Set.of(result.keys()), required)
+
+  // Nothing else is: the result lies within every set that has the passes and honors the table.
+  claim is_warranted(result, passed, @rows, required)
+
+  var earned = Earned(), carried = Set<Text>()
+  for position, code in passed {
+    invariant every earlier in passed[..position] { earned.has(earlier) }
+    invariant is_in_progress(earned, carried, [], @rows, required)
+    invariant is_warranted(earned, passed, @rows, required)
+
+    if earned.has(code) { continue }
+    earned[code] = Set.of([position])
+
+    var waiting: List<Text> = [code]
+    while waiting.pop() is some(source) {
+      invariant every earlier in passed[..=position] { earned.has(earlier) }
+      invariant is_in_progress(earned, carried, waiting, @rows, required)
+      invariant is_warranted(earned, passed, @rows, required)
+
+      if required.has(source) { continue }
+      carried.add(source)
+      waiting.append(@credit_rows_from(source, carried, edit earned))
+    }
+  }
+
+  earned
+}
+
+// Applies each row that `source` helps to meet, and returns the courses that this newly earns.
+fn Table.credit_rows_from(
+  self,
+  source: Str,
+  carried: Set<Text>,
+  edit earned: Earned,
+) -> List<Text> {
+  claim every code: Text {
+    earned.has(code) == ((old earned).has(code) or result.has(code))
+  }
+
+  claim every code in result {
+    any row in @rows { row.is_met(carried) and row.to.has(code) }
+  }
+
+  claim every row in @rows {
+    if row.from.has(source) and row.is_met(carried) {
+      every code in row.to { earned.has(code) }
+    }
+  }
+
+  var added = List<Text>()
+  indexes = @rows_from.get(source) else return added
+  for at, index in indexes {
+    invariant every code: Text {
+      earned.has(code) == ((old earned).has(code) or added.has(code))
+    }
+
+    invariant every code in added {
+      any row in @rows { row.is_met(carried) and row.to.has(code) }
+    }
+
+    invariant every done in indexes[..at] {
+      if @rows[done].is_met(carried) {
+        every code in @rows[done].to { earned.has(code) }
+      }
+    }
+
+    if @rows[index].is_met(carried) { added.append(@rows[index].credit(carried, edit earned)) }
+  }
+
+  added
+}
+
+fn Row.is_met(self, carried: Set<Text>) -> Bool {
+  if @one_is_enough {
+    @from.any(code => carried.has(code))
+  } else {
+    @from.all(code => carried.has(code))
+  }
+}
+
+// Credits the row's new courses to the passes behind its old ones, and returns those that weren't
+// credited already.
+fn Row.credit(self, carried: Set<Text>, edit earned: Earned) -> List<Text> {
+  claim every code: Text {
+    earned.has(code) == ((old earned).has(code) or @to.has(code))
+  }
+
+  claim every code: Text {
+    result.has(code) == (@to.has(code) and not (old earned).has(code))
+  }
+
+  added = @to.filter(code => not earned.has(code))
+  passes = passes_behind(@from.filter(code => carried.has(code)), earned)
+  for code in added { earned[code] = passes }
+  added
+}
+
+fn passes_behind(codes: [Text], earned: Earned) -> Set<Int> {
+  var passes = Set<Int>()
+  for code in codes {
+    passes.add_all(earned.get(code) else panic("only what's earned is carried"))
+  }
+
+  passes
+}
+
+// Whether a student who has `courses` has been given all that the rows promise them.
+spec fn honors(rows: [Row], courses: Set<Text>, required: Set<Text>) -> Bool {
+  every row in rows {
+    if qualifies(row, courses, required) {
+      every code in row.to { courses.has(code) }
+    }
+  }
+}
+
+spec fn qualifies(row: Row, courses: Set<Text>, required: Set<Text>) -> Bool {
+  if row.one_is_enough {
+    any code in row.from { courses.has(code) and not required.has(code) }
+  } else {
+    every code in row.from { courses.has(code) and not required.has(code) }
+  }
+}
+
+spec fn is_warranted(earned: Earned, passed: [Text], rows: [Row], required: Set<Text>) -> Bool {
+  every bound: Set<Text> {
+    if (every code in passed { bound.has(code) }) and honors(rows, bound, required) {
+      every code, _ in earned { bound.has(code) }
+    }
+  }
+}
+
+// Each earned course is required, carried or waiting, and the rows of the carried ones are applied.
+spec fn is_in_progress(
+  earned: Earned,
+  carried: Set<Text>,
+  waiting: [Text],
+  rows: [Row],
+  required: Set<Text>,
+) -> Bool {
+  (every code in carried { earned.has(code) and not required.has(code) })
+    and (every code in waiting { earned.has(code) })
+    and (every code, _ in earned { required.has(code) or carried.has(code) or waiting.has(code) })
+    and (every row in rows {
+      if row.is_met(carried) {
+        every code in row.to { earned.has(code) }
+      }
+    })
+}
