@@ -1,0 +1,96 @@
+// What a student's passes count as under one edition, and what is left to earn.
+import ./editions { Amount, Course, Credits, Edition }
+import ./equivalence { Earned, Table }
+import ./record { Pass }
+
+pub type Fate = converted(Conversion) | elective(Elective) | unused(Unused)
+
+// The required courses that a pass earns or helps to earn. One that's still required earns itself.
+pub data Conversion { counts_as: List<Text> }
+
+// The credits that count, which are fewer than the course's if it's the one that fills the
+// electives.
+pub data Elective { credits: Credits }
+
+pub data Unused { reason: Waste }
+
+// A repeat is a pass in a course that earlier passes had already earned.
+pub type Waste = repeat | electives_full
+
+pub data Outcome { pass: Pass, fate: Fate }
+
+pub data Audit {
+  outcomes: List<Outcome>,
+  missing: List<Course>,
+  elective_credits_left: Credits,
+  credits_left: Credits,
+}
+
+pub fn audit(edition: Edition, passes: [Pass], equivalences: Table) -> Audit {
+  required = Set.of(edition.required.map(course => course.code))
+  settle(edition, passes, equivalences.carry(passes.map(pass => pass.course.code), required))
+}
+
+fn settle(edition: Edition, passes: [Pass], earned: Earned) -> Audit {
+  // Every pass appears once, in order.
+  claim result.outcomes.size == passes.size
+  claim every at, outcome in result.outcomes { outcome.pass == passes[at] }
+
+  // A pass is converted exactly when a required course rests on it, so it's never an elective too.
+  claim every at, outcome in result.outcomes {
+    (outcome.fate is :converted(_))
+      == edition.required.any(course => helps_earn(at, course.code, earned))
+  }
+
+  // No elective counts for more than it's worth, and none is turned away while there's room.
+  claim every outcome in result.outcomes {
+    outcome.fate.elective_credits() <= outcome.pass.course.credits
+  }
+
+  claim every outcome in result.outcomes {
+    if outcome.fate == :unused(Unused { reason: :electives_full }) {
+      result.elective_credits_left == 0
+    }
+  }
+
+  // What's left is the edition's electives less those kept, and each required course not earned.
+  claim result.elective_credits_left
+    == edition.elective_credits - result.outcomes.sum(outcome => outcome.fate.elective_credits())
+  claim result.missing == edition.required.filter(course => not earned.has(course.code))
+  claim result.credits_left
+    == result.missing.sum(course => course.credits) + result.elective_credits_left
+
+  var outcomes = List<Outcome>(), room: Credits = edition.elective_credits
+  for position, pass in passes {
+    fate = fate_of(position, pass.course, edition.required, earned, room)
+    room -= fate.elective_credits()
+    outcomes.push(Outcome { pass, fate })
+  }
+
+  missing = edition.required.filter(course => not earned.has(course.code))
+  credits_left = missing.sum(course => course.credits) + room
+  Audit { outcomes, missing, elective_credits_left: room, credits_left }
+}
+
+fn fate_of(
+  position: Int,
+  course: Course,
+  required: [Course],
+  earned: Earned,
+  room: Credits,
+) -> Fate {
+  counts_as =
+    required.filter(target => helps_earn(position, target.code, earned)).map(target => target.code)
+  if not counts_as.is_empty() { return :converted(Conversion { counts_as }) }
+  if not helps_earn(position, course.code, earned) { return :unused(Unused { reason: :repeat }) }
+  if room == 0 { return :unused(Unused { reason: :electives_full }) }
+  :elective(Elective { credits: min(course.credits, room) })
+}
+
+fn helps_earn(position: Int, code: Str, earned: Earned) -> Bool {
+  earned.get(code) is some(passes) and passes.has(position)
+}
+
+pub fn Fate.elective_credits(self) -> Credits {
+  if self is :elective(kept) { kept.credits } else { 0 }
+}

@@ -1,0 +1,55 @@
+import ./helpers { university }
+
+fn audit_of(edition_name: Str, codes: [Text]) -> Audit {
+  catalog = university()
+  edition = catalog.edition(edition_name) else panic("the example has that edition")
+  passes = codes.map(code => {
+    Pass { course: catalog.courses.get(code) else panic("the example has that course"), term: "t" }
+  })
+
+  audit(edition, passes, catalog.equivalences)
+}
+
+fn fates(edition_name: Str, codes: [Text]) -> List<Text> {
+  audit_of(edition_name, codes).outcomes.map(outcome => match outcome.fate {
+    :converted(conversion) => conversion.counts_as.join("+")
+    :elective(kept) => "elective {kept.credits}"
+    :unused(unused) => unused.reason.name
+  })
+}
+
+test "a course counts as itself, as the parts of a split, or toward a merge" {
+  expect fates("CS-2022", ["MA101", "CS101", "CS210", "CS220"])
+    == ["MA101", "CS111+CS112", "CS250", "CS250"]
+}
+
+test "half of a merge is an elective, and the merged course is still to be taken" {
+  expect fates("CS-2022", ["CS210"]) == ["elective 3.00"]
+  expect audit_of("CS-2022", ["CS210"]).missing.any(course => course.code == "CS250")
+}
+
+test "where one half is enough, the other is an elective" {
+  expect fates("CS-2022", ["MA130", "MA120"]) == ["MA150", "elective 3.00"]
+}
+
+test "new courses count under an old edition only where the table has a row for it" {
+  expect fates("CS-2019", ["CS111", "CS112", "CS250"]) == ["CS101", "CS101", "elective 6.00"]
+}
+
+test "electives fill in order, the last one partly, and the rest are unused" {
+  expect fates("CS-2019", ["HU100", "CS350", "MA210"])
+    == ["elective 3.00", "elective 3.00", "electives_full"]
+}
+
+test "passing a course again, under its old code or its new one, earns nothing more" {
+  expect fates("CS-2022", ["HU100", "HU100", "CS101", "CS111"])
+    == ["elective 3.00", "repeat", "CS111+CS112", "repeat"]
+}
+
+test "what is left is the missing courses and the unfilled electives" {
+  expect audit_of("CS-2022", []).credits_left == 33
+
+  nearly_done = audit_of("CS-2022", ["CS101", "CS250", "CS310", "CS320", "MA120", "HU100"])
+  expect nearly_done.missing.map(course => course.code) == ["MA101"]
+  expect nearly_done.elective_credits_left == 6 and nearly_done.credits_left == 9
+}
