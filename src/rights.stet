@@ -34,6 +34,10 @@ pub fn Standing.holds(self, edition: Edition) -> Bool {
     and not is_outdated
 }
 
+pub fn Standing.held(self, editions: [Edition]) -> List<Edition> {
+  editions.filter(edition => @holds(edition))
+}
+
 // Returns the oldest edition that the student holds, which is the one that binds them.
 pub fn Standing.binding(self, editions: [Edition]) -> read Edition? {
   claim (result is none) == editions.all(edition => not @holds(edition))

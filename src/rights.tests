@@ -26,7 +26,7 @@ fn held_after(entries: [Entry], policy: Rules = rules) -> List<Text> {
   var standing: Standing? = none
   for next in entries { standing = advance(standing, next, policy) }
   now = standing else return []
-  listed.filter(each_edition => now.holds(each_edition)).map(held => held.name)
+  now.held(listed).map(held => held.name)
 }
 
 const freshman = entry("2019-09-01")

@@ -1,0 +1,54 @@
+import ./helpers { ada_json, student, university, university_json }
+import ./record { RecordedTerm }
+
+fn advise_ada(term: Str, other_major: Text? = none) -> Advice {
+  advise(university(), Record.from_json(ada_json), term, other_major)
+}
+
+fn alternative_names(advice: Advice) -> List<Text> {
+  advice.alternatives.map(alternative => alternative.assessment.edition)
+}
+
+fn codes(courses: [Course]) -> List<Text> { courses.map(course => course.code) }
+
+test "the oldest open edition binds, until it closes" {
+  before = advise_ada("2026-spring")
+  expect before.binding?.edition == "CS-2019"
+    and alternative_names(before) == ["CS-2022", "CS-2025"]
+
+  after = advise_ada("2027-spring")
+  expect after.binding?.edition == "CS-2022" and alternative_names(after) == ["CS-2025"]
+}
+
+test "a switch costs the difference in credits, and names the courses that make it" {
+  cost = advise_ada("2027-spring").alternatives[0].cost else panic("CS-2022 binds")
+  expect cost.extra_credits == 6
+  expect codes(cost.added) == ["CS350", "CS360", "MA210"] and codes(cost.dropped) == ["CS320"]
+  expect cost.newly_unused.map(pass => pass.course.code) == ["CS310", "MA130"]
+}
+
+test "a switch can save credits" {
+  record = student([
+    RecordedTerm { term: "2022-spring", major: "CS" },
+    RecordedTerm { term: "2022-fall", passed: ["CS250"] },
+    RecordedTerm { term: "2023-spring", passed: ["MA150"] },
+  ])
+
+  expect advise(university(), record, "2023-fall").alternatives[0].cost?.extra_credits == -3
+}
+
+test "another major's editions are offered on request, and the binding one stays" {
+  advice = advise_ada("2027-spring", "Math")
+  expect advice.binding?.edition == "CS-2022"
+  expect alternative_names(advice) == ["CS-2025", "Math-2019"]
+  expect advise_ada("2027-spring", "CS") == advise_ada("2027-spring")
+  expect advise_ada("2027-spring", "Art") fails :unknown_major("Art")
+}
+
+test "if the major has closed, nothing binds, and another major has no cost to compare" {
+  source = university_json.replace(`"major": "Math",`, `"major": "Math", "closes": "2020-08-31",`)
+  record = student([RecordedTerm { term: "2020-spring", major: "Math" }])
+  advice = advise(Catalog.from_json(source), record, "2020-fall", "CS")
+  expect advice.binding is none and alternative_names(advice) == ["CS-2019"]
+  expect advice.alternatives[0].cost is none
+}
