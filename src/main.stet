@@ -2,15 +2,25 @@
 import cli
 import io
 import system
+import ./advice
 import ./catalog { Catalog }
+import ./record { Record }
+import ./report
 
 // Decides which edition of the curriculum binds a student, and what old courses now count as.
 type Command =
-  | check(catalog: cli.File)  // check a university's catalog
+  | check(catalog: cli.File)                              // check a university's catalog
+  | advise(catalog: cli.File, record: cli.File, Options)  // advise one student
+
+data Options {
+  term: Text,    // the term in which the student is enrolling
+  major: Text?,  // also show what changing to this major would cost
+}
 
 Command is cli.Cli
+Options is cli.Cli { term as "--term TERM", major as "--major MAJOR" }
 
-// A file was read, but what it says can't be used.
+// The input was read, but what it says can't be used.
 type Refused { message: Text }
 
 fn read_catalog(file: cli.File) -> Catalog {
@@ -18,15 +28,30 @@ fn read_catalog(file: cli.File) -> Catalog {
   Catalog.from_json(source) catch e { fail Refused { message: "{file}: {e}" } }
 }
 
+fn read_record(file: cli.File) -> Record {
+  source = io.read(file.path())
+  Record.from_json(source) catch e { fail Refused { message: "{file}: {e}" } }
+}
+
+fn summarize(catalog: Catalog) -> Text {
+  terms = catalog.calendar.terms.size.with_noun("term", "terms")
+  courses = catalog.courses.size.with_noun("course", "courses")
+  editions = catalog.editions.size.with_noun("edition", "editions")
+  "The catalog is valid: {terms}, {courses} and {editions}.\n"
+}
+
+fn advise(catalog: Catalog, record: Record, options: Options) -> Text {
+  given = advice.advise(catalog, record, options.term, options.major) catch e {
+    fail Refused { message: "{e}" }
+  }
+
+  report.render(given)
+}
+
 fn run(command: Command) -> Text {
   match command {
-    :check(file) => {
-      catalog = read_catalog(file)
-      terms = catalog.calendar.terms.size.with_noun("term", "terms")
-      courses = catalog.courses.size.with_noun("course", "courses")
-      editions = catalog.editions.size.with_noun("edition", "editions")
-      "The catalog is valid: {terms}, {courses} and {editions}.\n"
-    }
+    :check(catalog) => summarize(read_catalog(catalog))
+    :advise(catalog, record, options) => advise(read_catalog(catalog), read_record(record), options)
   }
 }
 

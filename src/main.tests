@@ -1,9 +1,12 @@
 // These tests run the real main on a simulated machine.
 import server/scenarios { CommandResult, run_command, write_file }
-import ./helpers { university_json }
+import ./helpers { ada_json, university_json }
+
+const ada_report: [u8] = embed "../examples/ada.txt"
 
 fn with_tool(scene: fn()) {
-  scenarios.run(main, autostart: false, files: [("university.json", university_json)], scene)
+  files = [("university.json", university_json), ("ada.json", ada_json)]
+  scenarios.run(main, autostart: false, files: files, scene)
 }
 
 fn refusal(message: Str) -> CommandResult {
@@ -17,6 +20,25 @@ test "check accepts the example, and says what is wrong with another catalog" wi
 
     write_file("bad.json", university_json.utf8_lossy().replace("CS-2022", "CS-2019"))
     expect run_command("check bad.json") == refusal("bad.json: the edition CS-2019 is listed twice")
+  })
+}
+
+test "advise prints the report, with another major if it's asked for" with scenarios {
+  with_tool(() => {
+    command = "advise university.json ada.json --term 2027-spring"
+    expect run_command(command) == CommandResult { stdout: ada_report.utf8_lossy() }
+    expect run_command("{command} --major Math").stdout.contains("Switching to Math-2019")
+  })
+}
+
+test "advise refuses what doesn't fit the catalog" with scenarios {
+  with_tool(() => {
+    expect run_command("advise university.json ada.json --term 2040-fall")
+      == refusal("the catalog has no term 2040-fall")
+
+    write_file("ada.json", ada_json.utf8_lossy().replace(`"CS",`, `"CS", "switch_to": "CS-2025",`))
+    expect run_command("advise university.json ada.json --term 2027-spring")
+      == refusal("the student had no right to switch to CS-2025 in 2021-fall")
   })
 }
 
