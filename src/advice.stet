@@ -1,4 +1,5 @@
 // The library's main call: which edition binds a student, which others are open, and at what cost.
+import json { Json }
 import time { Date }
 import ./audit { Audit }
 import ./catalog { Catalog }
@@ -27,6 +28,8 @@ pub data Cost {
   dropped: List<Course>,  // Those that are still to take now, and wouldn't be required.
   newly_unused: List<Pass>,
 }
+
+pub Advice is Json
 
 // Advises a student who is enrolling in `term`. With `other_major`, the alternatives also have the
 // editions that changing to that major in this term would open.

@@ -1,9 +1,12 @@
 // What a student's passes count as under one edition, and what is left to earn.
+import json { Json }
 import ./editions { Amount, Course, Credits, Edition }
 import ./equivalence { Earned, Table }
 import ./record { Pass }
 
 pub type Fate = converted(Conversion) | elective(Elective) | unused(Unused)
+
+pub Fate is Json { tag = :member("kind") }
 
 // The required courses that a pass earns or helps to earn. One that's still required earns itself.
 pub data Conversion { counts_as: List<Text> }

@@ -1,6 +1,7 @@
 // The command that drives the library. Only this module reads files and prints.
 import cli
 import io
+import json
 import system
 import ./advice
 import ./catalog { Catalog }
@@ -13,12 +14,16 @@ type Command =
   | advise(catalog: cli.File, record: cli.File, Options)  // advise one student
 
 data Options {
-  term: Text,    // the term in which the student is enrolling
-  major: Text?,  // also show what changing to this major would cost
+  term: Text,     // the term in which the student is enrolling
+  major: Text?,   // also show what changing to this major would cost
+  as_json: Bool,  // print JSON in place of text
 }
 
 Command is cli.Cli
-Options is cli.Cli { term as "--term TERM", major as "--major MAJOR" }
+
+Options is cli.Cli {
+  term as "--term TERM", major as "--major MAJOR", as_json as "--json"
+}
 
 // The input was read, but what it says can't be used.
 type Refused { message: Text }
@@ -45,7 +50,7 @@ fn advise(catalog: Catalog, record: Record, options: Options) -> Text {
     fail Refused { message: "{e}" }
   }
 
-  report.render(given)
+  if options.as_json { "{json.encode(given)}\n" } else { report.render(given) }
 }
 
 fn run(command: Command) -> Text {
