@@ -1,0 +1,255 @@
+// Compares `advise` with slow, plain models that share none of its code.
+import time { Date }
+import ./advice { Advice, advise }
+import ./calendar { Term }
+import ./catalog { Catalog, Draft, DraftEdition }
+import ./continuity { MajorChange, Rules }
+import ./editions { Amount, Course }
+import ./equivalence { Row }
+import ./helpers { date, student }
+import ./history { ForbiddenSwitch }
+import ./record { RecordedTerm }
+
+// Rights. There's one term a year, from year 0, and every fourth one is optional.
+
+data Issue { name: Text, major: Text, opens: Int, closes: Int }
+
+const issues: List<Issue> = [
+  Issue { name: "a0", major: "a", opens: 0, closes: 7 },
+  Issue { name: "b1", major: "b", opens: 1, closes: 99 },
+  Issue { name: "a2", major: "a", opens: 2, closes: 4 },
+  Issue { name: "b3", major: "b", opens: 3, closes: 9 },
+  Issue { name: "a6", major: "a", opens: 6, closes: 99 },
+]
+
+type Few = Int where 0 <= it <= 3
+type IssueIndex = Int where 0 <= it <= 4
+type Action = enroll | take_leave | vanish | change_major | choose(IssueIndex)
+type Actions = List<Action> where it.size <= 14
+
+fn day(year: Int) -> Date { date("{2000 + year}-09-01") }
+
+fn is_summer(year: Int) -> Bool { year % 4 == 3 }
+
+fn catalog_with(rules: Rules) -> Catalog {
+  terms = List.filled_by(16, year => Term {
+    name: "{year}",
+    starts: day(year),
+    optional: is_summer(year),
+  })
+
+  listed = issues.map(issue => DraftEdition {
+    name: issue.name,
+    major: issue.major,
+    opens: day(issue.opens),
+    closes: day(issue.closes),
+  })
+
+  Catalog(Draft { terms, rules, courses: [], editions: listed.reversed() })
+}
+
+// `attendance` has a letter for each term since continuous enrollment began, with A for a missed
+// one.
+data Model { major: Text = "a", attendance: Text = "", barred: Set<Text> = Set() }
+
+fn Model.bar_outdated(edit self, year: Int) {
+  for older in issues {
+    if issues.any(newer => newer.major == older.major and older.opens < newer.opens <= year) {
+      @barred.add(older.name)
+    }
+  }
+}
+
+fn Model.open(self, year: Int) -> List<Text> {
+  if @attendance.is_empty() { return [] }
+  issues
+    .filter(issue => issue.major == @major and issue.opens <= year <= issue.closes)
+    .map(issue => issue.name)
+    .filter(name => not @barred.has(name))
+}
+
+// Takes one term's action, and returns the record's line for it.
+fn Model.act(edit self, action: Action, year: Int, rules: Rules) -> RecordedTerm {
+  term = "{year}"
+  if action is :take_leave {
+    if not @attendance.is_empty() { @attendance.add("L") }
+    return RecordedTerm { term, status: :leave }
+  }
+
+  if action is :vanish {
+    if not @attendance.is_empty() and not is_summer(year) { @attendance.add("A") }
+    is_too_many = @attendance.count("A") > (rules.max_missed_in_total else 99)
+    if is_too_many or @attendance.contains("A".repeat(rules.max_missed_in_a_row + 1)) {
+      @attendance = ""
+    }
+
+    return RecordedTerm { term, status: :absent }
+  }
+
+  if action is :change_major {
+    @major = if @major == "a" { "b" } else { "a" }
+  }
+
+  if @attendance.is_empty() or action is :change_major and rules.on_major_change is :restart {
+    @bar_outdated(year)
+  }
+
+  @attendance.add("E")
+  RecordedTerm { term, major: @major }
+}
+
+fn open_editions(given: Advice) -> List<Text> {
+  var names = given.alternatives.map(alternative => alternative.assessment.edition)
+  if given.binding is some(binding) { names.insert(0, binding.edition) }
+  names
+}
+
+test "the editions held and lost match a model" (
+  actions: Actions,
+  in_a_row: Few,
+  in_total: Few?,
+  on_major_change: MajorChange,
+) {
+  rules = Rules { max_missed_in_a_row: in_a_row, max_missed_in_total: in_total, on_major_change }
+  catalog = catalog_with(rules)
+  var model = Model {}, lines = List<RecordedTerm>(), expected = List<(Text?, List<Text>)>()
+  for year, action in actions + [Action.enroll] {
+    before = model.open(year - 1)
+    var line = model.act(action, year, rules)
+    if action is :choose(index) {
+      chosen = issues[index]
+      switch = RecordedTerm { ..line, switch_to: chosen.name }
+      if model.open(year).has(chosen.name) {
+        model.bar_outdated(chosen.opens)
+        line = switch
+      } else {
+        expect advise(catalog, student(lines + [switch]), line.term) fails ForbiddenSwitch { .. }
+      }
+    }
+
+    lines.push(line)
+    if expected.is_empty() and line.status is not :enrolled { continue }
+    open = model.open(year)
+    expected.push((open.first(), before.filter(name => not open.has(name))))
+  }
+
+  given = advise(catalog, student(lines.reversed()), "{actions.size}")
+  expect open_editions(given) == model.open(actions.size)
+  expect given.history.map(step => (step.binding, step.lost.map(loss => loss.edition))) == expected
+}
+
+test "taking leave in place of a missed term never costs an edition" (
+  is_enrolled: [Bool; 10],
+  is_excused: [Bool; 10],
+  in_a_row: Few,
+  in_total: Few?,
+) {
+  catalog = catalog_with(Rules { max_missed_in_a_row: in_a_row, max_missed_in_total: in_total })
+  var plain: List<RecordedTerm> = [RecordedTerm { term: "1", major: "b" }]
+  var leave = List<RecordedTerm>()
+  for at in 0..10 {
+    term = "{at + 2}"
+    if is_enrolled[at] {
+      plain.push(RecordedTerm { term })
+    } else if is_excused[at] {
+      leave.push(RecordedTerm { term, status: :leave })
+    }
+  }
+
+  with_leave = open_editions(advise(catalog, student(plain + leave), "12"))
+  expect open_editions(advise(catalog, student(plain), "12")).all(name => with_leave.has(name))
+}
+
+// Credit. The courses are 0 to 5, and each is worth its own number of credits.
+
+type Number = Int where 0 <= it <= 5
+type Numbers = List<Number> where it.size <= 8
+type Room = Int where 0 <= it <= 12
+type Shape = rename | split | merge | either
+data Change { shape: Shape, first: Number, second: Number, third: Number }
+type Changes = List<Change> where it.size <= 8
+
+fn Change.row(self) -> Row? {
+  if Set.of([@first, @second, @third]).size < 3 { return none }
+  (a, b, c) = ("{@first}", "{@second}", "{@third}")
+  match @shape {
+    :rename => Row { from: [a], to: [b] }
+    :split => Row { from: [a], to: [b, c] }
+    :merge => Row { from: [a, b], to: [c] }
+    :either => Row { from: [a, b], to: [c], one_is_enough: true }
+  }
+}
+
+// Six rounds of every row are enough to reach six courses.
+fn credited(passed: [Text], rows: [Row], required: [Text]) -> Set<Text> {
+  var courses = Set.of(passed)
+  for _ in 0..6 {
+    for row in rows {
+      found = row.from.count(code => courses.has(code) and not required.has(code))
+      if found == row.from.size or found > 0 and row.one_is_enough { courses.extend(row.to) }
+    }
+  }
+
+  courses
+}
+
+fn worth(codes: [Text]) -> Int {
+  codes.sum(code => code.to_int() else panic("a code is a number"))
+}
+
+test "what passes count as matches a model" (
+  changes: Changes,
+  passes: Numbers,
+  wanted: [Number; 3],
+  room: Room,
+) {
+  rows = changes.filter_map(change => change.row())
+  required = Set.of(wanted.map(number => "{number}")).keys()
+  passed = passes.map(number => "{number}")
+  catalog = Catalog(Draft {
+    terms: List.filled_by(9, year => Term { name: "{year}", starts: day(year) }),
+    rules: Rules { max_missed_in_a_row: 9 },
+    courses: List.filled_by(6, n => Course { code: "{n}", credits: Amount(n) }),
+    editions: [
+      DraftEdition {
+        name: "e",
+        major: "a",
+        opens: day(0),
+        required,
+        elective_credits: Amount(room),
+      },
+    ],
+    equivalences: rows,
+  })
+
+  var lines: List<RecordedTerm> = [RecordedTerm { term: "8", major: "a" }]
+  for year, code in passed {
+    lines.push(RecordedTerm { term: "{year}", major: "a", passed: [code] })
+  }
+
+  found = advise(catalog, student(lines), "8").binding?.audit else panic("the edition is open")
+
+  earned = credited(passed, rows, required)
+  missing = required.filter(code => not earned.has(code))
+  expect found.missing.map(course => course.code) == missing
+  expect found.outcomes.map(outcome => outcome.pass.course.code) == passed
+
+  // The passes that are shown as counting toward a course are enough to earn it.
+  for code in required {
+    behind = found.outcomes
+      .filter(outcome => outcome.fate is :converted(conversion) and conversion.counts_as.has(code))
+      .map(outcome => outcome.pass.course.code)
+
+    expect credited(behind, rows, required).has(code) == earned.has(code)
+    expect behind.is_empty() == missing.has(code)
+  }
+
+  var spare = List<Text>()
+  for at, outcome in found.outcomes {
+    is_repeat = credited(passed[..at], rows, required).has(passed[at])
+    expect is_repeat == (outcome.fate is :unused(unused) and unused.reason is :repeat)
+    if not is_repeat and outcome.fate is not :converted(_) { spare.push(passed[at]) }
+  }
+
+  expect found.credits_left == Amount(worth(missing) + max(room - worth(spare), 0))
+}
