@@ -1,0 +1,59 @@
+#!/usr/bin/env python3
+"""Runs the built program on a catalog and a record far larger than any real ones."""
+import json
+import os
+import subprocess
+
+MAJORS, EDITIONS, REQUIRED, TERMS = 200, 20, 50, 200
+
+
+def code(major, edition, slot):
+    return f"M{major}-E{edition}-{slot}"
+
+
+def edition(major, number):
+    return {
+        "name": f"M{major}-E{number}",
+        "major": f"M{major}",
+        "opens": f"{1900 + 10 * number}-01-01",
+        "required": [code(major, number, slot) for slot in range(REQUIRED)],
+        "elective_credits": 30,
+    }
+
+
+def rows(major, number):
+    """Each edition merges every pair of its predecessor's courses, and splits the result anew."""
+    for slot in range(0, REQUIRED, 2):
+        yield {
+            "from": [code(major, number - 1, slot), code(major, number - 1, slot + 1)],
+            "to": [code(major, number, slot), code(major, number, slot + 1)],
+        }
+
+
+editions = [edition(major, number) for major in range(MAJORS) for number in range(EDITIONS)]
+catalog = {
+    "terms": [{"name": f"T{n}", "starts": f"{1900 + n}-09-01"} for n in range(TERMS)],
+    "rules": {"max_missed_in_a_row": 0},
+    "courses": [{"code": c, "credits": 3} for e in editions for c in e["required"]],
+    "editions": editions,
+    "equivalences": [r for m in range(MAJORS) for n in range(1, EDITIONS) for r in rows(m, n)],
+}
+
+# The student passes all but the last of their own courses, and ten of each other major's.
+terms = [{"term": "T0", "major": "M0", "passed": editions[0]["required"][:-1]}]
+terms += [{"term": f"T{n}", "passed": [code(n, 0, s) for s in range(10)]} for n in range(1, TERMS)]
+
+for name, value in [("catalog.json", catalog), ("record.json", {"student": "Ada", "terms": terms})]:
+    with open(name, "w") as file:
+        json.dump(value, file)
+
+command = [os.environ["PROGRAM"], "advise", "catalog.json", "record.json", "--term", f"T{TERMS - 1}"]
+advice = json.loads(subprocess.check_output(command + ["--json"], timeout=60))
+assert advice["binding"]["edition"] == "M0-E0"
+assert advice["binding"]["audit"]["credits_left"] == 3
+
+# Under each later edition, the pair with a missing half has to be taken whole.
+assert [other["cost"]["extra_credits"] for other in advice["alternatives"]] == [3] * (EDITIONS - 1)
+
+text = subprocess.check_output(command, timeout=60, text=True)
+assert text.count("Cost of switching: 3 credits more") == EDITIONS - 1
