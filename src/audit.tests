@@ -1,4 +1,5 @@
-import ./helpers { university }
+import ./equivalence { Row }
+import ./helpers { date, university }
 
 fn audit_of(edition_name: Str, codes: [Text]) -> Audit {
   catalog = university()
@@ -44,6 +45,23 @@ test "electives fill in order, the last one partly, and the rest are unused" {
 test "passing a course again, under its old code or its new one, earns nothing more" {
   expect fates("CS-2022", ["HU100", "HU100", "CS101", "CS111"])
     == ["elective 3.00", "repeat", "CS111+CS112", "repeat"]
+}
+
+test "a merge is made even if the merged course is worth less than its first half" {
+  big = Pass { course: Course { code: "A", credits: 6 }, term: "t" }
+  small = Pass { course: Course { code: "B", credits: 3 }, term: "t" }
+  merges = Table([Row { from: ["A", "B"], to: ["X"] }])
+  required = [Course { code: "X", credits: 3 }]
+  edition = Edition {
+    name: "e",
+    major: "CS",
+    opens: date("2020-08-01"),
+    required,
+    elective_credits: 6,
+  }
+
+  expect audit(edition, [big], merges).credits_left == 3
+  expect audit(edition, [big, small], merges).credits_left == 6
 }
 
 test "what is left is the missing courses and the unfilled electives" {

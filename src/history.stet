@@ -29,6 +29,13 @@ ForbiddenSwitch is Shown {
 pub fn replay(entries: [Entry], editions: [Edition], rules: Rules) -> History {
   claim if succeeds { result.steps.size == entries.size }
 
+  // A student who enrolls is continuously enrolled from then on, until a break.
+  claim if succeeds {
+    every at, entry in entries {
+      if entry.attendance is :enrolled { result.steps[at].is_continuous }
+    }
+  }
+
   // Only a term of absence, and so never approved leave, ends continuous enrollment.
   claim if succeeds {
     every at in 1..entries.size {

@@ -27,6 +27,13 @@ pub fn Standing.holds(self, edition: Edition) -> Bool {
   // Nor is one that was replaced before the student's rights began.
   claim if edition.replaced is some(day) and day <= @since { not result }
 
+  // Any other edition is held.
+  claim if edition.major == @major and edition.opens <= @today {
+    result
+      or edition.closes is some(closing) and closing < @today
+      or edition.replaced is some(replacing) and replacing <= @since
+  }
+
   is_outdated = edition.replaced is some(day) and day <= @since
   edition.major == @major
     and edition.opens <= @today
