@@ -21,3 +21,24 @@
 5. Every course that I passed appears once: converted, kept as an elective or unused.
 6. No pass counts both toward a required course and as an elective.
 7. The cost of switching is exactly the difference in what I still have to earn.
+
+## Other rules
+- Advice is as of the term asked about. The student is taken to enroll in it, whatever status the record
+  gives it. Its passes count, and later terms are left out.
+- Leave and absence before the first enrollment mean nothing. Leave after a break doesn't undo it.
+- Enrolling in an optional term ends a run of missed terms.
+- A break loses every edition, and the total of missed terms starts again at the return. A change of
+  major doesn't reset that total. Passes never expire.
+- Under `restart`, going back to an earlier major doesn't bring back its old editions. Under
+  `keep_start` it does, but a switch moves the start up to the chosen edition's opening, for every major.
+- If an edition closes in the term of a break or a change of major, the reason given is the closing.
+- A record that switches to an edition which the student didn't hold in that term is refused.
+- Passes are taken by term, and then by code. A course is credited to the first passes that earn it, so
+  where one half of a merge is enough, the other half can be an elective.
+- A pass in a course that earlier passes had already earned, under any code, is unused.
+- A course that the edition requires counts as itself, and the table carries it no further.
+- A pass that several rows name counts toward each, as a split does.
+- A converted pass is spent whole, even if the edition requires just one part of its split.
+- Any other pass is an elective at its own credits while there's room, and the last may count in part.
+- A row may not name a course twice, so a course that is split or absorbs another needs a new code.
+- Names and codes are compared exactly. Unknown fields and names are refused.
