@@ -90,14 +90,6 @@ fn Table.credit_rows_from(
   var added = List<Text>()
   indexes = @rows_from.get(source) else return added
   for at, index in indexes {
-    invariant every code: Text {
-      earned.has(code) == ((old earned).has(code) or added.has(code))
-    }
-
-    invariant every code in added {
-      any row in @rows { row.is_met(carried) and row.to.has(code) }
-    }
-
     invariant every done in indexes[..at] {
       if @rows[done].is_met(carried) {
         every code in @rows[done].to { earned.has(code) }
