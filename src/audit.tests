@@ -12,11 +12,7 @@ fn audit_of(edition_name: Str, codes: [Text]) -> Audit {
 }
 
 fn fates(edition_name: Str, codes: [Text]) -> List<Text> {
-  audit_of(edition_name, codes).outcomes.map(outcome => match outcome.fate {
-    :converted(conversion) => conversion.counts_as.join("+")
-    :elective(kept) => "elective {kept.credits}"
-    :unused(unused) => unused.reason.name
-  })
+  helpers.fates(audit_of(edition_name, codes))
 }
 
 test "a course counts as itself, as the parts of a split, or toward a merge" {

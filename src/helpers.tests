@@ -1,4 +1,5 @@
 import time { Date }
+import ./audit { Audit }
 import ./catalog { Catalog }
 import ./record { Record, RecordedTerm }
 
@@ -11,3 +12,11 @@ pub const ada_json: [u8] = embed "../examples/ada.json"
 pub fn student(terms: [RecordedTerm]) -> Record { Record { student: "Ada", terms } }
 
 pub fn date(text: Str) -> Date { Date.read(text) else panic("a test's date is valid") }
+
+pub fn fates(found: Audit) -> List<Text> {
+  found.outcomes.map(outcome => match outcome.fate {
+    :converted(conversion) => conversion.counts_as.join("+")
+    :elective(kept) => "elective {kept.credits}"
+    :unused(unused) => unused.reason.name
+  })
+}

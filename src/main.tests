@@ -41,6 +41,19 @@ test "with --json, advise prints the same advice for programs to read" with scen
   })
 }
 
+test "a retake under another code is already earned, in the text and in the JSON" with scenarios {
+  with_tool(() => {
+    write_file("ada.json", ada_json.utf8_lossy().replace(`["CS310"]`, `["CS111"]`))
+    command = "advise university.json ada.json --term 2024-spring"
+
+    // It's said once under CS-2019, which binds, and once under CS-2022.
+    expect run_command(command).stdout.count("2024-spring  unused: already earned") == 2
+    expect run_command("{command} --json").stdout
+        .count(`"term":"2024-spring"},"fate":{"kind":"unused","reason":"repeat"}`)
+      == 2
+  })
+}
+
 test "advise refuses what doesn't fit the catalog" with scenarios {
   with_tool(() => {
     expect run_command("advise university.json ada.json --term 2040-fall")

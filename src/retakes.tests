@@ -1,0 +1,85 @@
+// Advice for students who pass a course that they already have under another code.
+import json
+import ./advice { Advice }
+import ./audit { Audit }
+import ./catalog { Catalog, Draft }
+import ./editions { Course }
+import ./equivalence { Row }
+import ./helpers { fates, student, university, university_json }
+import ./record { RecordedTerm }
+
+// Each line is a term and its passes. The major is CS, and the advice is for the last term.
+fn advise(lines: [Text], catalog: Catalog = university()) -> Advice {
+  terms = lines.map(line => {
+    words: List<Text> = line.words().map(word => copy word)
+    RecordedTerm { term: words[0], major: "CS", passed: words[1..] }
+  })
+
+  advice.advise(catalog, student(terms), terms[terms.size - 1].term)
+}
+
+fn under(edition: Str, given: Advice) -> Audit {
+  expect given.binding?.edition == edition
+  given.binding?.audit else panic("an edition binds")
+}
+
+test "a student who retook a split course as its parts is still short, and can switch for free" {
+  given = advise([
+    "2021-fall CS101 MA101 MA120 MA130",
+    "2022-spring CS210 CS220 CS310 CS320",
+    "2022-fall CS111",
+    "2023-spring CS112",
+    "2023-fall",
+  ])
+
+  found = under("CS-2019", given)
+  expect fates(found)[8..] == ["repeat", "repeat"]
+  expect found.elective_credits_left == 6 and found.credits_left == 6
+
+  expect given.alternatives[0].assessment.edition == "CS-2022"
+  cost = given.alternatives[0].cost else panic("CS-2019 binds")
+  expect cost.extra_credits == 0 and cost.newly_unused.is_empty()
+}
+
+test "an old course is already earned if a row leads back to it from required ones" {
+  found = under("CS-2025", advise(["2025-fall CS111", "2026-spring CS112", "2026-fall CS101"]))
+  expect fates(found) == ["CS111", "CS112", "repeat"]
+  expect found.credits_left == 27 and found.elective_credits_left == 6
+}
+
+test "a merged course is already earned after both of its halves" {
+  found = under("CS-2019", advise(["2021-fall CS210 CS220", "2022-spring CS250"]))
+  expect fates(found) == ["CS210", "CS220", "repeat"] and found.credits_left == 27
+}
+
+test "a merged course that only overlaps an earlier pass is an elective" {
+  found = under("CS-2019", advise(["2021-fall CS210", "2022-spring CS250"]))
+  expect fates(found) == ["CS210", "elective 6.00"] and found.credits_left == 24
+}
+
+test "a merged course is already earned after one half, if that is enough" {
+  found = under("CS-2019", advise(["2021-fall MA120", "2022-spring MA150"]))
+  expect fates(found) == ["MA120", "repeat"] and found.credits_left == 30
+}
+
+test "a retake takes no room among the electives, and is a repeat even when they're full" {
+  given = advise(["2021-fall CS101", "2022-spring CS111 HU100 MA210", "2022-fall CS112"])
+  found = under("CS-2019", given)
+  expect fates(found) == ["CS101", "repeat", "elective 3.00", "elective 3.00", "repeat"]
+  expect found.credits_left == 21
+}
+
+test "a course is already earned through a chain of rows" {
+  var draft = json.decode_strict<Draft>(university_json)
+  draft.courses.push(Course { code: "CS113", credits: 3 })
+  draft.equivalences.push(Row { from: ["CS111"], to: ["CS113"] })
+  found = under("CS-2019", advise(["2021-fall CS101", "2022-spring CS113"], Catalog(draft)))
+  expect fates(found) == ["CS101", "repeat"] and found.credits_left == 27
+}
+
+test "an edition that lists an old course and its replacement needs both" {
+  var draft = json.decode_strict<Draft>(university_json)
+  draft.editions[0].required.push("CS111")
+  found = under("CS-2019", advise(["2021-fall CS101", "2022-spring CS111 CS112"], Catalog(draft)))
+  expect fates(found) == ["CS101", "CS111", "repeat"] and found.credits_left == 27
+}
