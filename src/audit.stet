@@ -30,6 +30,23 @@ pub data Audit {
 }
 
 pub fn audit(edition: Edition, passes: [Pass], equivalences: Table) -> Audit {
+  spec codes = passes.map(pass => pass.course.code)
+
+  claim result.outcomes.size == passes.size
+
+  // A course that my earlier passes gave me, under any code, never earns me elective credit. Unless
+  // a required course rests on it, it's called a repeat, even if the electives are full.
+  claim every at, outcome in result.outcomes {
+    if equivalences.gives(codes[..at], codes[at]) {
+      outcome.fate is :converted(_) or outcome.fate.is_repeat()
+    }
+  }
+
+  // A pass that they didn't give me is never called a repeat.
+  claim every at, outcome in result.outcomes {
+    if outcome.fate.is_repeat() { equivalences.gives(codes[..at], codes[at]) }
+  }
+
   required = Set.of(edition.required.map(course => course.code))
   settle(edition, passes, equivalences.carry(passes.map(pass => pass.course.code), required))
 }
@@ -97,3 +114,5 @@ fn helps_earn(position: Int, code: Str, earned: Earned) -> Bool {
 pub fn Fate.elective_credits(self) -> Credits {
   if self is :elective(kept) { kept.credits } else { 0 }
 }
+
+spec fn Fate.is_repeat(self) -> Bool { self is :unused(unused) and unused.reason is :repeat }

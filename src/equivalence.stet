@@ -136,6 +136,16 @@ fn passes_behind(codes: [Text], earned: Earned) -> Set<Int> {
   passes
 }
 
+// Whether `passed` gives a course, directly or by any chain of rows: nobody could have those passes
+// and all that the rows promise, and still lack it. No edition has a say in this.
+pub spec fn Table.gives(self, passed: [Text], course: Text) -> Bool {
+  every bound: Set<Text> {
+    if (every code in passed { bound.has(code) }) and honors(@rows, bound, Set()) {
+      bound.has(course)
+    }
+  }
+}
+
 // Whether a student who has `courses` has been given all that the rows promise them.
 spec fn honors(rows: [Row], courses: Set<Text>, required: Set<Text>) -> Bool {
   every row in rows {

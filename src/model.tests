@@ -246,9 +246,16 @@ test "what passes count as matches a model" (
 
   var spare = List<Text>()
   for at, outcome in found.outcomes {
-    is_repeat = credited(passed[..at], rows, required).has(passed[at])
+    if outcome.fate is :converted(_) {
+      // It's needed: the edition didn't credit its course for the earlier passes.
+      expect not credited(passed[..at], rows, required).has(passed[at])
+      continue
+    }
+
+    // What the edition requires makes no difference to what the earlier passes give.
+    is_repeat = credited(passed[..at], rows, required: []).has(passed[at])
     expect is_repeat == (outcome.fate is :unused(unused) and unused.reason is :repeat)
-    if not is_repeat and outcome.fate is not :converted(_) { spare.push(passed[at]) }
+    if not is_repeat { spare.push(passed[at]) }
   }
 
   expect found.credits_left == Amount(worth(missing) + max(room - worth(spare), 0))
