@@ -21,6 +21,8 @@
 5. Every course that I passed appears once: converted, kept as an elective or unused.
 6. No pass counts both toward a required course and as an elective.
 7. The cost of switching is exactly the difference in what I still have to earn.
+8. A course that my earlier passes already gave me, under any code, never earns me elective credit.
+9. A pass that they didn't give me is never called already earned.
 
 ## Other rules
 - Advice is as of the term asked about. The student is taken to enroll in it, whatever status the record
@@ -35,10 +37,11 @@
 - A record that switches to an edition which the student didn't hold in that term is refused.
 - Passes are taken by term, and then by code. A course is credited to the first passes that earn it, so
   where one half of a merge is enough, the other half can be an elective.
-- A pass in a course that earlier passes had already earned, under any code, is unused.
-- A course that the edition requires counts as itself, and the table carries it no further.
+- A course that the edition requires counts as itself, and earns no other required course. So an
+  edition that lists both an old course and its replacement needs both.
 - A pass that several rows name counts toward each, as a split does.
 - A converted pass is spent whole, even if the edition requires just one part of its split.
-- Any other pass is an elective at its own credits while there's room, and the last may count in part.
+- A pass that's neither converted nor already earned is an elective at its own credits while there's
+  room, and the last may count in part.
 - A row may not name a course twice, so a course that is split or absorbs another needs a new code.
 - Names and codes are compared exactly. Unknown fields and names are refused.

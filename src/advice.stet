@@ -1,7 +1,7 @@
 // The library's main call: which edition binds a student, which others are open, and at what cost.
 import json { Json }
 import time { Date }
-import ./audit { Audit }
+import ./audit { Audit, Coursework }
 import ./catalog { Catalog }
 import ./editions { Amount, Course, Edition }
 import ./history { Step }
@@ -39,8 +39,8 @@ pub fn advise(catalog: Catalog, record: Record, term: Str, other_major: Text? = 
   enrollment = transcript.entries.last() else panic("a transcript ends with an enrollment")
   standing = replayed.standing else panic("an enrollment gives a standing")
 
-  binding =
-    standing.binding(catalog.editions).map(edition => assess(edition, transcript.passes, catalog))
+  work = Coursework(transcript.passes, catalog.equivalences)
+  binding = standing.binding(catalog.editions).map(edition => assess(edition, work))
   var open = standing.held(catalog.editions)
   if other_major is some(major) and major != standing.major {
     open.append(after_changing_to(major, standing, enrollment, catalog).held(catalog.editions))
@@ -49,7 +49,7 @@ pub fn advise(catalog: Catalog, record: Record, term: Str, other_major: Text? = 
   var alternatives = List<Alternative>()
   for edition in open {
     if binding?.edition == edition.name { continue }
-    assessment = assess(edition, transcript.passes, catalog)
+    assessment = assess(edition, work)
     cost = binding.map(current => switching_cost(current.audit, assessment.audit))
     alternatives.push(Alternative { assessment, cost })
   }
@@ -75,12 +75,12 @@ fn after_changing_to(
   rights.advance(standing, change, catalog.rules) else panic("an enrollment gives a standing")
 }
 
-fn assess(edition: Edition, passes: [Pass], catalog: Catalog) -> Assessment {
+fn assess(edition: Edition, work: Coursework) -> Assessment {
   Assessment {
     edition: edition.name,
     major: edition.major,
     closes: edition.closes,
-    audit: audit.audit(edition, passes, catalog.equivalences),
+    audit: audit.audit(edition, work),
   }
 }
 

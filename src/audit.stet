@@ -17,7 +17,7 @@ pub data Elective { credits: Credits }
 
 pub data Unused { reason: Waste }
 
-// A repeat is a pass in a course that earlier passes had already earned.
+// A repeat is a pass in a course that earlier passes had already earned, under any code.
 pub type Waste = repeat | electives_full
 
 pub data Outcome { pass: Pass, fate: Fate }
@@ -29,29 +29,45 @@ pub data Audit {
   credits_left: Credits,
 }
 
-pub fn audit(edition: Edition, passes: [Pass], equivalences: Table) -> Audit {
-  spec codes = passes.map(pass => pass.course.code)
+// A student's passes, ready to be audited. The repeats are the same under every edition, so they're
+// found once.
+pub type Coursework { passes: [Pass], equivalences: read Table, repeats: List<Bool> }
+  claim @repeats.size == @passes.size
+  claim every at, is_repeat in @repeats {
+    is_repeat == is_given_earlier(at, @passes, @equivalences)
+  }
 
-  claim result.outcomes.size == passes.size
+pub fn Coursework.new(passes: [Pass], equivalences: Table) -> Coursework {
+  claim result.passes == passes and result.equivalences.rows == equivalences.rows
+
+  repeats = equivalences.repeats(passes.map(pass => pass.course.code))
+  Coursework { passes, equivalences, repeats }
+}
+
+pub fn audit(edition: Edition, work: Coursework) -> Audit {
+  claim result.outcomes.size == work.passes.size
 
   // A course that my earlier passes gave me, under any code, never earns me elective credit. Unless
   // a required course rests on it, it's called a repeat, even if the electives are full.
   claim every at, outcome in result.outcomes {
-    if equivalences.gives(codes[..at], codes[at]) {
+    if is_given_earlier(at, work.passes, work.equivalences) {
       outcome.fate is :converted(_) or outcome.fate.is_repeat()
     }
   }
 
   // A pass that they didn't give me is never called a repeat.
   claim every at, outcome in result.outcomes {
-    if outcome.fate.is_repeat() { equivalences.gives(codes[..at], codes[at]) }
+    if outcome.fate.is_repeat() { is_given_earlier(at, work.passes, work.equivalences) }
   }
 
   required = Set.of(edition.required.map(course => course.code))
-  settle(edition, passes, equivalences.carry(passes.map(pass => pass.course.code), required))
+  earned = work.equivalences.carry(work.passes.map(pass => pass.course.code), required)
+  settle(edition, work.passes, earned, work.repeats)
 }
 
-fn settle(edition: Edition, passes: [Pass], earned: Earned) -> Audit {
+fn settle(edition: Edition, passes: [Pass], earned: Earned, repeats: [Bool]) -> Audit {
+  require repeats.size == passes.size
+
   // Every pass appears once, in order.
   claim result.outcomes.size == passes.size
   claim every at, outcome in result.outcomes { outcome.pass == passes[at] }
@@ -60,6 +76,11 @@ fn settle(edition: Edition, passes: [Pass], earned: Earned) -> Audit {
   claim every at, outcome in result.outcomes {
     (outcome.fate is :converted(_))
       == edition.required.any(course => helps_earn(at, course.code, earned))
+  }
+
+  // Any other pass is called a repeat exactly when it is one.
+  claim every at, outcome in result.outcomes {
+    outcome.fate is :converted(_) or outcome.fate.is_repeat() == repeats[at]
   }
 
   // No elective counts for more than it's worth, and none is turned away while there's room.
@@ -82,7 +103,7 @@ fn settle(edition: Edition, passes: [Pass], earned: Earned) -> Audit {
 
   var outcomes = List<Outcome>(), room: Credits = edition.elective_credits
   for position, pass in passes {
-    fate = fate_of(position, pass.course, edition.required, earned, room)
+    fate = fate_of(position, pass.course, repeats[position], edition.required, earned, room)
     room -= fate.elective_credits()
     outcomes.push(Outcome { pass, fate })
   }
@@ -95,6 +116,7 @@ fn settle(edition: Edition, passes: [Pass], earned: Earned) -> Audit {
 fn fate_of(
   position: Int,
   course: Course,
+  is_repeat: Bool,
   required: [Course],
   earned: Earned,
   room: Credits,
@@ -102,7 +124,7 @@ fn fate_of(
   counts_as =
     required.filter(target => helps_earn(position, target.code, earned)).map(target => target.code)
   if not counts_as.is_empty() { return :converted(Conversion { counts_as }) }
-  if not helps_earn(position, course.code, earned) { return :unused(Unused { reason: :repeat }) }
+  if is_repeat { return :unused(Unused { reason: :repeat }) }
   if room == 0 { return :unused(Unused { reason: :electives_full }) }
   :elective(Elective { credits: min(course.credits, room) })
 }
@@ -116,3 +138,8 @@ pub fn Fate.elective_credits(self) -> Credits {
 }
 
 spec fn Fate.is_repeat(self) -> Bool { self is :unused(unused) and unused.reason is :repeat }
+
+spec fn is_given_earlier(at: Int, passes: [Pass], equivalences: Table) -> Bool {
+  codes = passes.map(pass => pass.course.code)
+  0 <= at < codes.size and equivalences.gives(codes[..at], codes[at])
+}

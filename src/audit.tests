@@ -8,7 +8,7 @@ fn audit_of(edition_name: Str, codes: [Text]) -> Audit {
     Pass { course: catalog.courses.get(code) else panic("the example has that course"), term: "t" }
   })
 
-  audit(edition, passes, catalog.equivalences)
+  audit(edition, Coursework(passes, catalog.equivalences))
 }
 
 fn fates(edition_name: Str, codes: [Text]) -> List<Text> {
@@ -56,8 +56,8 @@ test "a merge is made even if the merged course is worth less than its first hal
     elective_credits: 6,
   }
 
-  expect audit(edition, [big], merges).credits_left == 3
-  expect audit(edition, [big, small], merges).credits_left == 6
+  expect audit(edition, Coursework([big], merges)).credits_left == 3
+  expect audit(edition, Coursework([big, small], merges)).credits_left == 6
 }
 
 test "what is left is the missing courses and the unfilled electives" {

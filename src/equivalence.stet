@@ -66,6 +66,85 @@ pub fn Table.carry(self, passed: [Text], required: Set<Text>) -> Earned {
   earned
 }
 
+// Says of each pass whether the earlier ones give its course. Unlike `carry`, this follows the rows
+// past required courses, since what a student has already studied is the same under every edition.
+pub fn Table.repeats(self, passed: [Text]) -> List<Bool> {
+  claim result.size == passed.size
+  claim every at, is_repeat in result { is_repeat == @gives(passed[..at], passed[at]) }
+
+  var repeats = List<Bool>(), given = Set<Text>()
+  for position, code in passed {
+    invariant every earlier in passed[..position] { given.has(earlier) }
+    invariant honors(@rows, given, Set())
+    invariant every course in given { @gives(passed[..position], course) }
+    invariant every at, is_repeat in repeats { is_repeat == @gives(passed[..at], passed[at]) }
+
+    repeats.push(given.has(code))
+    @give(code, edit given)
+  }
+
+  repeats
+}
+
+// Adds a course to `given`, with all that the rows then give.
+fn Table.give(self, course: Text, edit given: Set<Text>) {
+  proved require honors(@rows, given, Set())
+
+  claim given.has(course) and given.has_all(old given) and honors(@rows, given, Set())
+  claim every bound: Set<Text> {
+    if bound.has(course) and bound.has_all(old given) and honors(@rows, bound, Set()) {
+      bound.has_all(given)
+    }
+  }
+
+  var waiting: List<Text> = [course]
+  while waiting.pop() is some(source) {
+    invariant given.has(course) or waiting.has(course)
+    invariant every row in @rows {
+      if row.is_met(given) {
+        every code in row.to { given.has(code) or waiting.has(code) }
+      }
+    }
+
+    invariant every bound: Set<Text> {
+      if bound.has(course) and bound.has_all(old given) and honors(@rows, bound, Set()) {
+        bound.has_all(given) and every code in waiting { bound.has(code) }
+      }
+    }
+
+    if given.has(source) { continue }
+    given.add(source)
+    waiting.append(@offered_for(source, given))
+  }
+}
+
+// Lists the new courses of each row that `source` helps to meet.
+fn Table.offered_for(self, source: Str, given: Set<Text>) -> List<Text> {
+  claim every code in result {
+    any row in @rows { row.is_met(given) and row.to.has(code) }
+  }
+
+  claim every row in @rows {
+    if row.from.has(source) and row.is_met(given) {
+      every code in row.to { result.has(code) }
+    }
+  }
+
+  var offered = List<Text>()
+  indexes = @rows_from.get(source) else return offered
+  for at, index in indexes {
+    invariant every done in indexes[..at] {
+      if @rows[done].is_met(given) {
+        every code in @rows[done].to { offered.has(code) }
+      }
+    }
+
+    if @rows[index].is_met(given) { offered.extend(@rows[index].to) }
+  }
+
+  offered
+}
+
 // Applies each row that `source` helps to meet, and returns the courses that this newly earns.
 fn Table.credit_rows_from(
   self,

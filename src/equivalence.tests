@@ -44,3 +44,26 @@ test "a required course goes no further" {
   expect carry([row("A", "B"), row("B", "C")], "A", required: "BC") == "A=A B=A"
   expect carry([row("AB", "X")], "AB", required: "AX") == "A=A B=B"
 }
+
+// Lists the passes whose course the earlier ones give.
+fn repeated(rows: [Row], passed: Str) -> Text {
+  var found = ""
+  for at, is_repeat in Table(rows).repeats(codes(passed)) {
+    if is_repeat { found.add(codes(passed)[at]) }
+  }
+
+  found
+}
+
+test "only earlier passes make a repeat, and only in the rows' direction" {
+  expect repeated([], "") == "" and repeated([], "AAA") == "AA"
+  expect repeated([row("A", "XY")], "AXY") == "XY"
+  expect repeated([row("A", "XY")], "XYA") == ""
+  expect repeated([row("AB", "X")], "AXB") == ""
+}
+
+test "a repeat is found through splits, merges and circles, whatever the order of the rows" {
+  rows = [row("A", "PQ"), row("QB", "X"), row("X", "AY")]
+  expect repeated(each(rows, rows.reversed()), "ABYX") == "YX"
+  expect repeated(each(rows, rows.reversed()), "BQAP") == "AP"
+}

@@ -43,6 +43,9 @@ catalog = {
 terms = [{"term": "T0", "major": "M0", "passed": editions[0]["required"][:-1]}]
 terms += [{"term": f"T{n}", "passed": [code(n, 0, s) for s in range(10)]} for n in range(1, TERMS)]
 
+# At last they retake one of their first courses, under the code that the newest edition gives it.
+terms[-1]["passed"].append(code(0, EDITIONS - 1, 0))
+
 for name, value in [("catalog.json", catalog), ("record.json", {"student": "Ada", "terms": terms})]:
     with open(name, "w") as file:
         json.dump(value, file)
@@ -57,3 +60,4 @@ assert [other["cost"]["extra_credits"] for other in advice["alternatives"]] == [
 
 text = subprocess.check_output(command, timeout=60, text=True)
 assert text.count("Cost of switching: 3 credits more") == EDITIONS - 1
+assert text.count("unused: already earned") == EDITIONS
