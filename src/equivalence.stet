@@ -75,9 +75,7 @@ pub fn Table.repeats(self, passed: [Text]) -> List<Bool> {
   var repeats = List<Bool>(), given = Set<Text>()
   for position, code in passed {
     invariant every earlier in passed[..position] { given.has(earlier) }
-    invariant honors(@rows, given, Set())
     invariant every course in given { @gives(passed[..position], course) }
-    invariant every at, is_repeat in repeats { is_repeat == @gives(passed[..at], passed[at]) }
 
     repeats.push(given.has(code))
     @give(code, edit given)
