@@ -1,15 +1,7 @@
 # Notes
 
 ## Open questions for the owner
-- **Does approved leave wipe the count of missed terms, or only pause it?** It wipes the count of
-  terms missed in a row, as an enrollment does. That is the safest reading of "never breaks".
-- **Does leave put off a closing date?** No. An edition closes for everyone, and the loss is reported
-  as a closing, never as a break.
-- **May a student decline a conversion?** No. So if two courses merged into one that is worth less
-  than the first of them, passing the second can leave more credits to earn than before, though
-  never more required courses.
-- **Do editions need "choose two of these" groups?** The brief names none. An edition is a list of
-  required courses and a number of free elective credits.
+None.
 
 ## Rules that must always hold
 1. Approved leave never breaks my continuous enrollment.
@@ -28,6 +20,9 @@
 - Advice is as of the term asked about. The student is taken to enroll in it, whatever status the record
   gives it. Its passes count, and later terms are left out.
 - Leave and absence before the first enrollment mean nothing. Leave after a break doesn't undo it.
+- Approved leave wipes the count of terms missed in a row, as an enrollment does.
+- Leave doesn't put off a closing date. An edition closes for everyone, and the loss is reported as a
+  closing, never as a break.
 - Enrolling in an optional term ends a run of missed terms.
 - A break loses every edition, and the total of missed terms starts again at the return. A change of
   major doesn't reset that total. Passes never expire.
@@ -35,9 +30,14 @@
   `keep_start` it does, but a switch moves the start up to the chosen edition's opening, for every major.
 - If an edition closes in the term of a break or a change of major, the reason given is the closing.
 - A record that switches to an edition which the student didn't hold in that term is refused.
+- An edition is a list of required courses and a number of free elective credits, with no "choose two
+  of these" groups.
+- A student can't decline a conversion. So if two courses merged into one that is worth less than the
+  first of them, passing the second can leave more credits to earn than before, though never more
+  required courses.
 - Passes are taken by term, and then by code. A course is credited to the first passes that earn it, so
   where one half of a merge is enough, the other half can be an elective.
-- A course that the edition requires counts as itself, and earns no other required course. So an
+- A course that the edition requires counts as itself, and toward no other required course. So an
   edition that lists both an old course and its replacement needs both.
 - A pass that several rows name counts toward each, as a split does.
 - A converted pass is spent whole, even if the edition requires just one part of its split.
