@@ -3,12 +3,13 @@ import time { Date }
 import ./advice { Advice, advise }
 import ./calendar { Term }
 import ./catalog { Catalog, Draft, DraftEdition }
-import ./continuity { MajorChange, Rules }
+import ./continuity { Attendance, MajorChange, Rules }
 import ./editions { Amount, Course }
 import ./equivalence { Row }
 import ./helpers { date, student }
-import ./history { ForbiddenSwitch }
+import ./history { ForbiddenSwitch, Loss, Step }
 import ./record { RecordedTerm }
+import ./rights { Reason }
 
 // Rights. There's one term a year, from year 0, and every fourth one is optional.
 
@@ -24,7 +25,15 @@ const issues: List<Issue> = [
 
 type Few = Int where 0 <= it <= 3
 type IssueIndex = Int where 0 <= it <= 4
-type Action = enroll | take_leave | vanish | change_major | choose(IssueIndex)
+
+type Action =
+  | enroll
+  | take_leave
+  | vanish
+  | change_major
+  | choose(IssueIndex)
+  | change_and_choose(IssueIndex)
+
 type Actions = List<Action> where it.size <= 14
 
 fn day(year: Int) -> Date { date("{2000 + year}-09-01") }
@@ -86,16 +95,49 @@ fn Model.act(edit self, action: Action, year: Int, rules: Rules) -> RecordedTerm
     return RecordedTerm { term, status: :absent }
   }
 
-  if action is :change_major {
+  is_change = action is :change_major | :change_and_choose(_)
+  if is_change {
     @major = if @major == "a" { "b" } else { "a" }
   }
 
-  if @attendance.is_empty() or action is :change_major and rules.on_major_change is :restart {
+  if @attendance.is_empty() or is_change and rules.on_major_change is :restart {
     @bar_outdated(year)
   }
 
   @attendance.add("E")
   RecordedTerm { term, major: @major }
+}
+
+// Lists what was open in the year before, under `earlier`, and no longer is.
+fn Model.losses(self, earlier: Model, year: Int) -> List<Loss> {
+  lost = issues.filter(issue => {
+    earlier.open(year - 1).has(issue.name) and not @open(year).has(issue.name)
+  })
+
+  lost.map(issue => {
+    reason: Reason = if issue.closes < year {
+      :closed
+    } else if @attendance.is_empty() {
+      :missed_terms
+    } else if issue.major != @major {
+      :changed_major
+    } else {
+      :switched
+    }
+
+    Loss { edition: issue.name, reason }
+  })
+}
+
+fn Model.step(self, earlier: Model, year: Int, attendance: Attendance) -> Step {
+  Step {
+    term: "{year}",
+    attendance,
+    major: @major,
+    is_continuous: not @attendance.is_empty(),
+    binding: @open(year).first(),
+    lost: @losses(earlier, year),
+  }
 }
 
 fn open_editions(given: Advice) -> List<Text> {
@@ -104,7 +146,27 @@ fn open_editions(given: Advice) -> List<Text> {
   names
 }
 
-test "the editions held and lost match a model" (
+// Asks for advice about the student's own major, and then about the other one too.
+fn expect_advice(
+  catalog: Catalog,
+  lines: [RecordedTerm],
+  year: Int,
+  model: Model,
+  history: [Step],
+) {
+  given = advise(catalog, student(lines.reversed()), "{year}")
+  expect given.major == model.major and given.history == history
+  expect open_editions(given) == model.open(year)
+  expect advise(catalog, student(lines), "{year}", model.major) == given
+
+  var changed = copy model
+  _ = changed.act(:change_major, year, catalog.rules)
+  wider = advise(catalog, student(lines), "{year}", changed.major)
+  expect open_editions(wider) == model.open(year) + changed.open(year)
+  expect Advice { ..wider, alternatives: given.alternatives } == given
+}
+
+test "the editions held and lost, and the reasons, match a model" (
   actions: Actions,
   in_a_row: Few,
   in_total: Few?,
@@ -112,11 +174,11 @@ test "the editions held and lost match a model" (
 ) {
   rules = Rules { max_missed_in_a_row: in_a_row, max_missed_in_total: in_total, on_major_change }
   catalog = catalog_with(rules)
-  var model = Model {}, lines = List<RecordedTerm>(), expected = List<(Text?, List<Text>)>()
+  var model = Model {}, lines = List<RecordedTerm>(), history = List<Step>()
   for year, action in actions + [Action.enroll] {
-    before = model.open(year - 1)
+    earlier = copy model
     var line = model.act(action, year, rules)
-    if action is :choose(index) {
+    if action is :choose(index) | :change_and_choose(index) {
       chosen = issues[index]
       switch = RecordedTerm { ..line, switch_to: chosen.name }
       if model.open(year).has(chosen.name) {
@@ -128,14 +190,19 @@ test "the editions held and lost match a model" (
     }
 
     lines.push(line)
-    if expected.is_empty() and line.status is not :enrolled { continue }
-    open = model.open(year)
-    expected.push((open.first(), before.filter(name => not open.has(name))))
-  }
+    if history.is_empty() and line.status is not :enrolled { continue }
+    step = model.step(earlier, year, line.status)
+    if line.status is :enrolled {
+      expect_advice(catalog, lines, year, model, history + [step])
+    } else {
+      // Whoever asks about a term is taken to enroll in it.
+      var back = copy earlier
+      _ = back.act(:enroll, year, rules)
+      expect_advice(catalog, lines, year, back, history + [back.step(earlier, year, :enrolled)])
+    }
 
-  given = advise(catalog, student(lines.reversed()), "{actions.size}")
-  expect open_editions(given) == model.open(actions.size)
-  expect given.history.map(step => (step.binding, step.lost.map(loss => loss.edition))) == expected
+    history.push(step)
+  }
 }
 
 test "taking leave in place of a missed term never costs an edition" (
