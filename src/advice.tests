@@ -1,4 +1,4 @@
-import ./helpers { ada_json, student, university, university_json }
+import ./helpers { ada_json, codes, student, university, university_json }
 import ./record { RecordedTerm }
 
 fn advise_ada(term: Str, other_major: Text? = none) -> Advice {
@@ -8,8 +8,6 @@ fn advise_ada(term: Str, other_major: Text? = none) -> Advice {
 fn alternative_names(advice: Advice) -> List<Text> {
   advice.alternatives.map(alternative => alternative.assessment.edition)
 }
-
-fn codes(courses: [Course]) -> List<Text> { courses.map(course => course.code) }
 
 test "the oldest open edition binds, until it closes" {
   before = advise_ada("2026-spring")

@@ -1,6 +1,7 @@
 import time { Date }
 import ./audit { Audit }
 import ./catalog { Catalog }
+import ./editions { Course }
 import ./record { Record, RecordedTerm }
 
 pub const university_json: [u8] = embed "../examples/university.json"
@@ -12,6 +13,8 @@ pub const ada_json: [u8] = embed "../examples/ada.json"
 pub fn student(terms: [RecordedTerm]) -> Record { Record { student: "Ada", terms } }
 
 pub fn date(text: Str) -> Date { Date.read(text) else panic("a test's date is valid") }
+
+pub fn codes(courses: [Course]) -> List<Text> { courses.map(course => course.code) }
 
 pub fn fates(found: Audit) -> List<Text> {
   found.outcomes.map(outcome => match outcome.fate {

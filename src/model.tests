@@ -1,14 +1,15 @@
 // Compares `advise` with slow, plain models that share none of its code.
 import time { Date }
-import ./advice { Advice, advise }
+import ./advice { Advice, Cost, advise }
+import ./audit { Audit, Elective, Unused }
 import ./calendar { Term }
 import ./catalog { Catalog, Draft, DraftEdition }
 import ./continuity { Attendance, MajorChange, Rules }
 import ./editions { Amount, Course }
 import ./equivalence { Row }
-import ./helpers { date, student }
+import ./helpers { codes, date, student }
 import ./history { ForbiddenSwitch, Loss, Step }
-import ./record { RecordedTerm }
+import ./record { Pass, RecordedTerm }
 import ./rights { Reason }
 
 // Rights. There's one term a year, from year 0, and every fourth one is optional.
@@ -260,70 +261,140 @@ fn credited(passed: [Text], rows: [Row], required: [Text]) -> Set<Text> {
   courses
 }
 
-fn worth(codes: [Text]) -> Int {
-  codes.sum(code => code.to_int() else panic("a code is a number"))
+fn worth(numbers: [Text]) -> Int {
+  numbers.sum(code => code.to_int() else panic("a code is a number"))
 }
 
-test "what passes count as matches a model" (
-  changes: Changes,
-  passes: Numbers,
-  wanted: [Number; 3],
-  room: Room,
-) {
-  rows = changes.filter_map(change => change.row())
-  required = Set.of(wanted.map(number => "{number}")).keys()
-  passed = passes.map(number => "{number}")
+// What an edition asks for.
+data Demands { wanted: [Number; 3], room: Room }
+
+fn Demands.required(self) -> List<Text> { Set.of(@wanted.map(number => "{number}")).keys() }
+
+fn Demands.edition(self, name: Str, major: Str, year: Int) -> DraftEdition {
+  DraftEdition {
+    name,
+    major,
+    opens: day(year),
+    required: @required(),
+    elective_credits: Amount(@room),
+  }
+}
+
+// Advises a student of the major "a" who passed one course a year.
+fn advise_after(
+  passed: [Text],
+  rows: [Row],
+  editions: [DraftEdition],
+  other_major: Text? = none,
+) -> Advice {
   catalog = Catalog(Draft {
     terms: List.filled_by(9, year => Term { name: "{year}", starts: day(year) }),
     rules: Rules { max_missed_in_a_row: 9 },
     courses: List.filled_by(6, n => Course { code: "{n}", credits: Amount(n) }),
-    editions: [
-      DraftEdition {
-        name: "e",
-        major: "a",
-        opens: day(0),
-        required,
-        elective_credits: Amount(room),
-      },
-    ],
+    editions,
     equivalences: rows,
   })
 
-  var lines: List<RecordedTerm> = [RecordedTerm { term: "8", major: "a" }]
-  for year, code in passed {
-    lines.push(RecordedTerm { term: "{year}", major: "a", passed: [code] })
+  var lines = List.filled_by(9, year => RecordedTerm { term: "{year}", major: "a" })
+  for year, code in passed { lines[year].passed.push(code) }
+  lines.retain(line => line.term is "0" | "8" or not line.passed.is_empty())
+  advise(catalog, student(lines), "8", other_major)
+}
+
+// Whether a chain of rows leads from one course to another, without going on from a required one.
+fn leads_to(start: Text, goal: Text, rows: [Row], required: [Text]) -> Bool {
+  credited([start], rows.map(row => Row { ..row, one_is_enough: true }), required).has(goal)
+}
+
+fn expect_passes_behind(code: Text, found: Audit, passed: [Text], rows: [Row], required: [Text]) {
+  var behind = List<Int>()
+  for at, outcome in found.outcomes {
+    if outcome.fate is :converted(conversion) and conversion.counts_as.has(code) { behind.push(at) }
   }
 
-  found = advise(catalog, student(lines), "8").binding?.audit else panic("the edition is open")
+  // They're enough to earn it, and each has something to do with it.
+  expect behind.is_empty() == not credited(passed, rows, required).has(code)
+  last = behind.last() else return
+  expect credited(behind.map(at => passed[at]), rows, required).has(code)
+  expect behind.all(at => leads_to(passed[at], code, rows, required))
 
+  // They're the first to earn it.
+  expect not credited(passed[..last], rows, required).has(code)
+}
+
+// Checks an audit, and returns the credits that the model says are left.
+fn expect_audit(found: Audit, passed: [Text], rows: [Row], demands: Demands) -> Amount {
+  required = demands.required()
   earned = credited(passed, rows, required)
   missing = required.filter(code => not earned.has(code))
-  expect found.missing.map(course => course.code) == missing
+  expect codes(found.missing) == missing
   expect found.outcomes.map(outcome => outcome.pass.course.code) == passed
+  for code in required { expect_passes_behind(code, found, passed, rows, required) }
 
-  // The passes that are shown as counting toward a course are enough to earn it.
-  for code in required {
-    behind = found.outcomes
-      .filter(outcome => outcome.fate is :converted(conversion) and conversion.counts_as.has(code))
-      .map(outcome => outcome.pass.course.code)
-
-    expect credited(behind, rows, required).has(code) == earned.has(code)
-    expect behind.is_empty() == missing.has(code)
-  }
-
-  var spare = List<Text>()
+  var room: Int = demands.room
   for at, outcome in found.outcomes {
-    if outcome.fate is :converted(_) {
+    if outcome.fate is :converted(conversion) {
+      expect not conversion.counts_as.is_empty()
+      expect conversion.counts_as == required.filter(code => conversion.counts_as.has(code))
+
       // It's needed: the edition didn't credit its course for the earlier passes.
       expect not credited(passed[..at], rows, required).has(passed[at])
-      continue
+    } else if credited(passed[..at], rows, required: []).has(passed[at]) {
+      // What the edition requires makes no difference to what the earlier passes give.
+      expect outcome.fate == :unused(Unused { reason: :repeat })
+    } else if room == 0 {
+      expect outcome.fate == :unused(Unused { reason: :electives_full })
+    } else {
+      kept = min(worth([passed[at]]), room)
+      expect outcome.fate == :elective(Elective { credits: Amount(kept) })
+      room -= kept
     }
-
-    // What the edition requires makes no difference to what the earlier passes give.
-    is_repeat = credited(passed[..at], rows, required: []).has(passed[at])
-    expect is_repeat == (outcome.fate is :unused(unused) and unused.reason is :repeat)
-    if not is_repeat { spare.push(passed[at]) }
   }
 
-  expect found.credits_left == Amount(worth(missing) + max(room - worth(spare), 0))
+  left = Amount(worth(missing) + room)
+  expect found.elective_credits_left == Amount(room) and found.credits_left == left
+  left
+}
+
+test "what passes count as matches a model" (changes: Changes, passes: Numbers, demands: Demands) {
+  rows = changes.filter_map(change => change.row())
+  passed = passes.map(number => "{number}")
+  given = advise_after(passed, rows, [demands.edition("e", "a", 0)])
+  _ = expect_audit(given.binding?.audit else panic("the edition is open"), passed, rows, demands)
+}
+
+test "a switch to a newer edition or another major costs what a model says" (
+  changes: Changes,
+  passes: Numbers,
+  demands: [Demands; 3],
+) {
+  rows = changes.filter_map(change => change.row())
+  passed = passes.map(number => "{number}")
+  editions = [
+    demands[0].edition("own", "a", 0),
+    demands[1].edition("newer", "a", 4),
+    demands[2].edition("other", "b", 0),
+  ]
+
+  given = advise_after(passed, rows, editions, "b")
+  expect open_editions(given) == ["own", "newer", "other"]
+  now = given.binding?.audit else panic("the edition is open")
+  left_now = expect_audit(now, passed, rows, demands[0])
+
+  for at, alternative in given.alternatives {
+    then = alternative.assessment.audit
+    var newly_unused = List<Pass>()
+    for position, outcome in now.outcomes {
+      counts_now = outcome.fate is :converted(_) | :elective(_)
+      counts_then = then.outcomes[position].fate is :converted(_) | :elective(_)
+      if counts_now and not counts_then { newly_unused.push(outcome.pass) }
+    }
+
+    expect alternative.cost == Cost {
+      extra_credits: expect_audit(then, passed, rows, demands[at + 1]) - left_now,
+      added: then.missing.filter(course => not now.missing.has(course)),
+      dropped: now.missing.filter(course => not then.missing.has(course)),
+      newly_unused,
+    }
+  }
 }
