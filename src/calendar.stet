@@ -11,6 +11,12 @@ pub data Term {
 pub Term is Json
 
 pub type Calendar { pub readonly terms: List<Term>, positions: Map<Text, Size> }
+  claim every at, term in @terms {
+    every earlier in @terms[..at] { earlier.starts < term.starts }
+  }
+  // A name finds the term that has it, and no other.
+  claim every at, term in @terms { @positions.get(term.name) == at }
+  claim every name, at in @positions { at < @terms.size and @terms[at].name == name }
 
 pub type CalendarError = repeated_term(Text) | same_start(Text, Text)
 
@@ -25,6 +31,8 @@ CalendarError is Shown {
 
 // The terms may come in any order.
 pub fn Calendar.new(listed: [Term]) -> Calendar {
+  claim if succeeds { is_permutation(result.terms, listed) }
+
   terms = listed.sorted_by(term => term.starts)
   var positions = Map<Text, Size>()
   for position, term in terms {

@@ -33,6 +33,9 @@ pub type Catalog {
   pub readonly editions: List<Edition>,  // The oldest comes first.
   pub readonly equivalences: Table,
 }
+  claim every code, course in @courses { course.code == code }
+  claim has_unique_names(@editions)
+  claim every edition in @editions { is_replaced_by_next(edition, @editions) }
 
 pub type CatalogError =
   | repeated_course(Text)
@@ -65,6 +68,21 @@ CatalogError is Shown {
 pub fn Catalog.from_json(source: [u8]) -> Catalog { Catalog(json.decode_strict<Draft>(source)) }
 
 pub fn Catalog.new(draft: Draft) -> Catalog {
+  // The catalog says what the draft does.
+  claim if succeeds {
+    result.rules == draft.rules
+      and result.equivalences.rows == draft.equivalences
+      and is_permutation(result.calendar.terms, draft.terms)
+  }
+
+  claim if succeeds {
+    every course in draft.courses { result.courses.get(course.code) == course }
+  }
+
+  claim if succeeds {
+    are_as_drafted(result.editions, draft.editions, result.courses)
+  }
+
   calendar = Calendar(draft.terms)
   courses = index_courses(draft.courses)
   editions = check_editions(draft.editions, courses)
@@ -81,6 +99,11 @@ pub fn Catalog.has_major(self, name: Str) -> Bool {
 }
 
 fn index_courses(listed: [Course]) -> Map<Text, Course> {
+  claim if succeeds {
+    (every course in listed { result.get(course.code) == course })
+      and (every code, course in result { course.code == code })
+  }
+
   var courses = Map<Text, Course>()
   for course in listed {
     if courses.has(course.code) { fail CatalogError.repeated_course(course.code) }
@@ -91,8 +114,25 @@ fn index_courses(listed: [Course]) -> Map<Text, Course> {
 }
 
 fn check_editions(drafts: [DraftEdition], courses: Map<Text, Course>) -> List<Edition> {
+  claim if succeeds {
+    has_unique_names(result) and are_as_drafted(result, drafts, courses)
+  }
+
+  claim if succeeds {
+    every edition in result { is_replaced_by_next(edition, result) }
+  }
+
   var editions = List<Edition>(), names = Set<Text>(), openings = Map<(Text, Date), Text>()
-  for draft in drafts {
+  for at, draft in drafts {
+    invariant editions.size == at
+    invariant every done in 0..at { is_as_drafted(editions[done], drafts[done], courses) }
+    invariant every done in 0..at {
+      editions[done].replaced == next_opening(drafts[done], drafts)
+    }
+
+    invariant every edition in editions { names.has(edition.name) }
+    invariant has_unique_names(editions)
+
     if names.has(draft.name) { fail CatalogError.repeated_edition(draft.name) }
     opening = (copy draft.major, draft.opens)
     if openings.get(opening) is some(rival) { fail CatalogError.same_opening(rival, draft.name) }
@@ -106,6 +146,16 @@ fn check_editions(drafts: [DraftEdition], courses: Map<Text, Course>) -> List<Ed
 
 // Returns the day on which the next edition of the same major opens.
 fn next_opening(draft: DraftEdition, drafts: [DraftEdition]) -> Date? {
+  claim if result is some(day) {
+    draft.opens < day and drafts.any(other => other.major == draft.major and other.opens == day)
+  }
+
+  claim every other in drafts {
+    if other.major == draft.major and draft.opens < other.opens {
+      result is some(day) and day <= other.opens
+    }
+  }
+
   later = drafts.filter_map(other => {
     if other.major == draft.major and other.opens > draft.opens { some(other.opens) } else { none }
   })
@@ -114,6 +164,10 @@ fn next_opening(draft: DraftEdition, drafts: [DraftEdition]) -> Date? {
 }
 
 fn check_edition(draft: DraftEdition, replaced: Date?, courses: Map<Text, Course>) -> Edition {
+  claim if succeeds {
+    is_as_drafted(result, draft, courses) and result.replaced == replaced
+  }
+
   DraftEdition { name, major, opens, closes, elective_credits, .. } = draft
   if closes is some(last_day) and last_day < opens { fail CatalogError.closes_before_opening(name) }
 
@@ -143,4 +197,45 @@ fn check_equivalences(rows: [Row], courses: Map<Text, Course>) -> Table {
   }
 
   Table(rows)
+}
+
+pub spec fn has_unique_names(editions: [Edition]) -> Bool {
+  every at, edition in editions {
+    every earlier in editions[..at] { earlier.name != edition.name }
+  }
+}
+
+// Whether `replaced` is the first day on which a newer edition of the same major opens.
+spec fn is_replaced_by_next(edition: Edition, editions: [Edition]) -> Bool {
+  (if edition.replaced is some(day) {
+    any next in editions { next.major == edition.major and next.opens == day }
+  })
+    and (every newer in editions {
+      if newer.major == edition.major and edition.opens < newer.opens {
+        edition.replaced is some(day) and day <= newer.opens
+      }
+    })
+}
+
+spec fn are_as_drafted(
+  editions: [Edition],
+  drafts: [DraftEdition],
+  courses: Map<Text, Course>,
+) -> Bool {
+  (every edition in editions {
+    any draft in drafts { is_as_drafted(edition, draft, courses) }
+  })
+    and (every draft in drafts {
+      any edition in editions { is_as_drafted(edition, draft, courses) }
+    })
+}
+
+spec fn is_as_drafted(edition: Edition, draft: DraftEdition, courses: Map<Text, Course>) -> Bool {
+  edition.name == draft.name
+    and edition.major == draft.major
+    and edition.opens == draft.opens
+    and edition.closes == draft.closes
+    and edition.elective_credits == draft.elective_credits
+    and edition.required.size == draft.required.size
+    and every at, code in draft.required { courses.get(code) == edition.required[at] }
 }
