@@ -52,11 +52,32 @@ RecordError is Shown {
 
 // Lays out the record as far as `last_term`, in which the student is taken to be enrolling.
 pub fn Record.transcript(self, catalog: Catalog, last_term: Str) -> Transcript {
+  claim if succeeds { @is_laid_out_as(result.entries, catalog, last_term) }
+
+  // No line is passed over in favor of another for the same term.
+  claim if succeeds {
+    every line in @terms { @line_for(line.term) == line }
+  }
+
   last = catalog.calendar.position(last_term) else fail RecordError.unknown_term(last_term)
   recorded = @by_position(catalog)
 
   var entries = List<Entry>(), passes = List<Pass>()
   for position, term in catalog.calendar.terms[..last + 1] {
+    spec first = position - entries.size
+
+    invariant first >= 0
+    invariant every at, entry in entries { entry.term == catalog.calendar.terms[first + at] }
+    invariant every skipped in catalog.calendar.terms[..first] {
+      @status_in(skipped.name) is not :enrolled
+    }
+
+    invariant entries.is_empty() or entries[0].attendance is :enrolled
+    invariant position <= last or not entries.is_empty()
+    invariant every at, entry in entries {
+      @agrees_with(entry, if at > 0 { entries[at - 1].major } else { none }, catalog, last_term)
+    }
+
     line = recorded.get(position) else RecordedTerm { term: term.name, status: :absent }
     attendance: Attendance = if position == last { :enrolled } else { line.status }
     if entries.is_empty() and attendance is not :enrolled { continue }
@@ -75,6 +96,18 @@ pub fn Record.transcript(self, catalog: Catalog, last_term: Str) -> Transcript {
 }
 
 fn Record.by_position(self, catalog: Catalog) -> Map<Int, RecordedTerm> {
+  claim if succeeds {
+    every line in @terms {
+      catalog.calendar.position(line.term) is some(position) and result.get(position) == line
+    }
+  }
+
+  claim if succeeds {
+    every position, line in result {
+      @terms.has(line) and catalog.calendar.position(line.term) == position
+    }
+  }
+
   var recorded = Map<Int, RecordedTerm>()
   for line in @terms {
     position = catalog.calendar.position(line.term) else fail RecordError.unknown_term(line.term)
@@ -104,4 +137,43 @@ fn make_entry(
   }
 
   entry
+}
+
+// Whether `entries` has each term from the first enrollment through `last_term`, as recorded.
+pub spec fn Record.is_laid_out_as(
+  self,
+  entries: [Entry],
+  catalog: Catalog,
+  last_term: Str,
+) -> Bool {
+  terms = catalog.calendar.terms
+  last = catalog.calendar.position(last_term) else return false
+  first = last + 1 - entries.size
+  0 <= first <= last < terms.size
+    and (every at, entry in entries { entry.term == terms[first + at] })
+    and (every skipped in terms[..first] { @status_in(skipped.name) is not :enrolled })
+    and entries[0].attendance is :enrolled
+    and every at, entry in entries {
+      @agrees_with(entry, if at > 0 { entries[at - 1].major } else { none }, catalog, last_term)
+    }
+}
+
+spec fn Record.agrees_with(
+  self,
+  entry: Entry,
+  earlier_major: Text?,
+  catalog: Catalog,
+  last_term: Str,
+) -> Bool {
+  name = entry.term.name
+  entry.attendance == (if name == last_term { :enrolled } else { @status_in(name) })
+    and (@line_for(name)?.major else earlier_major) == entry.major
+    and @line_for(name)?.switch_to == entry.switch_to?.name
+    and if entry.switch_to is some(chosen) { catalog.editions.has(chosen) }
+}
+
+spec fn Record.status_in(self, term: Str) -> Attendance { @line_for(term)?.status else :absent }
+
+spec fn Record.line_for(self, term: Str) -> RecordedTerm? {
+  @terms.first_where(line => line.term == term)
 }
