@@ -53,6 +53,7 @@ RecordError is Shown {
 // Lays out the record as far as `last_term`, in which the student is taken to be enrolling.
 pub fn Record.transcript(self, catalog: Catalog, last_term: Str) -> Transcript {
   claim if succeeds { @is_laid_out_as(result.entries, catalog, last_term) }
+  claim if succeeds { @has_passes(result.passes, catalog, last_term) }
 
   // No line is passed over in favor of another for the same term.
   claim if succeeds {
@@ -67,6 +68,7 @@ pub fn Record.transcript(self, catalog: Catalog, last_term: Str) -> Transcript {
     spec first = position - entries.size
 
     invariant first >= 0
+    invariant @has_passes_in(passes, catalog.calendar.terms[..position], catalog)
     invariant every at, entry in entries { entry.term == catalog.calendar.terms[first + at] }
     invariant every skipped in catalog.calendar.terms[..first] {
       @status_in(skipped.name) is not :enrolled
@@ -85,11 +87,7 @@ pub fn Record.transcript(self, catalog: Catalog, last_term: Str) -> Transcript {
     entry = make_entry(catalog, term, attendance, line, entries.last()?.major)
     entries.push(entry)
 
-    // Sorted, so that the order in which a term's passes were typed decides nothing.
-    for code in line.passed.sorted() {
-      course = catalog.courses.get(code) else fail RecordError.unknown_course(code)
-      passes.push(Pass { course, term: term.name })
-    }
+    passes.append(line.passes(catalog))
   }
 
   Transcript { entries, passes }
@@ -116,6 +114,21 @@ fn Record.by_position(self, catalog: Catalog) -> Map<Int, RecordedTerm> {
   }
 
   recorded
+}
+
+// Sorted, so that the order in which a term's passes were typed decides nothing.
+fn RecordedTerm.passes(self, catalog: Catalog) -> List<Pass> {
+  claim if succeeds { result.map(pass => pass.course.code) == @passed.sorted() }
+  claim if succeeds {
+    every pass in result {
+      pass.term == @term and catalog.courses.get(pass.course.code) == pass.course
+    }
+  }
+
+  @passed.sorted().map(code => {
+    course = catalog.courses.get(code) else fail RecordError.unknown_course(code)
+    Pass { course, term: @term }
+  })
 }
 
 fn make_entry(
@@ -176,4 +189,22 @@ spec fn Record.status_in(self, term: Str) -> Attendance { @line_for(term)?.statu
 
 spec fn Record.line_for(self, term: Str) -> RecordedTerm? {
   @terms.first_where(line => line.term == term)
+}
+
+// Whether `passes` is all that the record has through `last_term`, by term and then by code.
+pub spec fn Record.has_passes(self, passes: [Pass], catalog: Catalog, last_term: Str) -> Bool {
+  catalog.calendar.position(last_term) is some(last)
+    and last < catalog.calendar.terms.size
+    and @has_passes_in(passes, catalog.calendar.terms[..=last], catalog)
+}
+
+spec fn Record.has_passes_in(self, passes: [Pass], terms: [Term], catalog: Catalog) -> Bool {
+  (every pass in passes { catalog.courses.get(pass.course.code) == pass.course })
+    and passes.map(pass => (pass.term, pass.course.code))
+      == terms.flat_map(term => @passed_in(term.name))
+}
+
+spec fn Record.passed_in(self, term: Text) -> [(Text, Text)] {
+  line = @line_for(term) else return []
+  line.passed.sorted().map(code => (term, code))
 }
