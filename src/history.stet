@@ -2,6 +2,7 @@
 import time { Date }
 import ./continuity { Attendance, Rules }
 import ./editions { Edition }
+import ./entitlement { began, is_missed, is_open_to, is_orderly, missed_in_a_row, renewal }
 import ./rights { Entry, Reason, Standing, advance, why_lost }
 
 pub data Loss { edition: Text, reason: Reason }
@@ -45,11 +46,19 @@ pub fn replay(entries: [Entry], editions: [Edition], rules: Rules) -> History {
     }
   }
 
+  claim if succeeds and is_orderly(entries) { sums_up(result.standing, entries, rules) }
+
   var steps = List<Step>(), standing: Standing? = none
-  for entry in entries {
+  for at, entry in entries {
+    invariant if is_orderly(entries) { sums_up(standing, entries[..at], rules) }
+
     after = advance(standing, entry, rules)
     if entry.switch_to is some(chosen) and not (after is some(now) and now.holds(chosen)) {
       fail ForbiddenSwitch { term: entry.term.name, edition: chosen.name }
+    }
+
+    prove if is_orderly(entries) { sums_up(after, entries[..=at], rules) } by {
+      advance_follows_the_rules(standing, after, entries[..=at], rules)
     }
 
     steps.push(Step {
@@ -77,4 +86,50 @@ fn losses(editions: [Edition], standing: Standing?, after: Standing?, day: Date)
   editions.filter_map(edition => {
     some(Loss { edition: edition.name, reason: try why_lost(edition, before, after, day) })
   })
+}
+
+// Whether the standing is what the rules make of these terms. Its rights run from the latest
+// renewal.
+pub spec fn sums_up(standing: Standing?, entries: [Entry], rules: Rules) -> Bool {
+  opaque
+
+  start = began(entries, rules) else return standing is none
+  now = standing else return false
+  last = entries[entries.size - 1]
+  now.major == last.major
+    and now.today == last.term.starts
+    and now.since <= now.today
+    and now.missed.in_a_row == missed_in_a_row(entries)
+    and now.missed.in_total == entries[start..].count(is_missed)
+    and now.missed.in_a_row <= rules.max_missed_in_a_row
+    and (if rules.max_missed_in_total is some(limit) { now.missed.in_total <= limit })
+    and (any at in start..entries.size { renewal(at, start, entries, rules) == now.since })
+    and every at in start..entries.size {
+      if renewal(at, start, entries, rules) is some(day) { day <= now.since }
+    }
+}
+
+proof fn advance_follows_the_rules(
+  before: Standing?,
+  after: Standing?,
+  entries: [Entry],
+  rules: Rules,
+) {
+  require entries.size > 0, is_orderly(entries)
+
+  spec entry = entries[entries.size - 1]
+
+  require sums_up(before, entries[..entries.size - 1], rules)
+  require after == advance(before, entry, rules)
+  require if entry.switch_to is some(chosen) { chosen.opens <= entry.term.starts }
+
+  claim sums_up(after, entries, rules)
+}
+
+pub proof fn holds_what_is_open(standing: Standing?, entries: [Entry], rules: Rules) {
+  require sums_up(standing, entries, rules)
+
+  claim every edition: Edition {
+    (standing is some(now) and now.holds(edition)) == is_open_to(edition, entries, rules)
+  }
 }

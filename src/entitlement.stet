@@ -1,0 +1,78 @@
+// What the rules say of a student's terms as a whole, for claims to hold the code to. Nothing here
+// is built, and it mustn't call the code that it judges.
+import time { Date }
+import ./continuity { Rules }
+import ./editions { Edition }
+import ./rights { Entry }
+
+// The terms run forward, and only an enrollment changes the major or the edition.
+pub spec fn is_orderly(entries: [Entry]) -> Bool {
+  every at, entry in entries {
+    (if at > 0 { entries[at - 1].term.starts <= entry.term.starts })
+      and if entry.attendance is not :enrolled {
+        entry.switch_to is none and (at == 0 or entry.major == entries[at - 1].major)
+      }
+  }
+}
+
+// Neither approved leave nor an optional term is ever missed.
+pub spec fn is_missed(entry: Entry) -> Bool {
+  entry.attendance is :absent and not entry.term.optional
+}
+
+// Counts the terms missed since the latest enrollment or leave.
+pub spec fn missed_in_a_row(entries: [Entry]) -> Int {
+  last = entries.last() else return 0
+  if last.attendance is not :absent { return 0 }
+  missed_in_a_row(entries[..entries.size - 1]) + if is_missed(last) { 1 } else { 0 }
+}
+
+// Returns the position of the term in which the present continuous enrollment began, if there is
+// one.
+pub spec fn began(entries: [Entry], rules: Rules) -> Int? {
+  claim if result is some(start) { 0 <= start < entries.size }
+
+  last = entries.last() else return none
+  start = began(entries[..entries.size - 1], rules) else {
+    return if last.attendance is :enrolled { entries.size - 1 } else { none }
+  }
+
+  is_break = missed_in_a_row(entries) > rules.max_missed_in_a_row
+    or rules.max_missed_in_total is some(limit) and entries[start..].count(is_missed) > limit
+  if is_break { none } else { start }
+}
+
+// Returns the day, if any, from which one term of a continuous enrollment has the rights run.
+pub spec fn renewal(at: Int, start: Int, entries: [Entry], rules: Rules) -> Date? {
+  if not (0 <= start <= at < entries.size) { return none }
+  entry = entries[at]
+  if at == start or rules.on_major_change is :restart and entry.major != entries[at - 1].major {
+    return entry.term.starts
+  }
+
+  entry.switch_to?.opens
+}
+
+// Whether the student may use the edition in the last of these terms.
+pub spec fn is_open_to(edition: Edition, entries: [Entry], rules: Rules) -> Bool {
+  now = entries.last() else return false
+  edition.major == now.major
+    and is_running(edition, now.term.starts)
+    and is_recent_enough(edition, entries, rules)
+}
+
+pub spec fn is_running(edition: Edition, day: Date) -> Bool {
+  edition.opens <= day and if edition.closes is some(last_day) { day <= last_day }
+}
+
+// Whether the student is continuously enrolled, and the edition outlasted each renewal of their
+// rights.
+pub spec fn is_recent_enough(edition: Edition, entries: [Entry], rules: Rules) -> Bool {
+  began(entries, rules) is some(start) and every at in start..entries.size {
+    if renewal(at, start, entries, rules) is some(day) { not was_replaced_by(day, edition) }
+  }
+}
+
+pub spec fn was_replaced_by(day: Date, edition: Edition) -> Bool {
+  edition.replaced is some(replaced) and replaced <= day
+}
