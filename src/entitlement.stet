@@ -3,7 +3,7 @@
 import time { Date }
 import ./continuity { Rules }
 import ./editions { Edition }
-import ./rights { Entry }
+import ./rights { Entry, Reason }
 
 // The terms run forward, and only an enrollment changes the major or the edition.
 pub spec fn is_orderly(entries: [Entry]) -> Bool {
@@ -75,4 +75,43 @@ pub spec fn is_recent_enough(edition: Edition, entries: [Entry], rules: Rules) -
 
 pub spec fn was_replaced_by(day: Date, edition: Edition) -> Bool {
   edition.replaced is some(replaced) and replaced <= day
+}
+
+// Whether `name` is that of the edition which binds the student, or none if no edition is open.
+pub spec fn names_oldest_open(
+  name: Text?,
+  entries: [Entry],
+  editions: [Edition],
+  rules: Rules,
+) -> Bool {
+  if name is none {
+    return every edition in editions { not is_open_to(edition, entries, rules) }
+  }
+
+  any oldest in editions {
+    name == oldest.name and is_open_to(oldest, entries, rules) and every other in editions {
+      if is_open_to(other, entries, rules) { oldest.opens <= other.opens }
+    }
+  }
+}
+
+// Whether the edition was lost in the last of these terms.
+pub spec fn is_lost(edition: Edition, entries: [Entry], rules: Rules) -> Bool {
+  entries.size > 0
+    and is_open_to(edition, entries[..entries.size - 1], rules)
+    and not is_open_to(edition, entries, rules)
+}
+
+// Whether this really happened in the last of these terms. A closing comes before any other reason.
+pub spec fn is_cause(reason: Reason, edition: Edition, entries: [Entry], rules: Rules) -> Bool {
+  entry = entries.last() else return false
+  if edition.closes is some(day) and day < entry.term.starts { return reason is :closed }
+  match reason {
+    :closed => false
+    :missed_terms => is_missed(entry) and began(entries, rules) is none
+    :changed_major => entry.attendance is :enrolled and entry.major != edition.major
+    :switched => entry.attendance is :enrolled
+      and entry.switch_to is some(chosen)
+      and edition.opens < chosen.opens
+  }
 }

@@ -2,7 +2,10 @@
 import time { Date }
 import ./continuity { Attendance, Rules }
 import ./editions { Edition }
-import ./entitlement { began, is_missed, is_open_to, is_orderly, missed_in_a_row, renewal }
+import ./entitlement {
+  began, is_cause, is_lost, names_oldest_open, is_missed, is_open_to, is_orderly, missed_in_a_row,
+  renewal,
+}
 import ./rights { Entry, Reason, Standing, advance, why_lost }
 
 pub data Loss { edition: Text, reason: Reason }
@@ -48,9 +51,16 @@ pub fn replay(entries: [Entry], editions: [Edition], rules: Rules) -> History {
 
   claim if succeeds and is_orderly(entries) { sums_up(result.standing, entries, rules) }
 
+  // Each step names the oldest edition that's open, and all that were lost, each for a real cause.
+  claim if succeeds and is_orderly(entries) { tells(result.steps, entries, editions, rules) }
+
   var steps = List<Step>(), standing: Standing? = none
   for at, entry in entries {
     invariant if is_orderly(entries) { sums_up(standing, entries[..at], rules) }
+    invariant steps.size == at
+    invariant if is_orderly(entries) {
+      every done, step in steps { step.is_last_of(entries[..=done], editions, rules) }
+    }
 
     after = advance(standing, entry, rules)
     if entry.switch_to is some(chosen) and not (after is some(now) and now.holds(chosen)) {
@@ -61,19 +71,26 @@ pub fn replay(entries: [Entry], editions: [Edition], rules: Rules) -> History {
       advance_follows_the_rules(standing, after, entries[..=at], rules)
     }
 
-    steps.push(Step {
-      term: entry.term.name,
-      attendance: entry.attendance,
-      major: entry.major,
-      is_continuous: after is not none,
-      binding: binding_name(after, editions),
-      lost: losses(editions, standing, after, entry.term.starts),
-    })
+    steps.push(make_step(entry, standing, after, editions))
+    prove if is_orderly(entries) { steps[at].is_last_of(entries[..=at], editions, rules) } by {
+      step_is_true(standing, after, steps[at], entries[..=at], editions, rules)
+    }
 
     standing = after
   }
 
   History { steps, standing }
+}
+
+fn make_step(entry: Entry, before: Standing?, after: Standing?, editions: [Edition]) -> Step {
+  Step {
+    term: entry.term.name,
+    attendance: entry.attendance,
+    major: entry.major,
+    is_continuous: after is not none,
+    binding: binding_name(after, editions),
+    lost: losses(editions, before, after, entry.term.starts),
+  }
 }
 
 fn binding_name(standing: Standing?, editions: [Edition]) -> Text? {
@@ -132,4 +149,55 @@ pub proof fn holds_what_is_open(standing: Standing?, entries: [Entry], rules: Ru
   claim every edition: Edition {
     (standing is some(now) and now.holds(edition)) == is_open_to(edition, entries, rules)
   }
+}
+
+proof fn step_is_true(
+  before: Standing?,
+  after: Standing?,
+  step: Step,
+  entries: [Entry],
+  editions: [Edition],
+  rules: Rules,
+) {
+  require entries.size > 0, is_orderly(entries)
+
+  spec entry = entries[entries.size - 1]
+
+  require sums_up(before, entries[..entries.size - 1], rules), sums_up(after, entries, rules)
+  require after == advance(before, entry, rules)
+  require step == make_step(entry, before, after, editions)
+
+  claim step.is_last_of(entries, editions, rules)
+
+  holds_what_is_open(before, entries[..entries.size - 1], rules)
+  holds_what_is_open(after, entries, rules)
+}
+
+pub spec fn tells(steps: [Step], entries: [Entry], editions: [Edition], rules: Rules) -> Bool {
+  steps.size == entries.size
+    and every at, step in steps { step.is_last_of(entries[..=at], editions, rules) }
+}
+
+// Whether the step is a true account of the last of these terms.
+pub spec fn Step.is_last_of(self, entries: [Entry], editions: [Edition], rules: Rules) -> Bool {
+  opaque
+
+  entry = entries.last() else return false
+  @term == entry.term.name
+    and @attendance == entry.attendance
+    and @major == entry.major
+    and @is_continuous == (began(entries, rules) is not none)
+    and names_oldest_open(@binding, entries, editions, rules)
+    and (every loss in @lost {
+      any edition in editions {
+        edition.name == loss.edition
+          and is_lost(edition, entries, rules)
+          and is_cause(loss.reason, edition, entries, rules)
+      }
+    })
+    and every edition in editions {
+      if is_lost(edition, entries, rules) {
+        any loss in @lost { loss.edition == edition.name }
+      }
+    }
 }

@@ -48,6 +48,7 @@ pub fn Standing.held(self, editions: [Edition]) -> List<Edition> {
 // Returns the oldest edition that the student holds, which is the one that binds them.
 pub fn Standing.binding(self, editions: [Edition]) -> read Edition? {
   claim (result is none) == editions.all(edition => not @holds(edition))
+  claim if result is some(binding) { editions.has(binding) }
   claim if result is some(binding) {
     @holds(binding) and editions.all(other => not @holds(other) or binding.opens <= other.opens)
   }
