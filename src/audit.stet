@@ -60,7 +60,7 @@ pub fn audit(edition: Edition, work: Coursework) -> Audit {
     if outcome.fate.is_repeat() { is_given_earlier(at, work.passes, work.equivalences) }
   }
 
-  required = Set.of(edition.required.map(course => course.code))
+  required = edition.required.map(course => course.code)
   earned = work.equivalences.carry(work.passes.map(pass => pass.course.code), required)
   settle(edition, work.passes, earned, work.repeats)
 }

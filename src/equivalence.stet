@@ -1,6 +1,8 @@
 // The table of equivalent courses, which carries passes through renames, splits and merges.
 import json { Json }
 
+part proofs/equivalence
+
 // Having all the courses in `from` earns all those in `to`, but not the other way around.
 pub data Row { from: Codes, to: Codes, one_is_enough: Bool = false }
 
@@ -34,21 +36,35 @@ pub type Earned = Map<Text, Set<Int>>
 // Carries each pass in turn as far as the table takes it. A course in `required` counts as itself
 // and goes no further, so that an edition which lists both an old course and its replacement needs
 // both.
-pub fn Table.carry(self, passed: [Text], required: Set<Text>) -> Earned {
+pub fn Table.carry(self, passed: [Text], required: [Text]) -> Earned {
   // Every pass is credited, and so is all that the table gives for what is credited.
   claim every code in passed { result.has(code) }
-  claim honors(@rows, Set.of(result.keys()), required)
+  claim honors(@rows, result.keys(), required)
 
   // Nothing else is: the result lies within every set that has the passes and honors the table.
   claim is_warranted(result, passed, @rows, required)
 
+  // The passes behind a course would earn it by themselves, and none is there without a part in it.
+  claim @is_traced(result, passed, required)
+
+  stops = Set.of(required)
   var earned = Earned(), carried = Set<Text>()
   for position, code in passed {
     invariant every earlier in passed[..position] { earned.has(earlier) }
     invariant is_in_progress(earned, carried, [], @rows, required)
     invariant is_warranted(earned, passed, @rows, required)
+    invariant @is_traced(earned, passed, required)
+    invariant every _, behind in earned {
+      every at in behind { at < position }
+    }
 
     if earned.has(code) { continue }
+    prove every course: Text {
+      if @credits(passed[..position], required, course) { earned.has(course) }
+    } by {
+      nothing_else_is_credited(self, earned, passed[..position], required)
+    }
+
     earned[code] = Set.of([position])
 
     var waiting: List<Text> = [code]
@@ -56,10 +72,20 @@ pub fn Table.carry(self, passed: [Text], required: Set<Text>) -> Earned {
       invariant every earlier in passed[..=position] { earned.has(earlier) }
       invariant is_in_progress(earned, carried, waiting, @rows, required)
       invariant is_warranted(earned, passed, @rows, required)
+      invariant @is_traced(earned, passed, required)
+      invariant every _, behind in earned {
+        every at in behind { at <= position }
+      }
 
-      if required.has(source) { continue }
+      invariant every course: Text {
+        if @credits(passed[..position], required, course) { earned.has(course) }
+      }
+
+      if stops.has(source) { continue }
       carried.add(source)
+      spec before = earned
       waiting.append(@credit_rows_from(source, carried, edit earned))
+      proof rows_keep_the_trace(self, before, earned, carried, passed, position, required)
     }
   }
 
@@ -86,12 +112,14 @@ pub fn Table.repeats(self, passed: [Text]) -> List<Bool> {
 
 // Adds a course to `given`, with all that the rows then give.
 fn Table.give(self, course: Text, edit given: Set<Text>) {
-  proved require honors(@rows, given, Set())
+  proved require honors(@rows, given.keys(), [])
 
-  claim given.has(course) and given.has_all(old given) and honors(@rows, given, Set())
-  claim every bound: Set<Text> {
-    if bound.has(course) and bound.has_all(old given) and honors(@rows, bound, Set()) {
-      bound.has_all(given)
+  claim given.has(course) and given.has_all(old given) and honors(@rows, given.keys(), [])
+  claim every bound: List<Text> {
+    if bound.has(course)
+        and (every code in old given { bound.has(code) })
+        and honors(@rows, bound, []) {
+      (every code in given { bound.has(code) })
     }
   }
 
@@ -104,9 +132,11 @@ fn Table.give(self, course: Text, edit given: Set<Text>) {
       }
     }
 
-    invariant every bound: Set<Text> {
-      if bound.has(course) and bound.has_all(old given) and honors(@rows, bound, Set()) {
-        bound.has_all(given) and every code in waiting { bound.has(code) }
+    invariant every bound: List<Text> {
+      if bound.has(course)
+          and (every code in old given { bound.has(code) })
+          and honors(@rows, bound, []) {
+        (every code in given { bound.has(code) }) and every code in waiting { bound.has(code) }
       }
     }
 
@@ -164,9 +194,17 @@ fn Table.credit_rows_from(
     }
   }
 
+  claim if every code in carried { (old earned).has(code) } {
+    is_extension(earned, old earned, @rows, carried)
+  }
+
   var added = List<Text>()
   indexes = @rows_from.get(source) else return added
   for at, index in indexes {
+    invariant if every code in carried { (old earned).has(code) } {
+      is_extension(earned, old earned, @rows, carried)
+    }
+
     invariant every done in indexes[..at] {
       if @rows[done].is_met(carried) {
         every code in @rows[done].to { earned.has(code) }
@@ -198,6 +236,11 @@ fn Row.credit(self, carried: Set<Text>, edit earned: Earned) -> List<Text> {
     result.has(code) == (@to.has(code) and not (old earned).has(code))
   }
 
+  claim every code, behind in old earned { identical(earned.get(code), some(behind)) }
+  claim every code, behind in earned {
+    (old earned).has(code) or @pools(behind, carried, old earned)
+  }
+
   added = @to.filter(code => not earned.has(code))
   passes = passes_behind(@from.filter(code => carried.has(code)), earned)
   for code in added { earned[code] = passes }
@@ -205,6 +248,10 @@ fn Row.credit(self, carried: Set<Text>, edit earned: Earned) -> List<Text> {
 }
 
 fn passes_behind(codes: [Text], earned: Earned) -> Set<Int> {
+  claim every at: Int {
+    result.has(at) == any code in codes { earned.get(code) is some(behind) and behind.has(at) }
+  }
+
   var passes = Set<Int>()
   for code in codes {
     passes.add_all(earned.get(code) else panic("only what's earned is carried"))
@@ -216,15 +263,100 @@ fn passes_behind(codes: [Text], earned: Earned) -> Set<Int> {
 // Whether `passed` gives a course, directly or by any chain of rows: nobody could have those passes
 // and all that the rows promise, and still lack it. No edition has a say in this.
 pub spec fn Table.gives(self, passed: [Text], course: Text) -> Bool {
-  every bound: Set<Text> {
-    if (every code in passed { bound.has(code) }) and honors(@rows, bound, Set()) {
+  every bound: List<Text> {
+    if (every code in passed { bound.has(code) }) and honors(@rows, bound, []) { bound.has(course) }
+  }
+}
+
+// The same, under an edition: a course in `required` counts toward no other.
+pub spec fn Table.credits(self, passed: [Text], required: [Text], course: Text) -> Bool {
+  every bound: List<Text> {
+    if (every code in passed { bound.has(code) }) and honors(@rows, bound, required) {
       bound.has(course)
     }
   }
 }
 
+// Whether the passes at these positions would be credited with the course, with no others.
+pub spec fn Table.are_enough(
+  self,
+  behind: Set<Int>,
+  passed: [Text],
+  required: [Text],
+  course: Text,
+) -> Bool {
+  every bound: List<Text> {
+    if (every at, code in passed {
+      if behind.has(at) { bound.has(code) }
+    }) and honors(@rows, bound, required) {
+      bound.has(course)
+    }
+  }
+}
+
+// Whether `start` is the course, or a chain of rows leads there without going on from a required
+// one.
+pub spec fn Table.leads(self, start: Text, required: [Text], course: Text) -> Bool {
+  every reach: List<Text> {
+    if reach.has(start) and follows_every_link(@rows, reach, required) { reach.has(course) }
+  }
+}
+
+spec fn follows_every_link(rows: [Row], reach: [Text], required: [Text]) -> Bool {
+  every row in rows {
+    if any code in row.from { reach.has(code) and not required.has(code) } {
+      every code in row.to { reach.has(code) }
+    }
+  }
+}
+
+// Whether a pass has a part in earning the course: it leads there, and the earlier ones hadn't
+// earned it.
+pub spec fn Table.has_part_in(
+  self,
+  at: Int,
+  passed: [Text],
+  required: [Text],
+  course: Text,
+) -> Bool {
+  0 <= at < passed.size
+    and @leads(passed[at], required, course)
+    and not @credits(passed[..at], required, course)
+}
+
+// Whether the passes behind each course are enough to earn it, and each has a part in that.
+pub spec fn Table.is_traced(self, earned: Earned, passed: [Text], required: [Text]) -> Bool {
+  opaque
+
+  every course, behind in earned {
+    @are_enough(behind, passed, required, course)
+      and every at in behind { @has_part_in(at, passed, required, course) }
+  }
+}
+
+// Whether `behind` is all the passes behind the row's carried courses, and no others.
+spec fn Row.pools(self, behind: Set<Int>, carried: Set<Text>, earned: Earned) -> Bool {
+  every at: Int {
+    behind.has(at) == any code in @from {
+      carried.has(code) and earned.get(code) is some(passes) and passes.has(at)
+    }
+  }
+}
+
+// Whether `after` keeps all of `before`, and has its other courses from rows that are met.
+spec fn is_extension(after: Earned, before: Earned, rows: [Row], carried: Set<Text>) -> Bool {
+  opaque
+
+  (every code, behind in before { identical(after.get(code), some(behind)) })
+    and every code, behind in after {
+      before.has(code) or any row in rows {
+        row.is_met(carried) and row.to.has(code) and row.pools(behind, carried, before)
+      }
+    }
+}
+
 // Whether a student who has `courses` has been given all that the rows promise them.
-spec fn honors(rows: [Row], courses: Set<Text>, required: Set<Text>) -> Bool {
+spec fn honors(rows: [Row], courses: [Text], required: [Text]) -> Bool {
   every row in rows {
     if qualifies(row, courses, required) {
       every code in row.to { courses.has(code) }
@@ -232,7 +364,7 @@ spec fn honors(rows: [Row], courses: Set<Text>, required: Set<Text>) -> Bool {
   }
 }
 
-spec fn qualifies(row: Row, courses: Set<Text>, required: Set<Text>) -> Bool {
+spec fn qualifies(row: Row, courses: [Text], required: [Text]) -> Bool {
   if row.one_is_enough {
     any code in row.from { courses.has(code) and not required.has(code) }
   } else {
@@ -240,8 +372,8 @@ spec fn qualifies(row: Row, courses: Set<Text>, required: Set<Text>) -> Bool {
   }
 }
 
-spec fn is_warranted(earned: Earned, passed: [Text], rows: [Row], required: Set<Text>) -> Bool {
-  every bound: Set<Text> {
+spec fn is_warranted(earned: Earned, passed: [Text], rows: [Row], required: [Text]) -> Bool {
+  every bound: List<Text> {
     if (every code in passed { bound.has(code) }) and honors(rows, bound, required) {
       every code, _ in earned { bound.has(code) }
     }
@@ -254,7 +386,7 @@ spec fn is_in_progress(
   carried: Set<Text>,
   waiting: [Text],
   rows: [Row],
-  required: Set<Text>,
+  required: [Text],
 ) -> Bool {
   (every code in carried { earned.has(code) and not required.has(code) })
     and (every code in waiting { earned.has(code) })
