@@ -4,6 +4,8 @@ import ./editions { Amount, Course, Credits, Edition }
 import ./equivalence { Earned, Table }
 import ./record { Pass }
 
+part proofs/audit
+
 pub type Fate = converted(Conversion) | elective(Elective) | unused(Unused)
 
 pub Fate is Json { tag = :member("kind") }
@@ -45,7 +47,13 @@ pub fn Coursework.new(passes: [Pass], equivalences: Table) -> Coursework {
 }
 
 pub fn audit(edition: Edition, work: Coursework) -> Audit {
-  claim result.outcomes.size == work.passes.size
+  claim result.is_right(edition, work.passes, work.equivalences)
+
+  // No required course rests on a pass that's shown as an elective or as unused.
+  claim every course in edition.required {
+    result.missing.has(course)
+      or work.equivalences.credits(result.converted_codes(), required_codes(edition), course.code)
+  }
 
   // A course that my earlier passes gave me, under any code, never earns me elective credit. Unless
   // a required course rests on it, it's called a repeat, even if the electives are full.
@@ -62,7 +70,9 @@ pub fn audit(edition: Edition, work: Coursework) -> Audit {
 
   required = edition.required.map(course => course.code)
   earned = work.equivalences.carry(work.passes.map(pass => pass.course.code), required)
-  settle(edition, work.passes, earned, work.repeats)
+  found = settle(edition, work.passes, earned, work.repeats)
+  proof conversions_are_traced(found, edition, work.passes, work.equivalences, earned)
+  found
 }
 
 fn settle(edition: Edition, passes: [Pass], earned: Earned, repeats: [Bool]) -> Audit {
@@ -76,6 +86,17 @@ fn settle(edition: Edition, passes: [Pass], earned: Earned, repeats: [Bool]) -> 
   claim every at, outcome in result.outcomes {
     (outcome.fate is :converted(_))
       == edition.required.any(course => helps_earn(at, course.code, earned))
+  }
+
+  claim every outcome in result.outcomes {
+    if outcome.fate is :converted(conversion) { not conversion.counts_as.is_empty() }
+  }
+
+  claim every at, outcome in result.outcomes {
+    every code: Text {
+      outcome.fate.counts_toward(code)
+        == (required_codes(edition).has(code) and helps_earn(at, code, earned))
+    }
   }
 
   // Any other pass is called a repeat exactly when it is one.
@@ -93,6 +114,8 @@ fn settle(edition: Edition, passes: [Pass], earned: Earned, repeats: [Bool]) -> 
       result.elective_credits_left == 0
     }
   }
+
+  claim result.fills_electives(edition)
 
   // What's left is the edition's electives less those kept, and each required course not earned.
   claim result.elective_credits_left
@@ -137,9 +160,99 @@ pub fn Fate.elective_credits(self) -> Credits {
   if self is :elective(kept) { kept.credits } else { 0 }
 }
 
+// All that the rules ask of an audit of these passes.
+pub spec fn Audit.is_right(self, edition: Edition, passes: [Pass], equivalences: Table) -> Bool {
+  opaque
+
+  @has_every_pass(passes)
+    and @traces_conversions(edition, passes, equivalences)
+    and @names_repeats(passes, equivalences)
+    and @fills_electives(edition)
+    and @owes_the_rest(edition, passes, equivalences)
+}
+
+// Every pass appears once, in order.
+pub spec fn Audit.has_every_pass(self, passes: [Pass]) -> Bool {
+  @outcomes.size == passes.size and every at, outcome in @outcomes { outcome.pass == passes[at] }
+}
+
+// A converted pass counts toward required courses that it has a part in earning. The passes that
+// are shown as counting toward a course would earn it by themselves.
+spec fn Audit.traces_conversions(
+  self,
+  edition: Edition,
+  passes: [Pass],
+  equivalences: Table,
+) -> Bool {
+  required = required_codes(edition)
+  (every at, outcome in @outcomes {
+    if outcome.fate is :converted(conversion) {
+      not conversion.counts_as.is_empty() and every code in conversion.counts_as {
+        required.has(code)
+          and equivalences.has_part_in(at, passed_codes(passes), required, code)
+          and not @missing.any(course => course.code == code)
+      }
+    }
+  })
+    and every course in edition.required {
+      @missing.has(course)
+        or equivalences.credits(@codes_toward(course.code), required, course.code)
+    }
+}
+
+// Any other pass is called a repeat exactly when the earlier passes give its course.
+spec fn Audit.names_repeats(self, passes: [Pass], equivalences: Table) -> Bool {
+  every at, outcome in @outcomes {
+    outcome.fate is :converted(_)
+      or outcome.fate.is_repeat() == is_given_earlier(at, passes, equivalences)
+  }
+}
+
+// The other passes fill the electives in order, each in full if there's room for all of it.
+spec fn Audit.fills_electives(self, edition: Edition) -> Bool {
+  @elective_credits_left
+      == edition.elective_credits - @outcomes.sum(outcome => outcome.fate.elective_credits())
+    and every at, outcome in @outcomes {
+      room =
+        edition.elective_credits - @outcomes[..at].sum(earlier => earlier.fate.elective_credits())
+      match outcome.fate {
+        :elective(kept) => room > 0 and kept.credits == min(outcome.pass.course.credits, room)
+        :unused(unused) => unused.reason is :repeat or room == 0
+        :converted(_) => true
+      }
+    }
+}
+
+// What's left is each required course that the table doesn't credit, and the unfilled electives.
+spec fn Audit.owes_the_rest(self, edition: Edition, passes: [Pass], equivalences: Table) -> Bool {
+  @missing == edition.required.filter(
+    course => not equivalences.credits(passed_codes(passes), required_codes(edition), course.code)
+  ) and @credits_left == @missing.sum(course => course.credits) + @elective_credits_left
+}
+
+spec fn Audit.converted_codes(self) -> [Text] {
+  @outcomes
+    .filter(outcome => outcome.fate is :converted(_))
+    .map(outcome => outcome.pass.course.code)
+}
+
+spec fn Audit.codes_toward(self, code: Text) -> [Text] {
+  @outcomes
+    .filter(outcome => outcome.fate.counts_toward(code))
+    .map(outcome => outcome.pass.course.code)
+}
+
+spec fn Fate.counts_toward(self, code: Text) -> Bool {
+  self is :converted(conversion) and conversion.counts_as.has(code)
+}
+
+spec fn required_codes(edition: Edition) -> [Text] { edition.required.map(course => course.code) }
+
+spec fn passed_codes(passes: [Pass]) -> [Text] { passes.map(pass => pass.course.code) }
+
 spec fn Fate.is_repeat(self) -> Bool { self is :unused(unused) and unused.reason is :repeat }
 
 spec fn is_given_earlier(at: Int, passes: [Pass], equivalences: Table) -> Bool {
-  codes = passes.map(pass => pass.course.code)
+  codes = passed_codes(passes)
   0 <= at < codes.size and equivalences.gives(codes[..at], codes[at])
 }

@@ -43,6 +43,7 @@ pub fn Table.carry(self, passed: [Text], required: [Text]) -> Earned {
 
   // Nothing else is: the result lies within every set that has the passes and honors the table.
   claim is_warranted(result, passed, @rows, required)
+  claim every course: Text { result.has(course) == @credits(passed, required, course) }
 
   // The passes behind a course would earn it by themselves, and none is there without a part in it.
   claim @is_traced(result, passed, required)
@@ -89,6 +90,7 @@ pub fn Table.carry(self, passed: [Text], required: [Text]) -> Earned {
     }
   }
 
+  proof nothing_else_is_credited(self, earned, passed, required)
   earned
 }
 
