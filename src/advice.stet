@@ -4,6 +4,10 @@ import time { Date }
 import ./audit { Audit, Coursework }
 import ./catalog { Catalog }
 import ./editions { Amount, Course, Edition }
+import ./entitlement {
+  began, is_open_to, is_opened_by_change, is_orderly, is_running, names_oldest_open,
+}
+import ./equivalence { Table }
 import ./history { Step }
 import ./record { Pass, Record, RecordError }
 import ./rights { Entry, Standing }
@@ -34,10 +38,39 @@ pub Advice is Json
 // Advises a student who is enrolling in `term`. With `other_major`, the alternatives also have the
 // editions that changing to that major in this term would open.
 pub fn advise(catalog: Catalog, record: Record, term: Str, other_major: Text? = none) -> Advice {
+  // `Record.transcript` claims that this has the record's terms and passes, and nothing else.
+  spec recorded = record.transcript(catalog, term)
+
+  claim if succeeds {
+    history.tells(result.history, recorded.entries, catalog.editions, catalog.rules)
+  }
+
+  // The editions offered are exactly those that I hold, and those that the other major would open.
+  claim if succeeds {
+    every edition in catalog.editions {
+      result.offers(edition)
+        == (is_open_to(edition, recorded.entries, catalog.rules)
+          or other_major == edition.major
+            and is_opened_by_change(edition, recorded.entries, catalog.rules))
+    }
+  }
+
+  // The oldest that I hold binds me.
+  claim if succeeds {
+    names_oldest_open(result.binding?.edition, recorded.entries, catalog.editions, catalog.rules)
+  }
+
+  // Each is an edition of the catalog, with a right audit of all my passes.
+  claim if succeeds {
+    every assessment in result.assessments() { assessment.is_right(recorded.passes, catalog) }
+  }
+
   transcript = record.transcript(catalog, term)
   replayed = history.replay(transcript.entries, catalog.editions, catalog.rules)
   enrollment = transcript.entries.last() else panic("a transcript ends with an enrollment")
   standing = replayed.standing else panic("an enrollment gives a standing")
+  proof is_in_order(record, transcript.entries, catalog, term)
+  proof history.holds_what_is_open(standing, transcript.entries, catalog.rules)
 
   work = Coursework(transcript.passes, catalog.equivalences)
   binding = standing.binding(catalog.editions).map(edition => assess(edition, work))
@@ -46,8 +79,30 @@ pub fn advise(catalog: Catalog, record: Record, term: Str, other_major: Text? = 
     open.append(after_changing_to(major, standing, enrollment, catalog).held(catalog.editions))
   }
 
+  prove every edition: Edition {
+    open.has(edition)
+      == (catalog.editions.has(edition)
+        and (is_open_to(edition, transcript.entries, catalog.rules)
+          or other_major == edition.major
+            and is_opened_by_change(edition, transcript.entries, catalog.rules)))
+  } by {
+    history.recent_enough_since(standing, transcript.entries, catalog.rules)
+  }
+
+  prove if binding is some(current) { current.is_right(transcript.passes, catalog) }
+
   var alternatives = List<Alternative>()
-  for edition in open {
+  for at, edition in open {
+    invariant every alternative in alternatives {
+      alternative.assessment.is_right(transcript.passes, catalog)
+        and any listed in open { listed.name == alternative.assessment.edition }
+    }
+
+    invariant every done in open[..at] {
+      binding?.edition == done.name
+        or any alternative in alternatives { alternative.assessment.edition == done.name }
+    }
+
     if binding?.edition == edition.name { continue }
     assessment = assess(edition, work)
     cost = binding.map(current => switching_cost(current.audit, assessment.audit))
@@ -70,12 +125,23 @@ fn after_changing_to(
   enrollment: Entry,
   catalog: Catalog,
 ) -> Standing {
+  claim if succeeds {
+    result.major == major and result.today == enrollment.term.starts
+  }
+
+  claim if succeeds and major != standing.major {
+    result.since
+      == if catalog.rules.on_major_change is :restart { result.today } else { standing.since }
+  }
+
   if not catalog.has_major(major) { fail RecordError.unknown_major(major) }
   change = Entry { term: enrollment.term, attendance: :enrolled, major }
   rights.advance(standing, change, catalog.rules) else panic("an enrollment gives a standing")
 }
 
 fn assess(edition: Edition, work: Coursework) -> Assessment {
+  claim result.is_of(edition, work.passes, work.equivalences)
+
   Assessment {
     edition: edition.name,
     major: edition.major,
@@ -108,4 +174,31 @@ fn switching_cost(current: Audit, other: Audit) -> Cost {
 fn without(courses: [Course], others: [Course]) -> List<Course> {
   codes = Set.of(others.map(course => course.code))
   courses.filter(course => not codes.has(course.code))
+}
+
+spec fn Advice.assessments(self) -> [Assessment] {
+  others = @alternatives.map(alternative => alternative.assessment)
+  if @binding is some(binding) { [binding] + others } else { others }
+}
+
+spec fn Advice.offers(self, edition: Edition) -> Bool {
+  @binding?.edition == edition.name
+    or any alternative in @alternatives { alternative.assessment.edition == edition.name }
+}
+
+spec fn Assessment.is_right(self, passes: [Pass], catalog: Catalog) -> Bool {
+  any edition in catalog.editions { @is_of(edition, passes, catalog.equivalences) }
+}
+
+spec fn Assessment.is_of(self, edition: Edition, passes: [Pass], equivalences: Table) -> Bool {
+  @edition == edition.name
+    and @major == edition.major
+    and @closes == edition.closes
+    and @audit.is_right(edition, passes, equivalences)
+}
+
+proof fn is_in_order(record: Record, entries: [Entry], catalog: Catalog, term: Str) {
+  require record.is_laid_out_as(entries, catalog, term)
+
+  claim is_orderly(entries)
 }

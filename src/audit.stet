@@ -33,14 +33,18 @@ pub data Audit {
 
 // A student's passes, ready to be audited. The repeats are the same under every edition, so they're
 // found once.
-pub type Coursework { passes: [Pass], equivalences: read Table, repeats: List<Bool> }
+pub type Coursework {
+  pub readonly passes: [Pass],
+  pub readonly equivalences: read Table,
+  repeats: List<Bool>,
+}
   claim @repeats.size == @passes.size
   claim every at, is_repeat in @repeats {
     is_repeat == is_given_earlier(at, @passes, @equivalences)
   }
 
 pub fn Coursework.new(passes: [Pass], equivalences: Table) -> Coursework {
-  claim result.passes == passes and result.equivalences.rows == equivalences.rows
+  claim result.passes == passes and identical(result.equivalences, equivalences)
 
   repeats = equivalences.repeats(passes.map(pass => pass.course.code))
   Coursework { passes, equivalences, repeats }

@@ -61,6 +61,17 @@ pub spec fn is_open_to(edition: Edition, entries: [Entry], rules: Rules) -> Bool
     and is_recent_enough(edition, entries, rules)
 }
 
+// Whether the edition is of another major, and changing to that in the last term would open it.
+pub spec fn is_opened_by_change(edition: Edition, entries: [Entry], rules: Rules) -> Bool {
+  now = entries.last() else return false
+  edition.major != now.major
+    and is_running(edition, now.term.starts)
+    and match rules.on_major_change {
+      :restart => not was_replaced_by(now.term.starts, edition)
+      :keep_start => is_recent_enough(edition, entries, rules)
+    }
+}
+
 pub spec fn is_running(edition: Edition, day: Date) -> Bool {
   edition.opens <= day and if edition.closes is some(last_day) { day <= last_day }
 }

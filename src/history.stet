@@ -143,6 +143,18 @@ proof fn advance_follows_the_rules(
   claim sums_up(after, entries, rules)
 }
 
+pub proof fn recent_enough_since(standing: Standing, entries: [Entry], rules: Rules) {
+  require sums_up(standing, entries, rules)
+
+  claim entries.last() is some(now)
+    and standing.major == now.major
+    and standing.today == now.term.starts
+  claim every edition: Edition {
+    entitlement.is_recent_enough(edition, entries, rules)
+      == not entitlement.was_replaced_by(standing.since, edition)
+  }
+}
+
 pub proof fn holds_what_is_open(standing: Standing?, entries: [Entry], rules: Rules) {
   require sums_up(standing, entries, rules)
 
