@@ -65,6 +65,11 @@ pub fn advise(catalog: Catalog, record: Record, term: Str, other_major: Text? = 
     every assessment in result.assessments() { assessment.is_right(recorded.passes, catalog) }
   }
 
+  // A switch has a cost whenever an edition binds me, and that compares it with the binding one.
+  claim if succeeds {
+    every alternative in result.alternatives { alternative.is_priced_against(result.binding) }
+  }
+
   transcript = record.transcript(catalog, term)
   replayed = history.replay(transcript.entries, catalog.editions, catalog.rules)
   enrollment = transcript.entries.last() else panic("a transcript ends with an enrollment")
@@ -98,6 +103,7 @@ pub fn advise(catalog: Catalog, record: Record, term: Str, other_major: Text? = 
         and any listed in open { listed.name == alternative.assessment.edition }
     }
 
+    invariant every alternative in alternatives { alternative.is_priced_against(binding) }
     invariant every done in open[..at] {
       binding?.edition == done.name
         or any alternative in alternatives { alternative.assessment.edition == done.name }
@@ -154,7 +160,7 @@ fn assess(edition: Edition, work: Coursework) -> Assessment {
 fn switching_cost(current: Audit, other: Audit) -> Cost {
   require current.outcomes.size == other.outcomes.size
 
-  claim current.credits_left + result.extra_credits == other.credits_left
+  claim result.is_between(current, other)
 
   var newly_unused = List<Pass>()
   for at, outcome in other.outcomes {
@@ -172,6 +178,8 @@ fn switching_cost(current: Audit, other: Audit) -> Cost {
 }
 
 fn without(courses: [Course], others: [Course]) -> List<Course> {
+  claim result == courses.filter(course => not has_code(others, course.code))
+
   codes = Set.of(others.map(course => course.code))
   courses.filter(course => not codes.has(course.code))
 }
@@ -195,6 +203,33 @@ spec fn Assessment.is_of(self, edition: Edition, passes: [Pass], equivalences: T
     and @major == edition.major
     and @closes == edition.closes
     and @audit.is_right(edition, passes, equivalences)
+}
+
+spec fn Alternative.is_priced_against(self, binding: Assessment?) -> Bool {
+  current = binding else return @cost is none
+  @assessment.edition != current.edition
+    and @cost is some(cost)
+    and cost.is_between(current.audit, @assessment.audit)
+}
+
+spec fn Cost.is_between(self, current: Audit, other: Audit) -> Bool {
+  opaque
+
+  current.credits_left + @extra_credits == other.credits_left
+    and @added == other.missing.filter(course => not has_code(current.missing, course.code))
+    and @dropped == current.missing.filter(course => not has_code(other.missing, course.code))
+    and current.outcomes.size == other.outcomes.size
+    and @newly_unused
+      == range_list(0, other.outcomes.size)
+        .filter(
+          at => other.outcomes[at].fate is :unused(_)
+            and current.outcomes[at].fate is not :unused(_)
+        )
+        .map(at => other.outcomes[at].pass)
+}
+
+spec fn has_code(courses: [Course], code: Text) -> Bool {
+  courses.any(course => course.code == code)
 }
 
 proof fn is_in_order(record: Record, entries: [Entry], catalog: Catalog, term: Str) {
