@@ -3,6 +3,7 @@ import json { Json }
 import time { Date }
 import ./audit { Audit, Coursework }
 import ./catalog { Catalog }
+import ./continuity { Rules }
 import ./editions { Amount, Course, Edition }
 import ./entitlement {
   began, is_open_to, is_opened_by_change, is_orderly, is_running, names_oldest_open,
@@ -11,6 +12,8 @@ import ./equivalence { Table }
 import ./history { Step }
 import ./record { Pass, Record, RecordError }
 import ./rights { Entry, Standing }
+
+part promises, proofs/advice
 
 pub data Advice {
   student: Text,
@@ -41,6 +44,7 @@ pub fn advise(catalog: Catalog, record: Record, term: Str, other_major: Text? = 
   // `Record.transcript` claims that this has the record's terms and passes, and nothing else.
   spec recorded = record.transcript(catalog, term)
 
+  claim if succeeds { record.transcript(catalog, term) returns _ }
   claim if succeeds {
     history.tells(result.history, recorded.entries, catalog.editions, catalog.rules)
   }
@@ -230,10 +234,4 @@ spec fn Cost.is_between(self, current: Audit, other: Audit) -> Bool {
 
 spec fn has_code(courses: [Course], code: Text) -> Bool {
   courses.any(course => course.code == code)
-}
-
-proof fn is_in_order(record: Record, entries: [Entry], catalog: Catalog, term: Str) {
-  require record.is_laid_out_as(entries, catalog, term)
-
-  claim is_orderly(entries)
 }

@@ -55,6 +55,19 @@ pub fn Record.transcript(self, catalog: Catalog, last_term: Str) -> Transcript {
   claim if succeeds { @is_laid_out_as(result.entries, catalog, last_term) }
   claim if succeeds { @has_passes(result.passes, catalog, last_term) }
 
+  // Each course that was passed by then is there as often as it was passed.
+  claim if succeeds {
+    every line in @terms {
+      if catalog.calendar.position(line.term) is some(at)
+          and catalog.calendar.position(last_term) is some(end)
+          and at <= end {
+        every code: Text {
+          times_passed(result.passes, line.term, code) == line.passed.count_of(code)
+        }
+      }
+    }
+  }
+
   // No line is passed over in favor of another for the same term.
   claim if succeeds {
     every line in @terms { @line_for(line.term) == line }
@@ -68,6 +81,17 @@ pub fn Record.transcript(self, catalog: Catalog, last_term: Str) -> Transcript {
     spec first = position - entries.size
 
     invariant first >= 0
+    invariant every line in @terms {
+      every code: Text {
+        times_passed(passes, line.term, code)
+          == if catalog.calendar.position(line.term) is some(at) and at < position {
+            line.passed.count_of(code)
+          } else {
+            0
+          }
+      }
+    }
+
     invariant @has_passes_in(passes, catalog.calendar.terms[..position], catalog)
     invariant every at, entry in entries { entry.term == catalog.calendar.terms[first + at] }
     invariant every skipped in catalog.calendar.terms[..first] {
@@ -122,6 +146,14 @@ fn RecordedTerm.passes(self, catalog: Catalog) -> List<Pass> {
   claim if succeeds {
     every pass in result {
       pass.term == @term and catalog.courses.get(pass.course.code) == pass.course
+    }
+  }
+
+  claim if succeeds {
+    every term: Text {
+      every code: Text {
+        times_passed(result, term, code) == if term == @term { @passed.count_of(code) } else { 0 }
+      }
     }
   }
 
@@ -207,4 +239,8 @@ spec fn Record.has_passes_in(self, passes: [Pass], terms: [Term], catalog: Catal
 spec fn Record.passed_in(self, term: Text) -> [(Text, Text)] {
   line = @line_for(term) else return []
   line.passed.sorted().map(code => (term, code))
+}
+
+pub spec fn times_passed(passes: [Pass], term: Text, code: Text) -> Int {
+  passes.count(pass => pass.term == term and pass.course.code == code)
 }

@@ -1,0 +1,111 @@
+// Harms that advice never does. They're worded on the record and the catalog alone, so that a slip
+// in the finer rules of entitlement.stet can't excuse one.
+part of advice
+
+// A term that my record gives as leave never ends my enrollment, and costs me only what closed.
+pub proof fn leave_does_no_harm(catalog: Catalog, record: Record, term: Str, other_major: Text?) {
+  claim if advise(catalog, record, term, other_major) returns given {
+    every line in record.terms {
+      every at, step in given.history {
+        if line.status is :leave and step.term == line.term {
+          (if at > 0 and given.history[at - 1].is_continuous { step.is_continuous })
+            and every loss in step.lost { loss.reason is :closed }
+        }
+      }
+    }
+  }
+
+  if advise(catalog, record, term, other_major) returns given {
+    spec entries = record.transcript(catalog, term).entries
+    is_in_order(record, entries, catalog, term)
+    prove every line in record.terms {
+      every at, step in given.history {
+        if line.status is :leave and step.term == line.term {
+          (if at > 0 and given.history[at - 1].is_continuous { step.is_continuous })
+            and every loss in step.lost { loss.reason is :closed }
+        }
+      }
+    } by {
+      prove step.is_last_of(entries[..=at], catalog.editions, catalog.rules)
+      prove entries[at].term.name == line.term
+      prove entries[at].attendance is not :absent and entries[at].switch_to is none
+      prove if at > 0 { entries[at].major == entries[at - 1].major }
+      quiet_term_does_no_harm(given.history, at, entries, catalog.editions, catalog.rules)
+    }
+  }
+}
+
+// An edition that I'm offered has opened and hasn't closed in the term that I asked about.
+pub proof fn offers_are_running(catalog: Catalog, record: Record, term: Str, other_major: Text?) {
+  claim if advise(catalog, record, term, other_major) returns given {
+    every edition in catalog.editions {
+      every asked in catalog.calendar.terms {
+        if given.offers(edition) and asked.name == term {
+          edition.opens <= asked.starts and if edition.closes is some(day) { asked.starts <= day }
+        }
+      }
+    }
+  }
+}
+
+// If I'm offered an edition, I was enrolled before any newer one of its major opened.
+pub proof fn offers_are_not_outdated(
+  catalog: Catalog,
+  record: Record,
+  term: Str,
+  other_major: Text?,
+) {
+  claim if advise(catalog, record, term, other_major) returns given {
+    every edition in catalog.editions {
+      every newer in catalog.editions {
+        if given.offers(edition) and newer.major == edition.major and edition.opens < newer.opens {
+          any early in catalog.calendar.terms {
+            early.starts < newer.opens
+              and (early.name == term or any line in record.terms {
+                line.term == early.name and line.status is :enrolled
+              })
+          }
+        }
+      }
+    }
+  }
+
+  if advise(catalog, record, term, other_major) returns given {
+    spec entries = record.transcript(catalog, term).entries
+    starts_by_enrolling(record, entries, catalog, term)
+    prove every edition in catalog.editions {
+      if given.offers(edition) {
+        not entitlement.was_replaced_by(entries[0].term.starts, edition)
+      }
+    } by {
+      outlasts_the_first_term(edition, entries, catalog.rules)
+    }
+  }
+}
+
+// Under every edition offered, each course that I passed by then appears as often as I passed it.
+pub proof fn no_pass_is_lost(catalog: Catalog, record: Record, term: Str, other_major: Text?) {
+  claim if advise(catalog, record, term, other_major) returns given {
+    every assessment in given.assessments() {
+      every line in record.terms {
+        if catalog.calendar.position(line.term) is some(at)
+            and catalog.calendar.position(term) is some(last)
+            and at <= last {
+          every code in line.passed {
+            assessment.audit.outcomes.count(
+              outcome => outcome.pass.term == line.term and outcome.pass.course.code == code
+            ) == line.passed.count_of(code)
+          }
+        }
+      }
+    }
+  }
+
+  if advise(catalog, record, term, other_major) returns given {
+    spec passes = record.transcript(catalog, term).passes
+    prove every assessment in given.assessments() { assessment.audit.has_every_pass(passes) }
+    prove every assessment in given.assessments() {
+      assessment.audit.outcomes.map(outcome => outcome.pass) == passes
+    }
+  }
+}

@@ -1,0 +1,50 @@
+// What follows for advice from the way that a record is laid out.
+part of advice
+
+proof fn is_in_order(record: Record, entries: [Entry], catalog: Catalog, term: Str) {
+  require record.is_laid_out_as(entries, catalog, term)
+
+  claim is_orderly(entries)
+}
+
+proof fn quiet_term_does_no_harm(
+  steps: [Step],
+  at: Int,
+  entries: [Entry],
+  editions: [Edition],
+  rules: Rules,
+) {
+  require history.tells(steps, entries, editions, rules), 0 <= at < entries.size
+  require entries[at].attendance is not :absent, entries[at].switch_to is none
+  require if at > 0 { entries[at].major == entries[at - 1].major }
+
+  claim if at > 0 and steps[at - 1].is_continuous { steps[at].is_continuous }
+  claim every loss in steps[at].lost { loss.reason is :closed }
+
+  prove steps[at].is_last_of(entries[..=at], editions, rules)
+
+  if at > 0 {
+    prove steps[at - 1].is_last_of(entries[..at], editions, rules)
+  }
+}
+
+proof fn starts_by_enrolling(record: Record, entries: [Entry], catalog: Catalog, term: Str) {
+  require record.is_laid_out_as(entries, catalog, term)
+
+  claim every entry in entries { entries[0].term.starts <= entry.term.starts }
+  claim catalog.calendar.terms.has(entries[0].term)
+  claim entries[0].term.name == term or any line in record.terms {
+    line.term == entries[0].term.name and line.status is :enrolled
+  }
+}
+
+proof fn outlasts_the_first_term(edition: Edition, entries: [Entry], rules: Rules) {
+  require entries.size > 0, every entry in entries { entries[0].term.starts <= entry.term.starts }
+  require is_open_to(edition, entries, rules) or is_opened_by_change(edition, entries, rules)
+
+  claim not entitlement.was_replaced_by(entries[0].term.starts, edition)
+
+  if began(entries, rules) is some(start) {
+    prove entitlement.renewal(start, start, entries, rules) == entries[start].term.starts
+  }
+}
