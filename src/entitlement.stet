@@ -61,6 +61,11 @@ pub spec fn is_open_to(edition: Edition, entries: [Entry], rules: Rules) -> Bool
     and is_recent_enough(edition, entries, rules)
 }
 
+// Whether the last of these terms has no switch, or one to an edition that's open to the student.
+pub spec fn has_no_forbidden_switch(entries: [Entry], rules: Rules) -> Bool {
+  if entries.last()?.switch_to is some(chosen) { is_open_to(chosen, entries, rules) }
+}
+
 // Whether the edition is of another major, and changing to that in the last term would open it.
 pub spec fn is_opened_by_change(edition: Edition, entries: [Entry], rules: Rules) -> Bool {
   now = entries.last() else return false

@@ -3,10 +3,12 @@ import time { Date }
 import ./continuity { Attendance, Rules }
 import ./editions { Edition }
 import ./entitlement {
-  began, is_cause, is_lost, names_oldest_open, is_missed, is_open_to, is_orderly, missed_in_a_row,
-  renewal,
+  began, has_no_forbidden_switch, is_cause, is_lost, is_missed, is_open_to, is_orderly,
+  missed_in_a_row, names_oldest_open, renewal,
 }
 import ./rights { Entry, Reason, Standing, advance, why_lost }
+
+part proofs/history
 
 pub data Loss { edition: Text, reason: Reason }
 
@@ -32,6 +34,11 @@ ForbiddenSwitch is Shown {
 
 pub fn replay(entries: [Entry], editions: [Edition], rules: Rules) -> History {
   claim if succeeds { result.steps.size == entries.size }
+
+  // The terms are refused exactly when one switches to an edition that wasn't open to the student.
+  claim if is_orderly(entries) {
+    succeeds == every at in 0..entries.size { has_no_forbidden_switch(entries[..=at], rules) }
+  }
 
   // A student who enrolls is continuously enrolled from then on, until a break.
   claim if succeeds {
@@ -59,16 +66,20 @@ pub fn replay(entries: [Entry], editions: [Edition], rules: Rules) -> History {
     invariant if is_orderly(entries) { sums_up(standing, entries[..at], rules) }
     invariant steps.size == at
     invariant if is_orderly(entries) {
+      every done in 0..at { has_no_forbidden_switch(entries[..=done], rules) }
+    }
+
+    invariant if is_orderly(entries) {
       every done, step in steps { step.is_last_of(entries[..=done], editions, rules) }
     }
 
     after = advance(standing, entry, rules)
-    if entry.switch_to is some(chosen) and not (after is some(now) and now.holds(chosen)) {
-      fail ForbiddenSwitch { term: entry.term.name, edition: chosen.name }
+    proof if is_orderly(entries) {
+      advance_follows_the_rules(standing, after, entries[..=at], rules)
     }
 
-    prove if is_orderly(entries) { sums_up(after, entries[..=at], rules) } by {
-      advance_follows_the_rules(standing, after, entries[..=at], rules)
+    if entry.switch_to is some(chosen) and not (after is some(now) and now.holds(chosen)) {
+      fail ForbiddenSwitch { term: entry.term.name, edition: chosen.name }
     }
 
     steps.push(make_step(entry, standing, after, editions))
@@ -124,65 +135,6 @@ pub spec fn sums_up(standing: Standing?, entries: [Entry], rules: Rules) -> Bool
     and every at in start..entries.size {
       if renewal(at, start, entries, rules) is some(day) { day <= now.since }
     }
-}
-
-proof fn advance_follows_the_rules(
-  before: Standing?,
-  after: Standing?,
-  entries: [Entry],
-  rules: Rules,
-) {
-  require entries.size > 0, is_orderly(entries)
-
-  spec entry = entries[entries.size - 1]
-
-  require sums_up(before, entries[..entries.size - 1], rules)
-  require after == advance(before, entry, rules)
-  require if entry.switch_to is some(chosen) { chosen.opens <= entry.term.starts }
-
-  claim sums_up(after, entries, rules)
-}
-
-pub proof fn recent_enough_since(standing: Standing, entries: [Entry], rules: Rules) {
-  require sums_up(standing, entries, rules)
-
-  claim entries.last() is some(now)
-    and standing.major == now.major
-    and standing.today == now.term.starts
-  claim every edition: Edition {
-    entitlement.is_recent_enough(edition, entries, rules)
-      == not entitlement.was_replaced_by(standing.since, edition)
-  }
-}
-
-pub proof fn holds_what_is_open(standing: Standing?, entries: [Entry], rules: Rules) {
-  require sums_up(standing, entries, rules)
-
-  claim every edition: Edition {
-    (standing is some(now) and now.holds(edition)) == is_open_to(edition, entries, rules)
-  }
-}
-
-proof fn step_is_true(
-  before: Standing?,
-  after: Standing?,
-  step: Step,
-  entries: [Entry],
-  editions: [Edition],
-  rules: Rules,
-) {
-  require entries.size > 0, is_orderly(entries)
-
-  spec entry = entries[entries.size - 1]
-
-  require sums_up(before, entries[..entries.size - 1], rules), sums_up(after, entries, rules)
-  require after == advance(before, entry, rules)
-  require step == make_step(entry, before, after, editions)
-
-  claim step.is_last_of(entries, editions, rules)
-
-  holds_what_is_open(before, entries[..entries.size - 1], rules)
-  holds_what_is_open(after, entries, rules)
 }
 
 pub spec fn tells(steps: [Step], entries: [Entry], editions: [Edition], rules: Rules) -> Bool {
