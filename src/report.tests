@@ -22,6 +22,42 @@ test "a break is shown in the term that it happened" {
     """
 }
 
+test "a switch and a change of major are shown as the reasons for what they lost" {
+  record = student([
+    freshman,
+    RecordedTerm { term: "2022-fall", switch_to: "CS-2022" },
+    RecordedTerm { term: "2023-spring", major: "Math" },
+  ])
+
+  expect history_section(advice.advise(university(), record, "2023-spring").history) == """
+    History
+      2022-spring  enrolled   CS-2019
+      2022-fall    enrolled   CS-2022    lost CS-2019 (switched to a newer one)
+      2023-spring  enrolling  Math-2019  lost CS-2022 (change of major)
+
+    """
+}
+
+test "a finished degree has nothing to earn, and each pass is shown under each edition" {
+  passed: List<Text> = ["CS101", "CS210", "CS220", "CS310", "CS320", "MA101", "MA120", "MA130"]
+  record = student([RecordedTerm { ..freshman, passed: passed + ["CS360", "HU100", "HU100"] }])
+  text = render(advice.advise(university(), record, "2022-fall", "Math"))
+
+  // CS-2019 and CS-2022 are finished, and Math-2019 isn't.
+  expect text.count("Still to earn: nothing") == 2 and text.count("Still to earn: ") == 3
+  expect passed.all(code => text.count("\n  {code}  ") == 3)
+  expect text.count("\n  CS360  ") == 3 and text.count("\n  HU100  ") == 6
+}
+
+test "with nothing to switch from, another major's edition is shown without a cost" {
+  catalog = Catalog.from_json(university_json.replace("2026-08-31", "2021-08-31"))
+  expect render(advice.advise(catalog, student([freshman]), "2022-spring", "Math")).ends_with("""
+    Switching to Math-2019
+      Still to earn: 33 credits (MA101, MA120, MA130, MA210, CS111, 18 credits of electives)
+
+    """)
+}
+
 test "a student whose major has no open edition is told so" {
   catalog = Catalog.from_json(university_json.replace("2026-08-31", "2021-08-31"))
   expect render(advice.advise(catalog, student([freshman]), "2022-spring"))
