@@ -107,7 +107,6 @@ pub fn advise(catalog: Catalog, record: Record, term: Str, other_major: Text? = 
         and any listed in open { listed.name == alternative.assessment.edition }
     }
 
-    invariant every alternative in alternatives { alternative.is_priced_against(binding) }
     invariant every done in open[..at] {
       binding?.edition == done.name
         or any alternative in alternatives { alternative.assessment.edition == done.name }

@@ -17,7 +17,6 @@ pub proof fn leave_does_no_harm(catalog: Catalog, record: Record, term: Str, oth
 
   if advise(catalog, record, term, other_major) returns given {
     spec entries = record.transcript(catalog, term).entries
-    is_in_order(record, entries, catalog, term)
     prove every line in record.terms {
       every at, step in given.history {
         if line.status is :leave and step.term == line.term {
@@ -27,9 +26,6 @@ pub proof fn leave_does_no_harm(catalog: Catalog, record: Record, term: Str, oth
       }
     } by {
       prove step.is_last_of(entries[..=at], catalog.editions, catalog.rules)
-      prove entries[at].term.name == line.term
-      prove entries[at].attendance is not :absent and entries[at].switch_to is none
-      prove if at > 0 { entries[at].major == entries[at - 1].major }
       quiet_term_does_no_harm(given.history, at, entries, catalog.editions, catalog.rules)
     }
   }

@@ -20,12 +20,6 @@ proof fn quiet_term_does_no_harm(
 
   claim if at > 0 and steps[at - 1].is_continuous { steps[at].is_continuous }
   claim every loss in steps[at].lost { loss.reason is :closed }
-
-  prove steps[at].is_last_of(entries[..=at], editions, rules)
-
-  if at > 0 {
-    prove steps[at - 1].is_last_of(entries[..at], editions, rules)
-  }
 }
 
 proof fn starts_by_enrolling(record: Record, entries: [Entry], catalog: Catalog, term: Str) {

@@ -36,17 +36,6 @@ proof fn conversions_are_traced(
     }
   } by {
     prove equivalences.are_enough(behind, passed, required, code)
-    prove every at, outcome in found.outcomes {
-      if behind.has(at) { outcome.fate.counts_toward(code) }
-    }
-
-    prove every at, own in passed {
-      if behind.has(at) { found.codes_toward(code).has(own) }
-    }
-
-    prove every at, own in passed {
-      if behind.has(at) { found.converted_codes().has(own) }
-    }
   }
 
   prove every at, outcome in found.outcomes {

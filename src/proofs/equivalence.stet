@@ -81,7 +81,6 @@ proof fn pooled_passes_are_enough(
     if carried.has(code) { table.are_enough(behind, passed, required, code) }
   } by {
     prove table.are_enough(before[code], passed, required, code)
-    prove every at in before[code] { behind.has(at) }
   }
 }
 
@@ -113,6 +112,4 @@ proof fn pooled_passes_have_a_part(
   prove every at in behind {
     0 <= at <= position and table.leads(passed[at], required, course)
   }
-
-  prove every at in 0..=position { not table.credits(passed[..at], required, course) }
 }

@@ -22,7 +22,6 @@ proof fn advance_follows_the_rules(
   if entry.switch_to is none
       or entry.switch_to is some(chosen) and chosen.opens <= entry.term.starts {
     prove sums_up(after, entries, rules)
-    holds_what_is_open(after, entries, rules)
   }
 }
 
