@@ -5,9 +5,7 @@ import ./audit { Audit, Coursework }
 import ./catalog { Catalog }
 import ./continuity { Rules }
 import ./editions { Amount, Course, Edition }
-import ./entitlement {
-  began, is_open_to, is_opened_by_change, is_orderly, is_running, names_oldest_open,
-}
+import ./entitlement { began, is_open_to, is_opened_by_change, is_orderly, names_oldest_open }
 import ./equivalence { Table }
 import ./history { Step }
 import ./record { Pass, Record, RecordError }
@@ -44,7 +42,15 @@ pub fn advise(catalog: Catalog, record: Record, term: Str, other_major: Text? = 
   // `Record.transcript` claims that this has the record's terms and passes, and nothing else.
   spec recorded = record.transcript(catalog, term)
 
+  // Callers' proofs need this in order to use the claims below.
   claim if succeeds { record.transcript(catalog, term) returns _ }
+
+  claim if succeeds {
+    result.student == record.student
+      and result.term == term
+      and recorded.entries.last()?.major == result.major
+  }
+
   claim if succeeds {
     history.tells(result.history, recorded.entries, catalog.editions, catalog.rules)
   }

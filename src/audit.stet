@@ -161,6 +161,11 @@ fn helps_earn(position: Int, code: Str, earned: Earned) -> Bool {
 }
 
 pub fn Fate.elective_credits(self) -> Credits {
+  claim match self {
+    :elective(kept) => result == kept.credits
+    :converted(_) | :unused(_) => result == 0
+  }
+
   if self is :elective(kept) { kept.credits } else { 0 }
 }
 

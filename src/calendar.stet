@@ -48,4 +48,11 @@ pub fn Calendar.new(listed: [Term]) -> Calendar {
 }
 
 // Returns where the term is in `terms`.
-pub fn Calendar.position(self, name: Str) -> Size? { @positions.get(name) }
+pub fn Calendar.position(self, name: Str) -> Size? {
+  claim match result {
+    some(at) => at < @terms.size and @terms[at].name == name
+    none => every term in @terms { term.name != name }
+  }
+
+  @positions.get(name)
+}
