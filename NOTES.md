@@ -1,7 +1,11 @@
 # Notes
 
 ## Open questions for the owner
-None.
+- When one pass completes two ways to the same course, should the way that spends fewer passes win?
+  Say that A and B merged into X, and another row gives X for B alone. A student who passes A and then
+  B has A spent on X if the merge is listed first, and keeps A as an elective otherwise. So the order of
+  the rows can change the credits left, though never which required courses are credited. For now the
+  first way that's found is used.
 
 ## Rules that must always hold
 1. Approved leave never breaks my continuous enrollment.

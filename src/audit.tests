@@ -60,6 +60,23 @@ test "a merge is made even if the merged course is worth less than its first hal
   expect audit(edition, Coursework([big, small], merges)).credits_left == 6
 }
 
+test "where one pass completes two rows for a course, the row that's listed first is used" {
+  passes = ["A", "B"].map(code => Pass { course: Course { code, credits: 3 }, term: "t" })
+  merge = Row { from: ["A", "B"], to: ["X"] }
+  rename = Row { from: ["B"], to: ["X"] }
+  edition = Edition {
+    name: "e",
+    major: "CS",
+    opens: date("2020-08-01"),
+    required: [Course { code: "X", credits: 3 }],
+    elective_credits: 3,
+  }
+
+  expect helpers.fates(audit(edition, Coursework(passes, Table([merge, rename])))) == ["X", "X"]
+  expect helpers.fates(audit(edition, Coursework(passes, Table([rename, merge]))))
+    == ["elective 3.00", "X"]
+}
+
 test "what is left is the missing courses and the unfilled electives" {
   expect audit_of("CS-2022", []).credits_left == 33
 
