@@ -84,6 +84,8 @@ pub fn advise(catalog: Catalog, record: Record, term: Str, other_major: Text? = 
   replayed = history.replay(transcript.entries, catalog.editions, catalog.rules)
   enrollment = transcript.entries.last() else panic("a transcript ends with an enrollment")
   standing = replayed.standing else panic("an enrollment gives a standing")
+
+  // The claims on a replay are about orderly terms, and a transcript's always are.
   proof is_in_order(record, transcript.entries, catalog, term)
   proof history.holds_what_is_open(standing, transcript.entries, catalog.rules)
 

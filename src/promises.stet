@@ -25,7 +25,6 @@ pub proof fn leave_does_no_harm(catalog: Catalog, record: Record, term: Str, oth
         }
       }
     } by {
-      prove step.is_last_of(entries[..=at], catalog.editions, catalog.rules)
       quiet_term_does_no_harm(given.history, at, entries, catalog.editions, catalog.rules)
     }
   }
