@@ -73,7 +73,7 @@ fn main() -> u8 {
     }
   }
 
-  io.with_stdout(add => add(output)) catch e { return complain(3, "the output is incomplete: {e}") }
+  io.write_stdout(output) catch e { return complain(3, "the output is incomplete: {e}") }
 
   0
 }
