@@ -1,12 +1,9 @@
 // The command that drives the library. Only this module reads files and prints.
 import cli
+import curriculum { Catalog, Record }
 import io
 import json
 import system
-import ./advice
-import ./catalog { Catalog }
-import ./record { Record }
-import ./report
 
 // Decides which edition of the curriculum binds a student, and what old courses now count as.
 type Command =
@@ -46,11 +43,11 @@ fn summarize(catalog: Catalog) -> Text {
 }
 
 fn advise(catalog: Catalog, record: Record, options: Options) -> Text {
-  given = advice.advise(catalog, record, options.term, options.major) catch e {
+  given = curriculum.advise(catalog, record, options.term, options.major) catch e {
     fail Refused { message: "{e}" }
   }
 
-  if options.as_json { "{json.encode(given)}\n" } else { report.render(given) }
+  if options.as_json { "{json.encode(given)}\n" } else { curriculum.render(given) }
 }
 
 fn run(command: Command) -> Text {

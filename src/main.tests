@@ -34,8 +34,8 @@ test "advise prints the report, with another major if it's asked for" with scena
 test "with --json, advise prints the same advice for programs to read" with scenarios {
   with_tool(() => {
     printed = run_command("advise university.json ada.json --term 2027-spring --json").stdout
-    expect json.decode<advice.Advice>(printed)
-      == advice.advise(helpers.university(), Record.from_json(ada_json), "2027-spring")
+    expect json.decode<curriculum.Advice>(printed)
+      == curriculum.advise(helpers.university(), Record.from_json(ada_json), "2027-spring")
     expect printed.contains(`"fate":{"kind":"converted","counts_as":["CS111","CS112"]}`)
     expect printed.contains(`"lost":[{"edition":"CS-2019","reason":"closed"}]`)
   })
