@@ -170,7 +170,12 @@ pub fn Fate.elective_credits(self) -> Credits {
 }
 
 // All that the rules ask of an audit of these passes.
-pub spec fn Audit.is_right(self, edition: Edition, passes: [Pass], equivalences: Table) -> Bool {
+internal spec fn Audit.is_right(
+  self,
+  edition: Edition,
+  passes: [Pass],
+  equivalences: Table,
+) -> Bool {
   opaque
 
   @has_every_pass(passes)
@@ -181,7 +186,7 @@ pub spec fn Audit.is_right(self, edition: Edition, passes: [Pass], equivalences:
 }
 
 // Every pass appears once, in order.
-pub spec fn Audit.has_every_pass(self, passes: [Pass]) -> Bool {
+internal spec fn Audit.has_every_pass(self, passes: [Pass]) -> Bool {
   @outcomes.size == passes.size and every at, outcome in @outcomes { outcome.pass == passes[at] }
 }
 

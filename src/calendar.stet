@@ -30,7 +30,7 @@ CalendarError is Shown {
 }
 
 // The terms may come in any order.
-pub fn Calendar.new(listed: [Term]) -> Calendar {
+internal fn Calendar.new(listed: [Term]) -> Calendar {
   claim if succeeds { is_permutation(result.terms, listed) }
 
   terms = listed.sorted_by(term => term.starts)

@@ -1,7 +1,7 @@
 // All that the university supplies. It's checked once, and then serves any number of students.
 import json { Json }
 import time { Date }
-import ./calendar { Calendar, Term }
+import ./calendar { Calendar, CalendarError, Term }
 import ./continuity { Rules }
 import ./editions { Amount, Course, Credits, Edition }
 import ./equivalence { Row, Table }
@@ -31,7 +31,7 @@ pub type Catalog {
   pub readonly rules: Rules,
   pub readonly courses: Map<Text, Course>,
   pub readonly editions: List<Edition>,  // The oldest comes first.
-  pub readonly equivalences: Table,
+  internal readonly equivalences: Table,
 }
   claim every code, course in @courses { course.code == code }
   claim has_unique_names(@editions)
@@ -65,9 +65,11 @@ CatalogError is Shown {
 }
 
 // Reads a Draft. An unknown field is refused, since a misspelled rule would otherwise not apply.
-pub fn Catalog.from_json(source: [u8]) -> Catalog { Catalog(json.decode_strict<Draft>(source)) }
+pub fn Catalog.from_json(source: [u8]) -> Catalog fails json.Error | CalendarError | CatalogError {
+  Catalog(json.decode_strict<Draft>(source))
+}
 
-pub fn Catalog.new(draft: Draft) -> Catalog {
+pub fn Catalog.new(draft: Draft) -> Catalog fails CalendarError | CatalogError {
   // The catalog says what the draft does.
   claim if succeeds {
     result.rules == draft.rules

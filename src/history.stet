@@ -143,7 +143,12 @@ pub spec fn tells(steps: [Step], entries: [Entry], editions: [Edition], rules: R
 }
 
 // Whether the step is a true account of the last of these terms.
-pub spec fn Step.is_last_of(self, entries: [Entry], editions: [Edition], rules: Rules) -> Bool {
+internal spec fn Step.is_last_of(
+  self,
+  entries: [Entry],
+  editions: [Edition],
+  rules: Rules,
+) -> Bool {
   opaque
 
   entry = entries.last() else return false

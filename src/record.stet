@@ -22,7 +22,9 @@ pub data RecordedTerm {
 pub Record is Json
 
 // Reads a record. An unknown field is refused, since a misspelled one could hide a leave or a pass.
-pub fn Record.from_json(source: [u8]) -> Record { json.decode_strict<Record>(source) }
+pub fn Record.from_json(source: [u8]) -> Record fails json.Error {
+  json.decode_strict<Record>(source)
+}
 
 pub data Pass { course: Course, term: Text }
 
@@ -51,7 +53,7 @@ RecordError is Shown {
 }
 
 // Lays out the record as far as `last_term`, in which the student is taken to be enrolling.
-pub fn Record.transcript(self, catalog: Catalog, last_term: Str) -> Transcript {
+internal fn Record.transcript(self, catalog: Catalog, last_term: Str) -> Transcript {
   claim if succeeds { @is_laid_out_as(result.entries, catalog, last_term) }
   claim if succeeds { @has_passes(result.passes, catalog, last_term) }
 
@@ -185,7 +187,7 @@ fn make_entry(
 }
 
 // Whether `entries` has each term from the first enrollment through `last_term`, as recorded.
-pub spec fn Record.is_laid_out_as(
+internal spec fn Record.is_laid_out_as(
   self,
   entries: [Entry],
   catalog: Catalog,
@@ -224,7 +226,7 @@ spec fn Record.line_for(self, term: Str) -> RecordedTerm? {
 }
 
 // Whether `passes` is all that the record has through `last_term`, by term and then by code.
-pub spec fn Record.has_passes(self, passes: [Pass], catalog: Catalog, last_term: Str) -> Bool {
+internal spec fn Record.has_passes(self, passes: [Pass], catalog: Catalog, last_term: Str) -> Bool {
   catalog.calendar.position(last_term) is some(last)
     and last < catalog.calendar.terms.size
     and @has_passes_in(passes, catalog.calendar.terms[..=last], catalog)

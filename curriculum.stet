@@ -1,0 +1,67 @@
+// All that another project can use of the library: what it passes in, and the advice that it gets.
+pub module
+
+import ./src/advice
+import ./src/audit
+import ./src/calendar
+import ./src/catalog
+import ./src/continuity
+import ./src/editions
+import ./src/equivalence
+import ./src/history
+import ./src/record
+import ./src/report
+import ./src/rights
+
+// Advises a student who is enrolling in `term`. With `other_major`, the alternatives also have the
+// editions that changing to that major in this term would open.
+pub fn advise(university: Catalog, student: Record, term: Str, other_major: Text? = none) -> Advice
+    fails RecordError | ForbiddenSwitch {
+  advice.advise(university, student, term, other_major)
+}
+
+// Writes advice as text for a student or an adviser.
+pub fn render(given: Advice) -> Text { report.render(given) }
+
+// What the university supplies.
+pub type Catalog = catalog.Catalog
+pub type Draft = catalog.Draft
+pub type Calendar = calendar.Calendar
+pub type Term = calendar.Term
+pub type Rules = continuity.Rules
+pub type MajorChange = continuity.MajorChange
+pub type Course = editions.Course
+pub type Amount = editions.Amount
+pub type Credits = editions.Credits
+pub type DraftEdition = catalog.DraftEdition
+pub type Edition = editions.Edition
+pub type Row = equivalence.Row
+pub type Codes = equivalence.Codes
+
+// What a student did.
+pub type Record = record.Record
+pub type RecordedTerm = record.RecordedTerm
+pub type Attendance = continuity.Attendance
+
+// The advice.
+pub type Advice = advice.Advice
+pub type Step = history.Step
+pub type Loss = history.Loss
+pub type Reason = rights.Reason
+pub type Assessment = advice.Assessment
+pub type Audit = audit.Audit
+pub type Outcome = audit.Outcome
+pub type Pass = record.Pass
+pub type Fate = audit.Fate
+pub type Conversion = audit.Conversion
+pub type Elective = audit.Elective
+pub type Unused = audit.Unused
+pub type Waste = audit.Waste
+pub type Alternative = advice.Alternative
+pub type Cost = advice.Cost
+
+// Why a catalog or a record is refused.
+pub type CalendarError = calendar.CalendarError
+pub type CatalogError = catalog.CatalogError
+pub type RecordError = record.RecordError
+pub type ForbiddenSwitch = history.ForbiddenSwitch
