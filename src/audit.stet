@@ -180,6 +180,7 @@ internal spec fn Audit.is_right(
 
   @has_every_pass(passes)
     and @traces_conversions(edition, passes, equivalences)
+    and @spends_nothing_on_passed_courses(edition, passes, equivalences)
     and @names_repeats(passes, equivalences)
     and @fills_electives(edition)
     and @owes_the_rest(edition, passes, equivalences)
@@ -212,6 +213,22 @@ spec fn Audit.traces_conversions(
       @missing.has(course)
         or equivalences.credits(@codes_toward(course.code), required, course.code)
     }
+}
+
+// If I pass a course that I hadn't yet earned, none of my other passes is spent on it.
+spec fn Audit.spends_nothing_on_passed_courses(
+  self,
+  edition: Edition,
+  passes: [Pass],
+  equivalences: Table,
+) -> Bool {
+  passed = passed_codes(passes)
+  every at, code in passed {
+    equivalences.credits(passed[..at], required_codes(edition), code)
+      or every other, outcome in @outcomes {
+        if outcome.fate.counts_toward(code) { other == at }
+      }
+  }
 }
 
 // Any other pass is called a repeat exactly when the earlier passes give its course.

@@ -25,6 +25,10 @@ test "half of a merge is an elective, and the merged course is still to be taken
   expect audit_of("CS-2022", ["CS210"]).missing.any(course => course.code == "CS250")
 }
 
+test "half of a merge stays an elective when the merged course is passed itself" {
+  expect fates("CS-2022", ["CS210", "CS250"]) == ["elective 3.00", "CS250"]
+}
+
 test "where one half is enough, the other is an elective" {
   expect fates("CS-2022", ["MA130", "MA120"]) == ["MA150", "elective 3.00"]
 }

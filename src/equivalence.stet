@@ -48,6 +48,9 @@ pub fn Table.carry(self, passed: [Text], required: [Text]) -> Earned {
   // The passes behind a course would earn it by themselves, and none is there without a part in it.
   claim @is_traced(result, passed, required)
 
+  // A course that's passed before anything else has earned it rests on that pass alone.
+  claim every at in 0..passed.size { @stands_alone(at, result, passed, required) }
+
   stops = Set.of(required)
   var earned = Earned(), carried = Set<Text>()
   for position, code in passed {
@@ -55,10 +58,12 @@ pub fn Table.carry(self, passed: [Text], required: [Text]) -> Earned {
     invariant is_in_progress(earned, carried, [], @rows, required)
     invariant is_warranted(earned, passed, @rows, required)
     invariant @is_traced(earned, passed, required)
+    invariant every at in 0..position { @stands_alone(at, earned, passed, required) }
     invariant every _, behind in earned {
       every at in behind { at < position }
     }
 
+    proof earned_by_earlier_passes(self, earned, passed, position, required)
     if earned.has(code) { continue }
     prove every course: Text {
       if @credits(passed[..position], required, course) { earned.has(course) }
@@ -74,6 +79,7 @@ pub fn Table.carry(self, passed: [Text], required: [Text]) -> Earned {
       invariant is_in_progress(earned, carried, waiting, @rows, required)
       invariant is_warranted(earned, passed, @rows, required)
       invariant @is_traced(earned, passed, required)
+      invariant every at in 0..=position { @stands_alone(at, earned, passed, required) }
       invariant every _, behind in earned {
         every at in behind { at <= position }
       }
@@ -334,6 +340,19 @@ pub spec fn Table.is_traced(self, earned: Earned, passed: [Text], required: [Tex
     @are_enough(behind, passed, required, course)
       and every at in behind { @has_part_in(at, passed, required, course) }
   }
+}
+
+// Whether no other pass is behind this one's course, unless the earlier ones had earned it.
+pub spec fn Table.stands_alone(
+  self,
+  at: Int,
+  earned: Earned,
+  passed: [Text],
+  required: [Text],
+) -> Bool {
+  0 <= at < passed.size
+    and (@credits(passed[..at], required, passed[at])
+      or earned.get(passed[at]) is some(behind) and every other in behind { other == at })
 }
 
 // Whether `behind` is all the passes behind the row's carried courses, and no others.

@@ -320,6 +320,9 @@ fn expect_passes_behind(code: Text, found: Audit, passed: [Text], rows: [Row], r
 
   // They're the first to earn it.
   expect not credited(passed[..last], rows, required).has(code)
+
+  // A pass in the course itself needs no help.
+  if passed[last] == code { expect behind == [last] }
 }
 
 // Checks an audit, and returns the credits that the model says are left.

@@ -10,6 +10,23 @@ proof fn nothing_else_is_credited(table: Table, earned: Earned, passed: [Text], 
   }
 }
 
+proof fn earned_by_earlier_passes(
+  table: Table,
+  earned: Earned,
+  passed: [Text],
+  position: Int,
+  required: [Text],
+) {
+  require 0 <= position < passed.size, table.is_traced(earned, passed, required)
+  require every _, behind in earned {
+    every at in behind { at < position }
+  }
+
+  claim if earned.has(passed[position]) {
+    table.credits(passed[..position], required, passed[position])
+  }
+}
+
 proof fn rows_keep_the_trace(
   table: Table,
   before: Earned,
