@@ -1,11 +1,20 @@
 # Notes
 
 ## Open questions for the owner
-- When one pass completes two ways to the same course, should the way that spends fewer passes win?
-  Say that A and B merged into X, and another row gives X for B alone. A student who passes A and then
-  B has A spent on X if the merge is listed first, and keeps A as an elective otherwise. So the order of
-  the rows can change the credits left, though never which required courses are credited. For now the
-  first way that's found is used.
+- Should a course be credited to the fewest passes that earn it? For now it goes to the first way that's
+  found, which can spend a pass that would otherwise be an elective. That can change the credits left,
+  though never which required courses are credited. For a student who passes A and then B:
+  - With rows from A and B to X, and from B alone to X, A is spent only if the merge is listed first.
+  - If B leads to X through C, the merge is found first, wherever it's listed.
+  - If B was split into A and C, and those merged into X, A is spent, though B alone gives X.
+- Should passes in the same term count as earlier than each other? For now they're taken by code. So a
+  student who passes an old course and its replacement in one term has the replacement called already
+  earned if its code sorts last, and otherwise gets credit for both.
+- If the term asked about already records a change of major or a switch, should `--major` take its place?
+  For now it comes on top. So under `restart`, a student who has entered a change from CS to Math and asks
+  about CS is offered what a newcomer would be, and not the older editions that staying would have kept.
+- If an edition closes while the one that it replaced still runs, may a newcomer use the older one? For
+  now they have no edition until the next one opens (rule 3).
 
 ## Rules that must always hold
 1. Approved leave never breaks my continuous enrollment.
@@ -48,4 +57,5 @@
 - A pass that's neither converted nor already earned is an elective at its own credits while there's
   room, and the last may count in part.
 - A row may not name a course twice, so a course that is split or absorbs another needs a new code.
-- Names and codes are compared exactly. Unknown fields and names are refused.
+- Names and codes are compared exactly. Unknown fields and names are refused, except that the courses,
+  majors and editions in terms after the one asked about aren't looked up.

@@ -50,3 +50,15 @@ test "if the major has closed, nothing binds, and another major has no cost to c
   expect advice.binding is none and alternative_names(advice) == ["CS-2019"]
   expect advice.alternatives[0].cost is none
 }
+
+test "asking about the old major doesn't undo a change that the same term records" {
+  var ada = Record.from_json(ada_json)
+  ada.terms.push(RecordedTerm { term: "2027-spring", major: "Math" })
+  expect alternative_names(advise(university(), ada, "2027-spring", "CS")) == ["CS-2025"]
+}
+
+test "a replaced edition isn't offered to a newcomer, even if its replacement has closed" {
+  catalog = Catalog.from_json(university_json.replace("2029-08-31", "2023-06-30"))
+  advice = advise(catalog, student([RecordedTerm { term: "2023-fall", major: "CS" }]), "2023-fall")
+  expect advice.binding is none and advice.alternatives.is_empty()
+}

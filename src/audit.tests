@@ -64,7 +64,7 @@ test "a merge is made even if the merged course is worth less than its first hal
   expect audit(edition, Coursework([big, small], merges)).credits_left == 6
 }
 
-test "where one pass completes two rows for a course, the row that's listed first is used" {
+test "where one pass completes two ways to a course, the first that's found is used" {
   passes = ["A", "B"].map(code => Pass { course: Course { code, credits: 3 }, term: "t" })
   merge = Row { from: ["A", "B"], to: ["X"] }
   rename = Row { from: ["B"], to: ["X"] }
@@ -79,6 +79,13 @@ test "where one pass completes two rows for a course, the row that's listed firs
   expect helpers.fates(audit(edition, Coursework(passes, Table([merge, rename])))) == ["X", "X"]
   expect helpers.fates(audit(edition, Coursework(passes, Table([rename, merge]))))
     == ["elective 3.00", "X"]
+
+  // A chain is found after a single row, and a pass stays behind a course that a later one gives
+  // too.
+  chain = [Row { from: ["B"], to: ["C"] }, Row { from: ["C"], to: ["X"] }, merge]
+  remerge = [Row { from: ["B"], to: ["A", "C"] }, Row { from: ["A", "C"], to: ["X"] }]
+  expect helpers.fates(audit(edition, Coursework(passes, Table(chain)))) == ["X", "X"]
+  expect helpers.fates(audit(edition, Coursework(passes, Table(remerge)))) == ["X", "X"]
 }
 
 test "what is left is the missing courses and the unfilled electives" {

@@ -51,6 +51,11 @@ test "a record that doesn't fit the catalog is refused" {
   expect transcript_of([]) fails :no_major("2021-spring")
 }
 
+test "names in later terms aren't looked up" {
+  later = RecordedTerm { term: "2021-fall", major: "X", switch_to: "X", passed: ["X"] }
+  expect transcript_of([freshman, later]) == transcript_of([freshman])
+}
+
 test "a course can't be passed while on leave" {
   source = `{"student": "Ada", "terms": [{"term": "a", "status": "leave", "passed": ["CS101"]}]}`
   expect Record.from_json(source) fails json.Error { path: "terms[0]", .. }

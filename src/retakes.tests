@@ -83,3 +83,12 @@ test "an edition that lists an old course and its replacement needs both" {
   found = under("CS-2019", advise(["2021-fall CS101", "2022-spring CS111 CS112"], Catalog(draft)))
   expect fates(found) == ["CS101", "CS111", "repeat"] and found.credits_left == 27
 }
+
+test "within one term, a replacement is already earned only if its code sorts after the old one" {
+  (code, expected) = each(("HU200", "repeat"), ("HU050", "elective 3.00"))
+  var draft = json.decode_strict<Draft>(university_json)
+  draft.courses.push(Course { code, credits: 3 })
+  draft.equivalences.push(Row { from: ["HU100"], to: [code] })
+  found = under("CS-2019", advise(["2021-fall HU100 {code}"], Catalog(draft)))
+  expect fates(found) == ["elective 3.00", expected]
+}
