@@ -30,7 +30,7 @@ pub data Alternative { assessment: Assessment, cost: Cost? }
 pub data Cost {
   extra_credits: Amount,  // Negative if switching saves credits.
   added: List<Course>,    // Required courses that would be still to take, and aren't now.
-  dropped: List<Course>,  // Those that are still to take now, and wouldn't be required.
+  dropped: List<Course>,  // Those that are still to take now, and wouldn't be.
   newly_unused: List<Pass>,
 }
 
