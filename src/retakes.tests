@@ -23,6 +23,11 @@ fn under(edition: Str, given: Advice) -> Audit {
   given.binding?.audit else panic("an edition binds")
 }
 
+fn alternative(edition: Str, given: Advice) -> Audit {
+  found = given.alternatives.first_where(other => other.assessment.edition == edition)
+  found?.assessment.audit else panic("that edition is offered")
+}
+
 test "a student who retook a split course as its parts is still short, and can switch for free" {
   given = advise([
     "2021-fall CS101 MA101 MA120 MA130",
@@ -84,11 +89,43 @@ test "an edition that lists an old course and its replacement needs both" {
   expect fates(found) == ["CS101", "CS111", "repeat"] and found.credits_left == 27
 }
 
-test "within one term, a replacement is already earned only if its code sorts after the old one" {
-  (code, expected) = each(("HU200", "repeat"), ("HU050", "elective 3.00"))
+test "a merged course is already earned before both of its halves too" {
+  given = advise(["2021-fall CS250", "2022-spring CS210 CS220", "2022-fall"])
+  found = under("CS-2019", given)
+  expect fates(found) == ["repeat", "CS210", "CS220"] and found.credits_left == 27
+
+  newer = alternative("CS-2022", given)
+  expect fates(newer) == ["repeat", "CS250", "CS250"] and newer.credits_left == 27
+}
+
+test "half of a merge and the merged course both count, under the old edition and the new" {
+  given = advise(["2021-fall CS210", "2022-spring CS250", "2022-fall"])
+  found = under("CS-2019", given)
+  expect fates(found) == ["CS210", "elective 6.00"] and found.credits_left == 24
+
+  newer = alternative("CS-2022", given)
+  expect fates(newer) == ["elective 3.00", "CS250"] and newer.credits_left == 24
+}
+
+test "within one term, a replacement is already earned however its code is spelled" {
+  (code, at) = each(("HU050", 0), ("HU200", 1))
   var draft = json.decode_strict<Draft>(university_json)
   draft.courses.push(Course { code, credits: 3 })
   draft.equivalences.push(Row { from: ["HU100"], to: [code] })
   found = under("CS-2019", advise(["2021-fall HU100 {code}"], Catalog(draft)))
-  expect fates(found) == ["elective 3.00", expected]
+  expect found.outcomes[at].pass.course.code == code and found.credits_left == 30
+  expect fates(found)[at] == "repeat" and fates(found)[1 - at] == "elective 3.00"
+
+  draft.editions[0].required.push(code)
+  stricter = under("CS-2019", advise(["2021-fall HU100 {code}"], Catalog(draft)))
+  expect fates(stricter)[at] == "repeat" and fates(stricter)[1 - at] == code
+  expect stricter.credits_left == 33
+}
+
+test "both parts of a split are already earned, even one that was passed before the whole" {
+  given = advise(["2021-fall CS111", "2022-spring CS101", "2022-fall CS112"])
+  found = under("CS-2019", given)
+  expect fates(found) == ["repeat", "CS101", "repeat"] and found.credits_left == 27
+  expect fates(alternative("CS-2022", given)) == ["repeat", "CS111+CS112", "repeat"]
+  expect given.alternatives[0].cost?.extra_credits == 0
 }
