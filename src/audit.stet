@@ -67,9 +67,11 @@ pub fn audit(edition: Edition, work: Coursework) -> Audit {
     }
   }
 
-  // A pass that they didn't give me is never called a repeat.
+  // Nor does one that my other passes give me, earlier or later, retakes aside. And a pass is
+  // called a repeat only if they do give it.
   claim every at, outcome in result.outcomes {
-    if outcome.fate.is_repeat() { is_given_earlier(at, work.passes, work.equivalences) }
+    outcome.fate is :converted(_)
+      or outcome.fate.is_repeat() == is_given_by_others(at, work.passes, work.equivalences)
   }
 
   required = edition.required.map(course => course.code)
@@ -215,7 +217,7 @@ spec fn Audit.traces_conversions(
     }
 }
 
-// If I pass a course that I hadn't yet earned, none of my other passes is spent on it.
+// If I pass a course, and that isn't a retake, none of my other passes is spent on it.
 spec fn Audit.spends_nothing_on_passed_courses(
   self,
   edition: Edition,
@@ -224,18 +226,17 @@ spec fn Audit.spends_nothing_on_passed_courses(
 ) -> Bool {
   passed = passed_codes(passes)
   every at, code in passed {
-    equivalences.credits(passed[..at], required_codes(edition), code)
-      or every other, outcome in @outcomes {
-        if outcome.fate.counts_toward(code) { other == at }
-      }
+    equivalences.is_retake(at, passed) or every other, outcome in @outcomes {
+      if outcome.fate.counts_toward(code) { other == at }
+    }
   }
 }
 
-// Any other pass is called a repeat exactly when the earlier passes give its course.
+// Any other pass is called a repeat exactly when it's a retake.
 spec fn Audit.names_repeats(self, passes: [Pass], equivalences: Table) -> Bool {
   every at, outcome in @outcomes {
     outcome.fate is :converted(_)
-      or outcome.fate.is_repeat() == is_given_earlier(at, passes, equivalences)
+      or outcome.fate.is_repeat() == equivalences.is_retake(at, passed_codes(passes))
   }
 }
 
@@ -286,4 +287,12 @@ spec fn Fate.is_repeat(self) -> Bool { self is :unused(unused) and unused.reason
 spec fn is_given_earlier(at: Int, passes: [Pass], equivalences: Table) -> Bool {
   codes = passed_codes(passes)
   0 <= at < codes.size and equivalences.gives(codes[..at], codes[at])
+}
+
+spec fn is_given_by_others(at: Int, passes: [Pass], equivalences: Table) -> Bool {
+  codes = passed_codes(passes)
+  others = range_list(0, codes.size)
+    .filter(other => other != at and not equivalences.is_retake(other, codes))
+    .map(other => codes[other])
+  0 <= at < codes.size and equivalences.gives(others, codes[at])
 }

@@ -285,6 +285,21 @@ pub spec fn Table.credits(self, passed: [Text], required: [Text], course: Text) 
   }
 }
 
+// Whether a pass's course is given by the other passes, leaving out the later ones that are
+// retakes.
+pub spec fn Table.is_retake(self, at: Int, passed: [Text]) -> Bool {
+  0 <= at < passed.size and @gives(passed[..at] + @originals_from(at + 1, passed), passed[at])
+}
+
+// The passes from `start` on that aren't retakes.
+spec fn Table.originals_from(self, start: Int, passed: [Text]) -> [Text] {
+  decreases passed.size - start
+
+  if not (0 <= start < passed.size) { return [] }
+  later = @originals_from(start + 1, passed)
+  if @gives(passed[..start] + later, passed[start]) { later } else { [passed[start]] + later }
+}
+
 // Whether the passes at these positions would be credited with the course, with no others.
 pub spec fn Table.are_enough(
   self,

@@ -306,11 +306,32 @@ fn leads_to(start: Text, goal: Text, rows: [Row], required: [Text]) -> Bool {
   credited([start], rows.map(row => Row { ..row, one_is_enough: true }), required).has(goal)
 }
 
-fn expect_passes_behind(code: Text, found: Audit, passed: [Text], rows: [Row], required: [Text]) {
-  var behind = List<Int>()
-  for at, outcome in found.outcomes {
-    if outcome.fate is :converted(conversion) and conversion.counts_as.has(code) { behind.push(at) }
+// What the edition requires makes no difference to what the other passes give.
+fn retakes(passed: [Text], rows: [Row]) -> List<Int> {
+  var found = List<Int>()
+  for at, code in reverse passed {
+    others = positions(passed).filter(other => other != at and not found.has(other))
+    if credited(others.map(other => passed[other]), rows, required: []).has(code) {
+      found.insert(0, at)
+    }
   }
+
+  found
+}
+
+fn positions(passed: [Text]) -> List<Int> { List.filled_by(passed.size, at => at) }
+
+fn expect_passes_behind(
+  code: Text,
+  found: Audit,
+  passed: [Text],
+  order: [Int],
+  rows: [Row],
+  required: [Text],
+) {
+  behind = order.filter(at => {
+    found.outcomes[at].fate is :converted(conversion) and conversion.counts_as.has(code)
+  })
 
   // They're enough to earn it, and each has something to do with it.
   expect behind.is_empty() == not credited(passed, rows, required).has(code)
@@ -318,8 +339,9 @@ fn expect_passes_behind(code: Text, found: Audit, passed: [Text], rows: [Row], r
   expect credited(behind.map(at => passed[at]), rows, required).has(code)
   expect behind.all(at => leads_to(passed[at], code, rows, required))
 
-  // They're the first to earn it.
-  expect not credited(passed[..last], rows, required).has(code)
+  // They're the first to earn it, when the retakes are taken last.
+  before = order[..(order.find(last) else panic("every pass has its turn"))]
+  expect not credited(before.map(at => passed[at]), rows, required).has(code)
 
   // A pass in the course itself needs no help.
   if passed[last] == code { expect behind == [last] }
@@ -332,7 +354,12 @@ fn expect_audit(found: Audit, passed: [Text], rows: [Row], demands: Demands) -> 
   missing = required.filter(code => not earned.has(code))
   expect codes(found.missing) == missing
   expect found.outcomes.map(outcome => outcome.pass.course.code) == passed
-  for code in required { expect_passes_behind(code, found, passed, rows, required) }
+
+  late = retakes(passed, rows)
+  order = positions(passed).filter(at => not late.has(at)) + late
+  for code in required {
+    expect_passes_behind(code, found, passed, order, rows, required)
+  }
 
   var room: Int = demands.room
   for at, outcome in found.outcomes {
@@ -340,10 +367,10 @@ fn expect_audit(found: Audit, passed: [Text], rows: [Row], demands: Demands) -> 
       expect not conversion.counts_as.is_empty()
       expect conversion.counts_as == required.filter(code => conversion.counts_as.has(code))
 
-      // It's needed: the edition didn't credit its course for the earlier passes.
-      expect not credited(passed[..at], rows, required).has(passed[at])
-    } else if credited(passed[..at], rows, required: []).has(passed[at]) {
-      // What the edition requires makes no difference to what the earlier passes give.
+      // It's needed: the edition didn't credit its course for the passes that are taken before it.
+      before = order[..(order.find(at) else panic("every pass has its turn"))]
+      expect not credited(before.map(other => passed[other]), rows, required).has(passed[at])
+    } else if late.has(at) {
       expect outcome.fate == :unused(Unused { reason: :repeat })
     } else if room == 0 {
       expect outcome.fate == :unused(Unused { reason: :electives_full })
