@@ -6,10 +6,6 @@
   though never which required courses are credited. For a student who passes A and then B:
   - With rows from A and B to X, and from B alone to X, A is spent only if the merge is listed first.
   - If B leads to X through C, the merge is found first, wherever it's listed.
-  - If B was split into A and C, and those merged into X, A is spent, though B alone gives X.
-- Should passes in the same term count as earlier than each other? For now they're taken by code. So a
-  student who passes an old course and its replacement in one term has the replacement called already
-  earned if its code sorts last, and otherwise gets credit for both.
 - If the term asked about already records a change of major or a switch, should `--major` take its place?
   For now it comes on top. So under `restart`, a student who has entered a change from CS to Math and asks
   about CS is offered what a newcomer would be, and not the older editions that staying would have kept.
@@ -27,7 +23,8 @@
 6. No pass counts both toward a required course and as an elective.
 7. The cost of switching is exactly the difference in what I still have to earn.
 8. A course that my earlier passes already gave me, under any code, never earns me elective credit.
-9. A pass that they didn't give me is never called already earned.
+9. I never earn elective credit for a course that my other passes, retakes aside, give me, and a pass is
+   called already earned only if they do give it.
 
 ## Other rules
 - Advice is as of the term asked about. The student is taken to enroll in it, whatever status the record
@@ -48,8 +45,8 @@
 - A student can't decline a conversion. So if two courses merged into one that is worth less than the
   first of them, passing the second can leave more credits to earn than before, though never more
   required courses.
-- Passes are taken by term, and then by code. A course is credited to the first passes that earn it, so
-  where one half of a merge is enough, the other half can be an elective.
+- A course is credited to the first passes that earn it, so where one half of a merge is enough, the other
+  half can be an elective.
 - A course that the edition requires counts as itself, and toward no other required course. So an
   edition that lists both an old course and its replacement needs both.
 - A pass that several rows name counts toward each, as a split does.

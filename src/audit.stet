@@ -19,7 +19,7 @@ pub data Elective { credits: Credits }
 
 pub data Unused { reason: Waste }
 
-// A repeat is a pass in a course that earlier passes had already earned, under any code.
+// A repeat is a retake that isn't converted: the student's other passes give its course.
 pub type Waste = repeat | electives_full
 
 pub data Outcome { pass: Pass, fate: Fate }
@@ -31,23 +31,35 @@ pub data Audit {
   credits_left: Credits,
 }
 
-// A student's passes, ready to be audited. The repeats are the same under every edition, so they're
+// A student's passes, ready to be audited. The retakes are the same under every edition, so they're
 // found once.
 pub type Coursework {
   pub readonly passes: [Pass],
   pub readonly equivalences: read Table,
-  repeats: List<Bool>,
+  retakes: List<Bool>,
 }
-  claim @repeats.size == @passes.size
-  claim every at, is_repeat in @repeats {
-    is_repeat == is_given_earlier(at, @passes, @equivalences)
+  claim @retakes.size == @passes.size
+  claim every at, is_retake in @retakes {
+    is_retake == @equivalences.is_retake(at, passed_codes(@passes))
   }
 
 pub fn Coursework.new(passes: [Pass], equivalences: Table) -> Coursework {
   claim result.passes == passes and identical(result.equivalences, equivalences)
 
-  repeats = equivalences.repeats(passes.map(pass => pass.course.code))
-  Coursework { passes, equivalences, repeats }
+  retakes = equivalences.retakes(passes.map(pass => pass.course.code))
+  Coursework { passes, equivalences, retakes }
+}
+
+// Finds the passes behind each course that's credited. The retakes take their turn after the rest.
+fn Coursework.carry(self, required: [Text]) -> Earned {
+  positions = List.filled_by(@passes.size, at => at)
+  order = positions.filter(at => not @retakes[at]) + positions.filter(at => @retakes[at])
+  var earned = Earned()
+  for course, turns in @equivalences.carry(order.map(at => @passes[at].course.code), required) {
+    earned[course] = Set.of(turns.keys().map(turn => order[turn]))
+  }
+
+  earned
 }
 
 pub fn audit(edition: Edition, work: Coursework) -> Audit {
@@ -74,15 +86,14 @@ pub fn audit(edition: Edition, work: Coursework) -> Audit {
       or outcome.fate.is_repeat() == is_given_by_others(at, work.passes, work.equivalences)
   }
 
-  required = edition.required.map(course => course.code)
-  earned = work.equivalences.carry(work.passes.map(pass => pass.course.code), required)
-  found = settle(edition, work.passes, earned, work.repeats)
+  earned = work.carry(edition.required.map(course => course.code))
+  found = settle(edition, work.passes, earned, work.retakes)
   proof conversions_are_traced(found, edition, work.passes, work.equivalences, earned)
   found
 }
 
-fn settle(edition: Edition, passes: [Pass], earned: Earned, repeats: [Bool]) -> Audit {
-  require repeats.size == passes.size
+fn settle(edition: Edition, passes: [Pass], earned: Earned, retakes: [Bool]) -> Audit {
+  require retakes.size == passes.size
 
   // Every pass appears once, in order.
   claim result.outcomes.size == passes.size
@@ -105,9 +116,9 @@ fn settle(edition: Edition, passes: [Pass], earned: Earned, repeats: [Bool]) -> 
     }
   }
 
-  // Any other pass is called a repeat exactly when it is one.
+  // Any other pass is called a repeat exactly when it's a retake.
   claim every at, outcome in result.outcomes {
-    outcome.fate is :converted(_) or outcome.fate.is_repeat() == repeats[at]
+    outcome.fate is :converted(_) or outcome.fate.is_repeat() == retakes[at]
   }
 
   // No elective counts for more than it's worth, and none is turned away while there's room.
@@ -132,7 +143,7 @@ fn settle(edition: Edition, passes: [Pass], earned: Earned, repeats: [Bool]) -> 
 
   var outcomes = List<Outcome>(), room: Credits = edition.elective_credits
   for position, pass in passes {
-    fate = fate_of(position, pass.course, repeats[position], edition.required, earned, room)
+    fate = fate_of(position, pass.course, retakes[position], edition.required, earned, room)
     room -= fate.elective_credits()
     outcomes.push(Outcome { pass, fate })
   }
@@ -145,7 +156,7 @@ fn settle(edition: Edition, passes: [Pass], earned: Earned, repeats: [Bool]) -> 
 fn fate_of(
   position: Int,
   course: Course,
-  is_repeat: Bool,
+  is_retake: Bool,
   required: [Course],
   earned: Earned,
   room: Credits,
@@ -153,7 +164,7 @@ fn fate_of(
   counts_as =
     required.filter(target => helps_earn(position, target.code, earned)).map(target => target.code)
   if not counts_as.is_empty() { return :converted(Conversion { counts_as }) }
-  if is_repeat { return :unused(Unused { reason: :repeat }) }
+  if is_retake { return :unused(Unused { reason: :repeat }) }
   if room == 0 { return :unused(Unused { reason: :electives_full }) }
   :elective(Elective { credits: min(course.credits, room) })
 }
@@ -182,7 +193,7 @@ internal spec fn Audit.is_right(
 
   @has_every_pass(passes)
     and @traces_conversions(edition, passes, equivalences)
-    and @spends_nothing_on_passed_courses(edition, passes, equivalences)
+    and @spends_nothing_on_passed_courses(passes, equivalences)
     and @names_repeats(passes, equivalences)
     and @fills_electives(edition)
     and @owes_the_rest(edition, passes, equivalences)
@@ -218,12 +229,7 @@ spec fn Audit.traces_conversions(
 }
 
 // If I pass a course, and that isn't a retake, none of my other passes is spent on it.
-spec fn Audit.spends_nothing_on_passed_courses(
-  self,
-  edition: Edition,
-  passes: [Pass],
-  equivalences: Table,
-) -> Bool {
+spec fn Audit.spends_nothing_on_passed_courses(self, passes: [Pass], equivalences: Table) -> Bool {
   passed = passed_codes(passes)
   every at, code in passed {
     equivalences.is_retake(at, passed) or every other, outcome in @outcomes {

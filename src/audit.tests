@@ -80,12 +80,11 @@ test "where one pass completes two ways to a course, the first that's found is u
   expect helpers.fates(audit(edition, Coursework(passes, Table([rename, merge]))))
     == ["elective 3.00", "X"]
 
-  // A chain is found after a single row, and a pass stays behind a course that a later one gives
-  // too.
+  // A chain is found after a single row, and a retake takes its turn last.
   chain = [Row { from: ["B"], to: ["C"] }, Row { from: ["C"], to: ["X"] }, merge]
   remerge = [Row { from: ["B"], to: ["A", "C"] }, Row { from: ["A", "C"], to: ["X"] }]
   expect helpers.fates(audit(edition, Coursework(passes, Table(chain)))) == ["X", "X"]
-  expect helpers.fates(audit(edition, Coursework(passes, Table(remerge)))) == ["X", "X"]
+  expect helpers.fates(audit(edition, Coursework(passes, Table(remerge)))) == ["repeat", "X"]
 }
 
 test "what is left is the missing courses and the unfilled electives" {

@@ -10,23 +10,33 @@ pub type Codes = List<Text> where not it.is_empty(), "must name a course"
 
 pub Row is Json
 
-pub type Table { pub readonly rows: List<Row>, rows_from: Map<Text, List<Size>> }
+pub type Table { pub readonly rows: List<Row>, rows_from: RowIndex, rows_to: RowIndex }
   claim every _, indexes in @rows_from {
+    every index in indexes { index < @rows.size }
+  }
+  claim every _, indexes in @rows_to {
     every index in indexes { index < @rows.size }
   }
   claim every index, row in @rows {
     every code in row.from { @rows_from.get(code) is some(indexes) and indexes.has(index) }
   }
+  claim every index, row in @rows {
+    every code in row.to { @rows_to.get(code) is some(indexes) and indexes.has(index) }
+  }
+
+// For each course, the positions of the rows that name it on one side.
+type RowIndex = Map<Text, List<Size>>
 
 pub fn Table.new(rows: [Row]) -> Table {
   claim result.rows == rows
 
-  var rows_from = Map<Text, List<Size>>()
+  var rows_from = RowIndex(), rows_to = RowIndex()
   for index, row in rows {
     for code in row.from { rows_from.get_or_insert(code, []).push(index) }
+    for code in row.to { rows_to.get_or_insert(code, []).push(index) }
   }
 
-  Table { rows: copy rows, rows_from }
+  Table { rows: copy rows, rows_from, rows_to }
 }
 
 // For each course that a student is credited with, the positions of the passes that first earned
@@ -100,22 +110,59 @@ pub fn Table.carry(self, passed: [Text], required: [Text]) -> Earned {
   earned
 }
 
-// Says of each pass whether the earlier ones give its course. Unlike `carry`, this follows the rows
-// past required courses, since what a student has already studied is the same under every edition.
-pub fn Table.repeats(self, passed: [Text]) -> List<Bool> {
+// Says of each pass whether it's a retake. Unlike `carry`, this follows the rows past required
+// courses, since what a student has already studied is the same under every edition.
+pub fn Table.retakes(self, passed: [Text]) -> List<Bool> {
   claim result.size == passed.size
-  claim every at, is_repeat in result { is_repeat == @gives(passed[..at], passed[at]) }
+  claim every at, is_retake in result { is_retake == @is_retake(at, passed) }
 
-  var repeats = List<Bool>(), given = Set<Text>()
-  for position, code in passed {
-    invariant every earlier in passed[..position] { given.has(earlier) }
-    invariant every course in given { @gives(passed[..position], course) }
-
-    repeats.push(given.has(code))
+  // One sweep finds those that the earlier passes give, and spares them the search below.
+  var retakes = List<Bool>(), given = Set<Text>()
+  for code in passed {
+    retakes.push(given.has(code))
     @give(code, edit given)
   }
 
-  repeats
+  firsts = first_positions(passed)
+  var later = Set<Text>()
+  for at, code in reverse passed {
+    if retakes[at] { continue }
+    others = @sources(code, given)
+      .filter(source => later.has(source) or firsts.get(source) is some(first) and first < at)
+    retakes[at] = @earns(others.keys(), code)
+    if not retakes[at] { later.add(code) }
+  }
+
+  retakes
+}
+
+fn first_positions(passed: [Text]) -> Map<Text, Int> {
+  var firsts = Map<Text, Int>()
+  for at, code in passed { _ = firsts.get_or_insert(code, at) }
+  firsts
+}
+
+// Finds the courses in `given` that can have a part in giving this one, which include itself. No
+// other pass matters to it, and these are usually few.
+fn Table.sources(self, course: Text, given: Set<Text>) -> Set<Text> {
+  var sources = Set<Text>(), waiting: List<Text> = [course]
+  while waiting.pop() is some(code) {
+    if sources.has(code) { continue }
+    sources.add(code)
+    indexes = @rows_to.get(code) else continue
+    for index in indexes {
+      row = @rows[index]
+      if row.is_met(given) { waiting.append(row.from.filter(source => given.has(source))) }
+    }
+  }
+
+  sources
+}
+
+fn Table.earns(self, passed: [Text], course: Text) -> Bool {
+  var given = Set<Text>()
+  for code in passed { @give(code, edit given) }
+  given.has(course)
 }
 
 // Adds a course to `given`, with all that the rows then give.

@@ -45,25 +45,32 @@ test "a required course goes no further" {
   expect carry([row("AB", "X")], "AB", required: "AX") == "A=A B=B"
 }
 
-// Lists the passes whose course the earlier ones give.
-fn repeated(rows: [Row], passed: Str) -> Text {
+// Writes the passes with each retake in lower case.
+fn retakes(rows: [Row], passed: Str) -> Text {
   var found = ""
-  for at, is_repeat in Table(rows).repeats(codes(passed)) {
-    if is_repeat { found.add(codes(passed)[at]) }
+  for at, is_retake in Table(rows).retakes(codes(passed)) {
+    code = codes(passed)[at]
+    found.add(if is_retake { code.lower_ascii() } else { code })
   }
 
   found
 }
 
-test "only earlier passes make a repeat, and only in the rows' direction" {
-  expect repeated([], "") == "" and repeated([], "AAA") == "AA"
-  expect repeated([row("A", "XY")], "AXY") == "XY"
-  expect repeated([row("A", "XY")], "XYA") == ""
-  expect repeated([row("AB", "X")], "AXB") == ""
+test "earlier and later passes make a retake, but only in the rows' direction" {
+  expect retakes([], "") == "" and retakes([], "AAA") == "Aaa"
+  expect retakes([row("A", "XY")], "AXY") == "Axy"
+  expect retakes([row("A", "XY")], "XYA") == "xyA"
+  expect retakes([row("AB", "X")], "AXB") == "AxB"
+  expect retakes([row("AB", "X")], "AX") == "AX"
 }
 
-test "a repeat is found through splits, merges and circles, whatever the order of the rows" {
+test "of passes that give each other, the first is no retake" {
+  expect retakes([row("A", "B"), row("B", "A")], "BAB") == "Bab"
+  expect retakes([row("A", "XY"), row("XY", "A")], "XYA") == "XYa"
+}
+
+test "a retake is found through splits, merges and circles, whatever the order of the rows" {
   rows = [row("A", "PQ"), row("QB", "X"), row("X", "AY")]
-  expect repeated(each(rows, rows.reversed()), "ABYX") == "YX"
-  expect repeated(each(rows, rows.reversed()), "BQAP") == "AP"
+  expect retakes(each(rows, rows.reversed()), "ABYX") == "AByx"
+  expect retakes(each(rows, rows.reversed()), "BQAP") == "BQap"
 }
