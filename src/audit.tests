@@ -64,10 +64,9 @@ test "a merge is made even if the merged course is worth less than its first hal
   expect audit(edition, Coursework([big, small], merges)).credits_left == 6
 }
 
-test "where one pass completes two ways to a course, the first that's found is used" {
-  passes = ["A", "B"].map(code => Pass { course: Course { code, credits: 3 }, term: "t" })
-  merge = Row { from: ["A", "B"], to: ["X"] }
-  rename = Row { from: ["B"], to: ["X"] }
+// Audits passes of 3 credits each, under an edition that requires X and 3 credits of electives.
+fn audit_toward_x(codes: [Text], rows: [Row]) -> Audit {
+  passes = codes.map(code => Pass { course: Course { code, credits: 3 }, term: "t" })
   edition = Edition {
     name: "e",
     major: "CS",
@@ -76,15 +75,28 @@ test "where one pass completes two ways to a course, the first that's found is u
     elective_credits: 3,
   }
 
-  expect helpers.fates(audit(edition, Coursework(passes, Table([merge, rename])))) == ["X", "X"]
-  expect helpers.fates(audit(edition, Coursework(passes, Table([rename, merge]))))
-    == ["elective 3.00", "X"]
+  audit(edition, Coursework(passes, Table(rows)))
+}
 
-  // A chain is found after a single row, and a retake takes its turn last.
-  chain = [Row { from: ["B"], to: ["C"] }, Row { from: ["C"], to: ["X"] }, merge]
-  remerge = [Row { from: ["B"], to: ["A", "C"] }, Row { from: ["A", "C"], to: ["X"] }]
-  expect helpers.fates(audit(edition, Coursework(passes, Table(chain)))) == ["X", "X"]
-  expect helpers.fates(audit(edition, Coursework(passes, Table(remerge)))) == ["repeat", "X"]
+test "a pass isn't spent on a course that a later one earns alone, whatever the rows' order" {
+  merge = Row { from: ["A", "B"], to: ["X"] }
+  rename: List<Row> = [Row { from: ["B"], to: ["X"] }]
+  chain: List<Row> = [Row { from: ["B"], to: ["C"] }, Row { from: ["C"], to: ["X"] }]
+  rows = [merge] + each(rename, chain)
+  found = audit_toward_x(["A", "B"], each(rows, rows.reversed()))
+  expect helpers.fates(found) == ["elective 3.00", "X"] and found.credits_left == 0
+}
+
+test "a pass that a later one gives is already earned, and not spent beside it" {
+  rows = [Row { from: ["B"], to: ["A", "C"] }, Row { from: ["A", "C"], to: ["X"] }]
+  found = audit_toward_x(["A", "B"], rows)
+  expect helpers.fates(found) == ["repeat", "X"] and found.credits_left == 3
+}
+
+test "of two passes that could stand in for each other, the earlier is spent" {
+  rows = [Row { from: ["B", "C"], to: ["X"] }, Row { from: ["A", "C"], to: ["X"] }]
+  found = audit_toward_x(["A", "B", "C"], each(rows, rows.reversed()))
+  expect helpers.fates(found) == ["X", "elective 3.00", "X"] and found.credits_left == 0
 }
 
 test "what is left is the missing courses and the unfilled electives" {
