@@ -192,7 +192,8 @@ internal spec fn Audit.is_right(
   opaque
 
   @has_every_pass(passes)
-    and @traces_conversions(edition, passes, equivalences)
+    and @converts_in_turn(edition, passes, equivalences)
+    and @spends_just_enough(edition, equivalences)
     and @spends_nothing_on_passed_courses(passes, equivalences)
     and @names_repeats(passes, equivalences)
     and @fills_electives(edition)
@@ -204,27 +205,31 @@ internal spec fn Audit.has_every_pass(self, passes: [Pass]) -> Bool {
   @outcomes.size == passes.size and every at, outcome in @outcomes { outcome.pass == passes[at] }
 }
 
-// A converted pass counts toward required courses that it has a part in earning. The passes that
-// are shown as counting toward a course would earn it by themselves.
-spec fn Audit.traces_conversions(
-  self,
-  edition: Edition,
-  passes: [Pass],
-  equivalences: Table,
-) -> Bool {
+// A pass is converted to the required courses that it's spent on, when the retakes come last.
+spec fn Audit.converts_in_turn(self, edition: Edition, passes: [Pass], equivalences: Table) -> Bool {
+  passed = passed_codes(passes)
   required = required_codes(edition)
-  (every at, outcome in @outcomes {
-    if outcome.fate is :converted(conversion) {
-      not conversion.counts_as.is_empty() and every code in conversion.counts_as {
-        required.has(code)
-          and equivalences.has_part_in(at, passed_codes(passes), required, code)
-          and not @missing.any(course => course.code == code)
-      }
-    }
+  order = retakes_last(passed, equivalences)
+  every turn, at in order {
+    @outcomes.get(at) is some(outcome) and outcome.fate.converts_to(
+      required.filter(code => equivalences.is_spent(turn, codes_at(order, passed), required, code))
+    )
+  }
+}
+
+// The passes that are shown as counting toward a course would earn it by themselves, and wouldn't
+// with any one of them left out.
+spec fn Audit.spends_just_enough(self, edition: Edition, equivalences: Table) -> Bool {
+  required = required_codes(edition)
+  (every course in edition.required {
+    @missing.has(course) or equivalences.credits(@codes_toward(course.code), required, course.code)
   })
-    and every course in edition.required {
-      @missing.has(course)
-        or equivalences.credits(@codes_toward(course.code), required, course.code)
+    and every at, outcome in @outcomes {
+      every code: Text {
+        if outcome.fate.counts_toward(code) {
+          not equivalences.credits(@other_codes_toward(code, at), required, code)
+        }
+      }
     }
 }
 
@@ -280,6 +285,16 @@ spec fn Audit.codes_toward(self, code: Text) -> [Text] {
     .map(outcome => outcome.pass.course.code)
 }
 
+spec fn Audit.other_codes_toward(self, code: Text, at: Int) -> [Text] {
+  range_list(0, @outcomes.size)
+    .filter(other => other != at and @outcomes[other].fate.counts_toward(code))
+    .map(other => @outcomes[other].pass.course.code)
+}
+
+spec fn Fate.converts_to(self, codes: [Text]) -> Bool {
+  if self is :converted(conversion) { conversion.counts_as == codes and not codes.is_empty() } else { codes.is_empty() }
+}
+
 spec fn Fate.counts_toward(self, code: Text) -> Bool {
   self is :converted(conversion) and conversion.counts_as.has(code)
 }
@@ -287,6 +302,16 @@ spec fn Fate.counts_toward(self, code: Text) -> Bool {
 spec fn required_codes(edition: Edition) -> [Text] { edition.required.map(course => course.code) }
 
 spec fn passed_codes(passes: [Pass]) -> [Text] { passes.map(pass => pass.course.code) }
+
+spec fn retakes_last(passed: [Text], equivalences: Table) -> [Int] {
+  positions = range_list(0, passed.size)
+  positions.filter(at => not equivalences.is_retake(at, passed))
+    + positions.filter(at => equivalences.is_retake(at, passed))
+}
+
+spec fn codes_at(positions: [Int], passed: [Text]) -> [Text] {
+  positions.map(at => passed.get(at) else "")
+}
 
 spec fn Fate.is_repeat(self) -> Bool { self is :unused(unused) and unused.reason is :repeat }
 

@@ -347,6 +347,23 @@ spec fn Table.originals_from(self, start: Int, passed: [Text]) -> [Text] {
   if @gives(passed[..start] + later, passed[start]) { later } else { [passed[start]] + later }
 }
 
+// Whether the course is earned, and not without this pass, given all the earlier ones and the later
+// ones that are spent on it.
+pub spec fn Table.is_spent(self, at: Int, passed: [Text], required: [Text], course: Text) -> Bool {
+  0 <= at < passed.size
+    and @credits(passed, required, course)
+    and not @credits(passed[..at] + @spent_from(at + 1, passed, required, course), required, course)
+}
+
+// The passes from `start` on that the course can't be earned without, judged from last to first.
+spec fn Table.spent_from(self, start: Int, passed: [Text], required: [Text], course: Text) -> [Text] {
+  decreases passed.size - start
+
+  if not (0 <= start < passed.size) { return [] }
+  later = @spent_from(start + 1, passed, required, course)
+  if @credits(passed[..start] + later, required, course) { later } else { [passed[start]] + later }
+}
+
 // Whether the passes at these positions would be credited with the course, with no others.
 pub spec fn Table.are_enough(
   self,

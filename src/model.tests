@@ -1,4 +1,5 @@
 // Compares `advise` with slow, plain models that share none of its code.
+import random
 import time { Date }
 import ./advice { Advice, Cost, advise }
 import ./audit { Audit, Elective, Unused }
@@ -321,6 +322,27 @@ fn retakes(passed: [Text], rows: [Row]) -> List<Int> {
 
 fn positions(passed: [Text]) -> List<Int> { List.filled_by(passed.size, at => at) }
 
+// Takes the passes as far as the first that earns the course, and sets aside those it can do
+// without.
+fn spent_on(code: Text, passed: [Text], order: [Int], rows: [Row], required: [Text]) -> List<Int> {
+  var taken = List<Int>()
+  for at in order {
+    if not earn(taken, code, passed, rows, required) { taken.push(at) }
+  }
+
+  if not earn(taken, code, passed, rows, required) { return [] }
+  for at in taken.reversed() {
+    rest = taken.filter(other => other != at)
+    if earn(rest, code, passed, rows, required) { taken = rest }
+  }
+
+  taken
+}
+
+fn earn(chosen: [Int], code: Text, passed: [Text], rows: [Row], required: [Text]) -> Bool {
+  credited(chosen.map(at => passed[at]), rows, required).has(code)
+}
+
 fn expect_passes_behind(
   code: Text,
   found: Audit,
@@ -333,11 +355,18 @@ fn expect_passes_behind(
     found.outcomes[at].fate is :converted(conversion) and conversion.counts_as.has(code)
   })
 
+  expect behind == spent_on(code, passed, order, rows, required)
+
   // They're enough to earn it, and each has something to do with it.
   expect behind.is_empty() == not credited(passed, rows, required).has(code)
   last = behind.last() else return
   expect credited(behind.map(at => passed[at]), rows, required).has(code)
   expect behind.all(at => leads_to(passed[at], code, rows, required))
+
+  // None is spent on a course that the others would earn alone.
+  for at in behind {
+    expect not earn(behind.filter(other => other != at), code, passed, rows, required)
+  }
 
   // They're the first to earn it, when the retakes are taken last.
   before = order[..(order.find(last) else panic("every pass has its turn"))]
@@ -391,6 +420,28 @@ test "what passes count as matches a model" (changes: Changes, passes: Numbers, 
   passed = passes.map(number => "{number}")
   given = advise_after(passed, rows, [demands.edition("e", "a", 0)])
   _ = expect_audit(given.binding?.audit else panic("the edition is open"), passed, rows, demands)
+}
+
+// With many merges into the one required course, there are often several ways to it.
+test "which passes are spent matches a model, whatever the order of the rows" (seed: u64) {
+  var rng = random.new(seed), rows = List<Row>(), others: List<Text> = ["1", "2", "3", "4", "5"]
+  for _ in 0..6 {
+    rng.shuffle(edit others)
+    rows.push(Row {
+      from: others[1..2 + rng.below(3)],
+      to: [if rng.below(3) > 0 { "0" } else { others[0] }],
+      one_is_enough: rng.below(8) == 0,
+    })
+  }
+
+  passed = List.filled_by(7, _ => "{1 + rng.below(5)}")
+  demands = Demands { wanted: [0; 3], room: 12 }
+  editions = [demands.edition("e", "a", 0)]
+  given = advise_after(passed, rows, editions)
+  _ = expect_audit(given.binding?.audit else panic("the edition is open"), passed, rows, demands)
+
+  rng.shuffle(edit rows)
+  expect advise_after(passed, rows, editions) == given
 }
 
 test "a switch to a newer edition or another major costs what a model says" (

@@ -23,7 +23,6 @@ proof fn conversions_are_traced(
     }
   }
 
-  claim found.traces_conversions(edition, passes, equivalences)
   claim every course in edition.required {
     found.missing.has(course)
       or equivalences.credits(found.converted_codes(), required, course.code)
