@@ -1,11 +1,6 @@
 # Notes
 
 ## Open questions for the owner
-- Should a course be credited to the fewest passes that earn it? For now it goes to the first way that's
-  found, which can spend a pass that would otherwise be an elective. That can change the credits left,
-  though never which required courses are credited. For a student who passes A and then B:
-  - With rows from A and B to X, and from B alone to X, A is spent only if the merge is listed first.
-  - If B leads to X through C, the merge is found first, wherever it's listed.
 - If the term asked about already records a change of major or a switch, should `--major` take its place?
   For now it comes on top. So under `restart`, a student who has entered a change from CS to Math and asks
   about CS is offered what a newcomer would be, and not the older editions that staying would have kept.
@@ -25,6 +20,8 @@
 8. A course that my earlier passes already gave me, under any code, never earns me elective credit.
 9. I never earn elective credit for a course that my other passes, retakes aside, give me, and a pass is
    called already earned only if they do give it.
+10. No pass is spent on a course that the other passes spent on it would earn alone, and the order of the
+    table's rows never changes my advice.
 
 ## Other rules
 - Advice is as of the term asked about. The student is taken to enroll in it, whatever status the record
@@ -45,8 +42,6 @@
 - A student can't decline a conversion. So if two courses merged into one that is worth less than the
   first of them, passing the second can leave more credits to earn than before, though never more
   required courses.
-- A course is credited to the first passes that earn it, so where one half of a merge is enough, the other
-  half can be an elective.
 - A course that the edition requires counts as itself, and toward no other required course. So an
   edition that lists both an old course and its replacement needs both.
 - A pass that several rows name counts toward each, as a split does.

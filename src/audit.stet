@@ -4,8 +4,6 @@ import ./editions { Amount, Course, Credits, Edition }
 import ./equivalence { Earned, Table }
 import ./record { Pass }
 
-part proofs/audit
-
 pub type Fate = converted(Conversion) | elective(Elective) | unused(Unused)
 
 pub Fate is Json { tag = :member("kind") }
@@ -87,9 +85,7 @@ pub fn audit(edition: Edition, work: Coursework) -> Audit {
   }
 
   earned = work.carry(edition.required.map(course => course.code))
-  found = settle(edition, work.passes, earned, work.retakes)
-  proof conversions_are_traced(found, edition, work.passes, work.equivalences, earned)
-  found
+  settle(edition, work.passes, earned, work.retakes)
 }
 
 fn settle(edition: Edition, passes: [Pass], earned: Earned, retakes: [Bool]) -> Audit {
@@ -206,14 +202,22 @@ internal spec fn Audit.has_every_pass(self, passes: [Pass]) -> Bool {
 }
 
 // A pass is converted to the required courses that it's spent on, when the retakes come last.
-spec fn Audit.converts_in_turn(self, edition: Edition, passes: [Pass], equivalences: Table) -> Bool {
+spec fn Audit.converts_in_turn(
+  self,
+  edition: Edition,
+  passes: [Pass],
+  equivalences: Table,
+) -> Bool {
   passed = passed_codes(passes)
   required = required_codes(edition)
   order = retakes_last(passed, equivalences)
   every turn, at in order {
-    @outcomes.get(at) is some(outcome) and outcome.fate.converts_to(
-      required.filter(code => equivalences.is_spent(turn, codes_at(order, passed), required, code))
-    )
+    @outcomes.get(at) is some(outcome)
+      and outcome.fate.converts_to(
+        required.filter(
+          code => equivalences.is_spent(turn, codes_at(order, passed), required, code)
+        )
+      )
   }
 }
 
@@ -292,7 +296,11 @@ spec fn Audit.other_codes_toward(self, code: Text, at: Int) -> [Text] {
 }
 
 spec fn Fate.converts_to(self, codes: [Text]) -> Bool {
-  if self is :converted(conversion) { conversion.counts_as == codes and not codes.is_empty() } else { codes.is_empty() }
+  if self is :converted(conversion) {
+    conversion.counts_as == codes and not codes.is_empty()
+  } else {
+    codes.is_empty()
+  }
 }
 
 spec fn Fate.counts_toward(self, code: Text) -> Bool {

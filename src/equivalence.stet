@@ -1,8 +1,6 @@
 // The table of equivalent courses, which carries passes through renames, splits and merges.
 import json { Json }
 
-part proofs/equivalence
-
 // Having all the courses in `from` earns all those in `to`, but not the other way around.
 pub data Row { from: Codes, to: Codes, one_is_enough: Bool = false }
 
@@ -39,7 +37,7 @@ pub fn Table.new(rows: [Row]) -> Table {
   Table { rows: copy rows, rows_from, rows_to }
 }
 
-// For each course that a student is credited with, the positions of the passes that first earned
+// For each required course that a student is credited with, the positions of the passes spent on
 // it.
 pub type Earned = Map<Text, Set<Int>>
 
@@ -47,67 +45,46 @@ pub type Earned = Map<Text, Set<Int>>
 // and goes no further, so that an edition which lists both an old course and its replacement needs
 // both.
 pub fn Table.carry(self, passed: [Text], required: [Text]) -> Earned {
-  // Every pass is credited, and so is all that the table gives for what is credited.
-  claim every code in passed { result.has(code) }
-  claim honors(@rows, result.keys(), required)
+  claim every course: Text {
+    result.has(course) == (required.has(course) and @credits(passed, required, course))
+  }
 
-  // Nothing else is: the result lies within every set that has the passes and honors the table.
-  claim is_warranted(result, passed, @rows, required)
-  claim every course: Text { result.has(course) == @credits(passed, required, course) }
-
-  // The passes behind a course would earn it by themselves, and none is there without a part in it.
-  claim @is_traced(result, passed, required)
-
-  // A course that's passed before anything else has earned it rests on that pass alone.
-  claim every at in 0..passed.size { @stands_alone(at, result, passed, required) }
+  claim every course, behind in result {
+    every at: Int { behind.has(at) == @is_spent(at, passed, required, course) }
+  }
 
   stops = Set.of(required)
-  var earned = Earned(), carried = Set<Text>()
+  firsts = first_positions(passed)
+  var earned = Earned(), given = Set<Text>()
   for position, code in passed {
-    invariant every earlier in passed[..position] { earned.has(earlier) }
-    invariant is_in_progress(earned, carried, [], @rows, required)
-    invariant is_warranted(earned, passed, @rows, required)
-    invariant @is_traced(earned, passed, required)
-    invariant every at in 0..position { @stands_alone(at, earned, passed, required) }
-    invariant every _, behind in earned {
-      every at in behind { at < position }
-    }
-
-    proof earned_by_earlier_passes(self, earned, passed, position, required)
-    if earned.has(code) { continue }
-    prove every course: Text {
-      if @credits(passed[..position], required, course) { earned.has(course) }
-    } by {
-      nothing_else_is_credited(self, earned, passed[..position], required)
-    }
-
-    earned[code] = Set.of([position])
-
-    var waiting: List<Text> = [code]
-    while waiting.pop() is some(source) {
-      invariant every earlier in passed[..=position] { earned.has(earlier) }
-      invariant is_in_progress(earned, carried, waiting, @rows, required)
-      invariant is_warranted(earned, passed, @rows, required)
-      invariant @is_traced(earned, passed, required)
-      invariant every at in 0..=position { @stands_alone(at, earned, passed, required) }
-      invariant every _, behind in earned {
-        every at in behind { at <= position }
-      }
-
-      invariant every course: Text {
-        if @credits(passed[..position], required, course) { earned.has(course) }
-      }
-
-      if stops.has(source) { continue }
-      carried.add(source)
-      spec before = earned
-      waiting.append(@credit_rows_from(source, carried, edit earned))
-      proof rows_keep_the_trace(self, before, earned, carried, passed, position, required)
+    for course in @give(code, stops, edit given) {
+      if not stops.has(course) { continue }
+      earned[course] = @spent_on(course, passed[..=position], firsts, stops, given)
     }
   }
 
-  proof nothing_else_is_credited(self, earned, passed, required)
   earned
+}
+
+// Goes through the passes from last to first, and keeps those that the course can't do without.
+fn Table.spent_on(
+  self,
+  course: Text,
+  passed: [Text],
+  firsts: Map<Text, Int>,
+  stops: Set<Text>,
+  given: Set<Text>,
+) -> Set<Int> {
+  sources = @sources(course, stops, given)
+  var spent = Set<Int>(), later = Set<Text>()
+  for at, code in reverse passed {
+    if not sources.has(code) { continue }
+    if @earns(remaining(sources, firsts, at, later), stops, course) { continue }
+    spent.add(at)
+    later.add(code)
+  }
+
+  spent
 }
 
 // Says of each pass whether it's a retake. Unlike `carry`, this follows the rows past required
@@ -117,19 +94,19 @@ pub fn Table.retakes(self, passed: [Text]) -> List<Bool> {
   claim every at, is_retake in result { is_retake == @is_retake(at, passed) }
 
   // One sweep finds those that the earlier passes give, and spares them the search below.
+  no_stops = Set<Text>()
   var retakes = List<Bool>(), given = Set<Text>()
   for code in passed {
     retakes.push(given.has(code))
-    @give(code, edit given)
+    _ = @give(code, no_stops, edit given)
   }
 
   firsts = first_positions(passed)
   var later = Set<Text>()
   for at, code in reverse passed {
     if retakes[at] { continue }
-    others = @sources(code, given)
-      .filter(source => later.has(source) or firsts.get(source) is some(first) and first < at)
-    retakes[at] = @earns(others.keys(), code)
+    sources = @sources(code, no_stops, given)
+    retakes[at] = @earns(remaining(sources, firsts, at, later), no_stops, code)
     if not retakes[at] { later.add(code) }
   }
 
@@ -142,9 +119,14 @@ fn first_positions(passed: [Text]) -> Map<Text, Int> {
   firsts
 }
 
-// Finds the courses in `given` that can have a part in giving this one, which include itself. No
+// Lists the sources that were passed before `at`, or are among the later passes that are kept.
+fn remaining(sources: Set<Text>, firsts: Map<Text, Int>, at: Int, later: Set<Text>) -> List<Text> {
+  sources.keys().filter(code => later.has(code) or firsts.get(code) is some(first) and first < at)
+}
+
+// Finds the courses in `given` that can have a part in earning this one, which include itself. No
 // other pass matters to it, and these are usually few.
-fn Table.sources(self, course: Text, given: Set<Text>) -> Set<Text> {
+fn Table.sources(self, course: Text, stops: Set<Text>, given: Set<Text>) -> Set<Text> {
   var sources = Set<Text>(), waiting: List<Text> = [course]
   while waiting.pop() is some(code) {
     if sources.has(code) { continue }
@@ -152,167 +134,47 @@ fn Table.sources(self, course: Text, given: Set<Text>) -> Set<Text> {
     indexes = @rows_to.get(code) else continue
     for index in indexes {
       row = @rows[index]
-      if row.is_met(given) { waiting.append(row.from.filter(source => given.has(source))) }
+      if row.is_met(stops, given) {
+        waiting.append(row.from.filter(source => is_carried(source, stops, given)))
+      }
     }
   }
 
   sources
 }
 
-fn Table.earns(self, passed: [Text], course: Text) -> Bool {
+fn Table.earns(self, passed: [Text], stops: Set<Text>, course: Text) -> Bool {
   var given = Set<Text>()
-  for code in passed { @give(code, edit given) }
+  for code in passed { _ = @give(code, stops, edit given) }
   given.has(course)
 }
 
-// Adds a course to `given`, with all that the rows then give.
-fn Table.give(self, course: Text, edit given: Set<Text>) {
-  proved require honors(@rows, given.keys(), [])
-
-  claim given.has(course) and given.has_all(old given) and honors(@rows, given.keys(), [])
-  claim every bound: List<Text> {
-    if bound.has(course)
-        and (every code in old given { bound.has(code) })
-        and honors(@rows, bound, []) {
-      (every code in given { bound.has(code) })
-    }
-  }
-
-  var waiting: List<Text> = [course]
+// Adds a course to `given`, with all that the rows then give, and returns those that are new.
+fn Table.give(self, course: Text, stops: Set<Text>, edit given: Set<Text>) -> List<Text> {
+  var added = List<Text>(), waiting: List<Text> = [course]
   while waiting.pop() is some(source) {
-    invariant given.has(course) or waiting.has(course)
-    invariant every row in @rows {
-      if row.is_met(given) {
-        every code in row.to { given.has(code) or waiting.has(code) }
-      }
-    }
-
-    invariant every bound: List<Text> {
-      if bound.has(course)
-          and (every code in old given { bound.has(code) })
-          and honors(@rows, bound, []) {
-        (every code in given { bound.has(code) }) and every code in waiting { bound.has(code) }
-      }
-    }
-
     if given.has(source) { continue }
     given.add(source)
-    waiting.append(@offered_for(source, given))
-  }
-}
-
-// Lists the new courses of each row that `source` helps to meet.
-fn Table.offered_for(self, source: Str, given: Set<Text>) -> List<Text> {
-  claim every code in result {
-    any row in @rows { row.is_met(given) and row.to.has(code) }
-  }
-
-  claim every row in @rows {
-    if row.from.has(source) and row.is_met(given) {
-      every code in row.to { result.has(code) }
+    added.push(source)
+    indexes = @rows_from.get(source) else continue
+    for index in indexes {
+      if @rows[index].is_met(stops, given) { waiting.extend(@rows[index].to) }
     }
-  }
-
-  var offered = List<Text>()
-  indexes = @rows_from.get(source) else return offered
-  for at, index in indexes {
-    invariant every done in indexes[..at] {
-      if @rows[done].is_met(given) {
-        every code in @rows[done].to { offered.has(code) }
-      }
-    }
-
-    if @rows[index].is_met(given) { offered.extend(@rows[index].to) }
-  }
-
-  offered
-}
-
-// Applies each row that `source` helps to meet, and returns the courses that this newly earns.
-fn Table.credit_rows_from(
-  self,
-  source: Str,
-  carried: Set<Text>,
-  edit earned: Earned,
-) -> List<Text> {
-  claim every code: Text {
-    earned.has(code) == ((old earned).has(code) or result.has(code))
-  }
-
-  claim every code in result {
-    any row in @rows { row.is_met(carried) and row.to.has(code) }
-  }
-
-  claim every row in @rows {
-    if row.from.has(source) and row.is_met(carried) {
-      every code in row.to { earned.has(code) }
-    }
-  }
-
-  claim if every code in carried { (old earned).has(code) } {
-    is_extension(earned, old earned, @rows, carried)
-  }
-
-  var added = List<Text>()
-  indexes = @rows_from.get(source) else return added
-  for at, index in indexes {
-    invariant if every code in carried { (old earned).has(code) } {
-      is_extension(earned, old earned, @rows, carried)
-    }
-
-    invariant every done in indexes[..at] {
-      if @rows[done].is_met(carried) {
-        every code in @rows[done].to { earned.has(code) }
-      }
-    }
-
-    if @rows[index].is_met(carried) { added.append(@rows[index].credit(carried, edit earned)) }
   }
 
   added
 }
 
-fn Row.is_met(self, carried: Set<Text>) -> Bool {
+fn Row.is_met(self, stops: Set<Text>, given: Set<Text>) -> Bool {
   if @one_is_enough {
-    @from.any(code => carried.has(code))
+    @from.any(code => is_carried(code, stops, given))
   } else {
-    @from.all(code => carried.has(code))
+    @from.all(code => is_carried(code, stops, given))
   }
 }
 
-// Credits the row's new courses to the passes behind its old ones, and returns those that weren't
-// credited already.
-fn Row.credit(self, carried: Set<Text>, edit earned: Earned) -> List<Text> {
-  claim every code: Text {
-    earned.has(code) == ((old earned).has(code) or @to.has(code))
-  }
-
-  claim every code: Text {
-    result.has(code) == (@to.has(code) and not (old earned).has(code))
-  }
-
-  claim every code, behind in old earned { identical(earned.get(code), some(behind)) }
-  claim every code, behind in earned {
-    (old earned).has(code) or @pools(behind, carried, old earned)
-  }
-
-  added = @to.filter(code => not earned.has(code))
-  passes = passes_behind(@from.filter(code => carried.has(code)), earned)
-  for code in added { earned[code] = passes }
-  added
-}
-
-fn passes_behind(codes: [Text], earned: Earned) -> Set<Int> {
-  claim every at: Int {
-    result.has(at) == any code in codes { earned.get(code) is some(behind) and behind.has(at) }
-  }
-
-  var passes = Set<Int>()
-  for code in codes {
-    passes.add_all(earned.get(code) else panic("only what's earned is carried"))
-  }
-
-  passes
+fn is_carried(code: Text, stops: Set<Text>, given: Set<Text>) -> Bool {
+  given.has(code) and not stops.has(code)
 }
 
 // Whether `passed` gives a course, directly or by any chain of rows: nobody could have those passes
@@ -356,103 +218,18 @@ pub spec fn Table.is_spent(self, at: Int, passed: [Text], required: [Text], cour
 }
 
 // The passes from `start` on that the course can't be earned without, judged from last to first.
-spec fn Table.spent_from(self, start: Int, passed: [Text], required: [Text], course: Text) -> [Text] {
+spec fn Table.spent_from(
+  self,
+  start: Int,
+  passed: [Text],
+  required: [Text],
+  course: Text,
+) -> [Text] {
   decreases passed.size - start
 
   if not (0 <= start < passed.size) { return [] }
   later = @spent_from(start + 1, passed, required, course)
   if @credits(passed[..start] + later, required, course) { later } else { [passed[start]] + later }
-}
-
-// Whether the passes at these positions would be credited with the course, with no others.
-pub spec fn Table.are_enough(
-  self,
-  behind: Set<Int>,
-  passed: [Text],
-  required: [Text],
-  course: Text,
-) -> Bool {
-  every bound: List<Text> {
-    if (every at, code in passed {
-      if behind.has(at) { bound.has(code) }
-    }) and honors(@rows, bound, required) {
-      bound.has(course)
-    }
-  }
-}
-
-// Whether `start` is the course, or a chain of rows leads there without going on from a required
-// one.
-pub spec fn Table.leads(self, start: Text, required: [Text], course: Text) -> Bool {
-  every reach: List<Text> {
-    if reach.has(start) and follows_every_link(@rows, reach, required) { reach.has(course) }
-  }
-}
-
-spec fn follows_every_link(rows: [Row], reach: [Text], required: [Text]) -> Bool {
-  every row in rows {
-    if any code in row.from { reach.has(code) and not required.has(code) } {
-      every code in row.to { reach.has(code) }
-    }
-  }
-}
-
-// Whether a pass has a part in earning the course: it leads there, and the earlier ones hadn't
-// earned it.
-pub spec fn Table.has_part_in(
-  self,
-  at: Int,
-  passed: [Text],
-  required: [Text],
-  course: Text,
-) -> Bool {
-  0 <= at < passed.size
-    and @leads(passed[at], required, course)
-    and not @credits(passed[..at], required, course)
-}
-
-// Whether the passes behind each course are enough to earn it, and each has a part in that.
-pub spec fn Table.is_traced(self, earned: Earned, passed: [Text], required: [Text]) -> Bool {
-  opaque
-
-  every course, behind in earned {
-    @are_enough(behind, passed, required, course)
-      and every at in behind { @has_part_in(at, passed, required, course) }
-  }
-}
-
-// Whether no other pass is behind this one's course, unless the earlier ones had earned it.
-pub spec fn Table.stands_alone(
-  self,
-  at: Int,
-  earned: Earned,
-  passed: [Text],
-  required: [Text],
-) -> Bool {
-  0 <= at < passed.size
-    and (@credits(passed[..at], required, passed[at])
-      or earned.get(passed[at]) is some(behind) and every other in behind { other == at })
-}
-
-// Whether `behind` is all the passes behind the row's carried courses, and no others.
-spec fn Row.pools(self, behind: Set<Int>, carried: Set<Text>, earned: Earned) -> Bool {
-  every at: Int {
-    behind.has(at) == any code in @from {
-      carried.has(code) and earned.get(code) is some(passes) and passes.has(at)
-    }
-  }
-}
-
-// Whether `after` keeps all of `before`, and has its other courses from rows that are met.
-spec fn is_extension(after: Earned, before: Earned, rows: [Row], carried: Set<Text>) -> Bool {
-  opaque
-
-  (every code, behind in before { identical(after.get(code), some(behind)) })
-    and every code, behind in after {
-      before.has(code) or any row in rows {
-        row.is_met(carried) and row.to.has(code) and row.pools(behind, carried, before)
-      }
-    }
 }
 
 // Whether a student who has `courses` has been given all that the rows promise them.
@@ -470,30 +247,4 @@ spec fn qualifies(row: Row, courses: [Text], required: [Text]) -> Bool {
   } else {
     every code in row.from { courses.has(code) and not required.has(code) }
   }
-}
-
-spec fn is_warranted(earned: Earned, passed: [Text], rows: [Row], required: [Text]) -> Bool {
-  every bound: List<Text> {
-    if (every code in passed { bound.has(code) }) and honors(rows, bound, required) {
-      every code, _ in earned { bound.has(code) }
-    }
-  }
-}
-
-// Each earned course is required, carried or waiting, and the rows of the carried ones are applied.
-spec fn is_in_progress(
-  earned: Earned,
-  carried: Set<Text>,
-  waiting: [Text],
-  rows: [Row],
-  required: [Text],
-) -> Bool {
-  (every code in carried { earned.has(code) and not required.has(code) })
-    and (every code in waiting { earned.has(code) })
-    and (every code, _ in earned { required.has(code) or carried.has(code) or waiting.has(code) })
-    and (every row in rows {
-      if row.is_met(carried) {
-        every code in row.to { earned.has(code) }
-      }
-    })
 }
