@@ -57,7 +57,7 @@ pub fn Table.carry(self, passed: [Text], required: [Text]) -> Earned {
   firsts = first_positions(passed)
   var earned = Earned(), given = Set<Text>()
   for position, code in passed {
-    for course in @give(code, stops, edit given) {
+    for course in @give([code], stops, edit given) {
       if not stops.has(course) { continue }
       earned[course] = @spent_on(course, passed[..=position], firsts, stops, given)
     }
@@ -76,15 +76,36 @@ fn Table.spent_on(
   given: Set<Text>,
 ) -> Set<Int> {
   sources = @sources(course, stops, given)
+
+  // With just one way to each source, none can stand in for another, so there's nothing to try.
+  has_choice = sources.any(code => {
+    is_passed = firsts.get(code) is some(first) and first < passed.size
+    @has_several_ways(code, is_passed, stops, given)
+  })
+
   var spent = Set<Int>(), later = Set<Text>()
   for at, code in reverse passed {
-    if not sources.has(code) { continue }
-    if @earns(remaining(sources, firsts, at, later), stops, course) { continue }
+    if not sources.has(code) or firsts.get(code) != at { continue }
+    if has_choice and @earns(remaining(sources, firsts, at, later), stops, course) { continue }
     spent.add(at)
     later.add(code)
   }
 
   spent
+}
+
+fn Table.has_several_ways(
+  self,
+  course: Text,
+  is_passed: Bool,
+  stops: Set<Text>,
+  given: Set<Text>,
+) -> Bool {
+  match @met_rows(@rows_to, [course], stops, given) {
+    [] => false
+    [only] => is_passed or @rows[only].one_is_enough
+    else => true
+  }
 }
 
 // Says of each pass whether it's a retake. Unlike `carry`, this follows the rows past required
@@ -98,7 +119,7 @@ pub fn Table.retakes(self, passed: [Text]) -> List<Bool> {
   var retakes = List<Bool>(), given = Set<Text>()
   for code in passed {
     retakes.push(given.has(code))
-    _ = @give(code, no_stops, edit given)
+    _ = @give([code], no_stops, edit given)
   }
 
   firsts = first_positions(passed)
@@ -127,17 +148,11 @@ fn remaining(sources: Set<Text>, firsts: Map<Text, Int>, at: Int, later: Set<Tex
 // Finds the courses in `given` that can have a part in earning this one, which include itself. No
 // other pass matters to it, and these are usually few.
 fn Table.sources(self, course: Text, stops: Set<Text>, given: Set<Text>) -> Set<Text> {
-  var sources = Set<Text>(), waiting: List<Text> = [course]
-  while waiting.pop() is some(code) {
-    if sources.has(code) { continue }
-    sources.add(code)
-    indexes = @rows_to.get(code) else continue
-    for index in indexes {
-      row = @rows[index]
-      if row.is_met(stops, given) {
-        waiting.append(row.from.filter(source => is_carried(source, stops, given)))
-      }
-    }
+  var sources = Set.of([course]), fresh: List<Text> = [course]
+  while not fresh.is_empty() {
+    used = @met_rows(@rows_to, fresh, stops, given)
+      .flat_map(index => @rows[index].from.filter(code => is_carried(code, stops, given)))
+    fresh = add_new(used, edit sources)
   }
 
   sources
@@ -145,24 +160,49 @@ fn Table.sources(self, course: Text, stops: Set<Text>, given: Set<Text>) -> Set<
 
 fn Table.earns(self, passed: [Text], stops: Set<Text>, course: Text) -> Bool {
   var given = Set<Text>()
-  for code in passed { _ = @give(code, stops, edit given) }
+  _ = @give(passed, stops, edit given)
   given.has(course)
 }
 
-// Adds a course to `given`, with all that the rows then give, and returns those that are new.
-fn Table.give(self, course: Text, stops: Set<Text>, edit given: Set<Text>) -> List<Text> {
-  var added = List<Text>(), waiting: List<Text> = [course]
-  while waiting.pop() is some(source) {
-    if given.has(source) { continue }
-    given.add(source)
-    added.push(source)
-    indexes = @rows_from.get(source) else continue
-    for index in indexes {
-      if @rows[index].is_met(stops, given) { waiting.extend(@rows[index].to) }
-    }
+// Adds courses to `given`, with all that the rows then give, and returns those that are new. It
+// works in rounds, so that a wide merge is tested once for many of its courses.
+fn Table.give(self, courses: [Text], stops: Set<Text>, edit given: Set<Text>) -> List<Text> {
+  var added = List<Text>(), fresh = add_new(courses, edit given)
+  while not fresh.is_empty() {
+    offered = @met_rows(@rows_from, fresh, stops, given).flat_map(index => @rows[index].to)
+    added.append(fresh)
+    fresh = add_new(offered, edit given)
   }
 
   added
+}
+
+// Adds courses to `known`, and returns those that weren't there.
+fn add_new(courses: [Text], edit known: Set<Text>) -> List<Text> {
+  var fresh = List<Text>()
+  for code in courses {
+    if known.has(code) { continue }
+    known.add(code)
+    fresh.push(code)
+  }
+
+  fresh
+}
+
+// Finds the rows that `side` lists for any of these courses, and that are met.
+fn Table.met_rows(
+  self,
+  side: RowIndex,
+  courses: [Text],
+  stops: Set<Text>,
+  given: Set<Text>,
+) -> List<Size> {
+  var listed = Set<Size>()
+  for code in courses {
+    if side.get(code) is some(indexes) { listed.extend(indexes) }
+  }
+
+  listed.keys().filter(index => @rows[index].is_met(stops, given))
 }
 
 fn Row.is_met(self, stops: Set<Text>, given: Set<Text>) -> Bool {
