@@ -1,4 +1,5 @@
-import ./helpers { ada_json, codes, student, university, university_json }
+import ./catalog { Draft, DraftEdition }
+import ./helpers { ada_json, codes, date, student, university, university_json }
 import ./record { RecordedTerm }
 
 fn advise_ada(term: Str, other_major: Text? = none) -> Advice {
@@ -7,6 +8,10 @@ fn advise_ada(term: Str, other_major: Text? = none) -> Advice {
 
 fn alternative_names(advice: Advice) -> List<Text> {
   advice.alternatives.map(alternative => alternative.assessment.edition)
+}
+
+fn extra_credits(advice: Advice) -> List<Amount> {
+  advice.alternatives.map(alternative => alternative.cost?.extra_credits else panic("one binds"))
 }
 
 test "the oldest open edition binds, until it closes" {
@@ -51,10 +56,33 @@ test "if the major has closed, nothing binds, and another major has no cost to c
   expect advice.alternatives[0].cost is none
 }
 
-test "asking about the old major doesn't undo a change that the same term records" {
+test "asking about the old major offers what staying in it would keep" {
   var ada = Record.from_json(ada_json)
   ada.terms.push(RecordedTerm { term: "2027-spring", major: "Math" })
-  expect alternative_names(advise(university(), ada, "2027-spring", "CS")) == ["CS-2025"]
+  advice = advise(university(), ada, "2027-spring", "CS")
+  expect advice.binding?.edition == "Math-2019" and advice.binding?.audit.credits_left == 9
+  expect alternative_names(advice) == ["CS-2022", "CS-2025"]
+  expect extra_credits(advice) == [-3, 3]
+  expect Advice { ..advice, alternatives: [] } == advise(university(), ada, "2027-spring")
+}
+
+test "asking about another major leaves out a switch that the same term records" {
+  var draft = json.decode_strict<Draft>(university_json), ada = Record.from_json(ada_json)
+  draft.rules.on_major_change = :keep_start
+  draft.editions.push(DraftEdition {
+    ..draft.editions[3],
+    name: "Math-2024",
+    opens: date("2024-08-01"),
+  })
+
+  ada.terms.push(RecordedTerm { term: "2027-spring", switch_to: "CS-2025" })
+  advice = advise(Catalog(draft), ada, "2027-spring", "Math")
+  expect advice.binding?.edition == "CS-2025" and advice.binding?.audit.credits_left == 12
+  expect alternative_names(advice) == ["Math-2019", "Math-2024"]
+  expect extra_credits(advice) == [-3, -3]
+
+  // Asking about her own major doesn't undo the switch.
+  expect advise(Catalog(draft), ada, "2027-spring", "CS").alternatives.is_empty()
 }
 
 test "a replaced edition isn't offered to a newcomer, even if its replacement has closed" {
