@@ -66,15 +66,12 @@ pub spec fn has_no_forbidden_switch(entries: [Entry], rules: Rules) -> Bool {
   if entries.last()?.switch_to is some(chosen) { is_open_to(chosen, entries, rules) }
 }
 
-// Whether the edition is of another major, and changing to that in the last term would open it.
+// Whether the edition is of another major, and would be open if the last term named that major, in
+// place of any major and any switch that it has.
 pub spec fn is_opened_by_change(edition: Edition, entries: [Entry], rules: Rules) -> Bool {
   now = entries.last() else return false
-  edition.major != now.major
-    and is_running(edition, now.term.starts)
-    and match rules.on_major_change {
-      :restart => not was_replaced_by(now.term.starts, edition)
-      :keep_start => is_recent_enough(edition, entries, rules)
-    }
+  instead = Entry { term: now.term, attendance: :enrolled, major: edition.major }
+  edition.major != now.major and is_open_to(edition, entries[..entries.size - 1] + [instead], rules)
 }
 
 pub spec fn is_running(edition: Edition, day: Date) -> Bool {

@@ -153,6 +153,7 @@ fn expect_advice(
   catalog: Catalog,
   lines: [RecordedTerm],
   year: Int,
+  earlier: Model,
   model: Model,
   history: [Step],
 ) {
@@ -161,11 +162,21 @@ fn expect_advice(
   expect open_editions(given) == model.open(year)
   expect advise(catalog, student(lines), "{year}", model.major) == given
 
-  var changed = copy model
-  _ = changed.act(:change_major, year, catalog.rules)
+  // The other major takes the place of whatever the student did this year.
+  var changed = copy earlier
+  _ = changed.act(
+    if earlier.major == model.major { :change_major } else { :enroll },
+    year,
+    catalog.rules,
+  )
   wider = advise(catalog, student(lines), "{year}", changed.major)
   expect open_editions(wider) == model.open(year) + changed.open(year)
   expect Advice { ..wider, alternatives: given.alternatives } == given
+
+  // It offers just what the student would get by really enrolling in it.
+  enrolled = lines[..year] + [RecordedTerm { term: "{year}", major: changed.major }]
+  expect open_editions(wider)
+    == open_editions(given) + open_editions(advise(catalog, student(enrolled), "{year}"))
 }
 
 test "the editions held and lost, and the reasons, match a model" (
@@ -195,12 +206,19 @@ test "the editions held and lost, and the reasons, match a model" (
     if history.is_empty() and line.status is not :enrolled { continue }
     step = model.step(earlier, year, line.status)
     if line.status is :enrolled {
-      expect_advice(catalog, lines, year, model, history + [step])
+      expect_advice(catalog, lines, year, earlier, model, history + [step])
     } else {
       // Whoever asks about a term is taken to enroll in it.
       var back = copy earlier
       _ = back.act(:enroll, year, rules)
-      expect_advice(catalog, lines, year, back, history + [back.step(earlier, year, :enrolled)])
+      expect_advice(
+        catalog,
+        lines,
+        year,
+        earlier,
+        back,
+        history + [back.step(earlier, year, :enrolled)],
+      )
     }
 
     history.push(step)
