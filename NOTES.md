@@ -1,11 +1,7 @@
 # Notes
 
 ## Open questions for the owner
-- If the term asked about already records a change of major or a switch, should `--major` take its place?
-  For now it comes on top. So under `restart`, a student who has entered a change from CS to Math and asks
-  about CS is offered what a newcomer would be, and not the older editions that staying would have kept.
-- If an edition closes while the one that it replaced still runs, may a newcomer use the older one? For
-  now they have no edition until the next one opens (rule 3).
+None.
 
 ## Rules that must always hold
 1. Approved leave never breaks my continuous enrollment.
@@ -22,6 +18,7 @@
    called already earned only if they do give it.
 10. No pass is spent on a course that the other passes spent on it would earn alone, and the order of the
     table's rows never changes my advice.
+11. Asking about another major offers exactly the editions that I'd hold by enrolling in it this term.
 
 ## Other rules
 - Advice is as of the term asked about. The student is taken to enroll in it, whatever status the record
@@ -36,6 +33,8 @@
 - Under `restart`, going back to an earlier major doesn't bring back its old editions. Under
   `keep_start` it does, but a switch moves the start up to the chosen edition's opening, for every major.
 - If an edition closes in the term of a break or a change of major, the reason given is the closing.
+- If an edition closes while the one that it replaced still runs, a newcomer never falls back on the older
+  one. They have no edition until the next one opens.
 - A record that switches to an edition which the student didn't hold in that term is refused.
 - An edition is a list of required courses and a number of free elective credits, with no "choose two
   of these" groups.

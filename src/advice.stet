@@ -37,7 +37,8 @@ pub data Cost {
 pub Advice is Json
 
 // Advises a student who is enrolling in `term`. With `other_major`, the alternatives also have the
-// editions that changing to that major in this term would open.
+// editions that they would hold if this term named that major, in place of any major and any
+// switch.
 pub fn advise(catalog: Catalog, record: Record, term: Str, other_major: Text? = none) -> Advice {
   // `Record.transcript` claims that this has the record's terms and passes, and nothing else.
   spec recorded = record.transcript(catalog, term)
@@ -82,7 +83,6 @@ pub fn advise(catalog: Catalog, record: Record, term: Str, other_major: Text? = 
 
   transcript = record.transcript(catalog, term)
   replayed = history.replay(transcript.entries, catalog.editions, catalog.rules)
-  enrollment = transcript.entries.last() else panic("a transcript ends with an enrollment")
   standing = replayed.standing else panic("an enrollment gives a standing")
 
   // The claims on a replay are about orderly terms, and a transcript's always are.
@@ -93,7 +93,7 @@ pub fn advise(catalog: Catalog, record: Record, term: Str, other_major: Text? = 
   binding = standing.binding(catalog.editions).map(edition => assess(edition, work))
   var open = standing.held(catalog.editions)
   if other_major is some(major) and major != standing.major {
-    open.append(after_changing_to(major, standing, enrollment, catalog).held(catalog.editions))
+    open.append(held_by_enrolling_in(major, transcript.entries, catalog))
   }
 
   prove every edition: Edition {
@@ -136,24 +136,26 @@ pub fn advise(catalog: Catalog, record: Record, term: Str, other_major: Text? = 
   }
 }
 
-fn after_changing_to(
-  major: Str,
-  standing: Standing,
-  enrollment: Entry,
-  catalog: Catalog,
-) -> Standing {
-  claim if succeeds {
-    result.major == major and result.today == enrollment.term.starts
-  }
+// Replays the terms as if the last one named `major`, in place of any major and any switch.
+fn held_by_enrolling_in(major: Str, entries: [Entry], catalog: Catalog) -> List<Edition> {
+  require entries.last() is some(now) and now.major != major
 
-  claim if succeeds and major != standing.major {
-    result.since
-      == if catalog.rules.on_major_change is :restart { result.today } else { standing.since }
+  claim if succeeds and is_orderly(entries) {
+    every edition: Edition {
+      result.has(edition)
+        == (catalog.editions.has(edition)
+          and edition.major == major
+          and is_opened_by_change(edition, entries, catalog.rules))
+    }
   }
 
   if not catalog.has_major(major) { fail RecordError.unknown_major(major) }
-  change = Entry { term: enrollment.term, attendance: :enrolled, major }
-  rights.advance(standing, change, catalog.rules) else panic("an enrollment gives a standing")
+  last = entries.size - 1
+  instead = entries[..last] + [Entry { term: entries[last].term, attendance: :enrolled, major }]
+  replayed = history.replay(instead, catalog.editions, catalog.rules)
+  standing = replayed.standing else panic("an enrollment gives a standing")
+  proof if is_orderly(entries) { history.holds_what_is_open(standing, instead, catalog.rules) }
+  standing.held(catalog.editions)
 }
 
 fn assess(edition: Edition, work: Coursework) -> Assessment {
