@@ -1,7 +1,7 @@
 // The table of equivalent courses, which carries passes through renames, splits and merges.
 import json { Json }
 
-part search
+part search, proofs/equivalence
 
 // Having all the courses in `from` earns all those in `to`, but not the other way around.
 pub data Row { from: Codes, to: Codes, one_is_enough: Bool = false }
@@ -14,8 +14,8 @@ pub type Table { pub readonly rows: List<Row>, rows_from: RowIndex, rows_to: Row
   claim every _, indexes in @rows_from {
     every index in indexes { index < @rows.size }
   }
-  claim every _, indexes in @rows_to {
-    every index in indexes { index < @rows.size }
+  claim every code, indexes in @rows_to {
+    every index in indexes { index < @rows.size and @rows[index].to.has(code) }
   }
   claim every index, row in @rows {
     every code in row.from { @rows_from.get(code) is some(indexes) and indexes.has(index) }
@@ -58,13 +58,35 @@ pub fn Table.carry(self, passed: [Text], required: [Text]) -> Earned {
   search = Search(self, passed, required)
   var earned = Earned(), given = Set<Text>()
   for position, code in passed {
-    for course in search.give([code], edit given) {
+    invariant search.has_earned(given, position)
+    invariant every course: Text {
+      earned.has(course) == (required.has(course) and given.has(course))
+    }
+
+    invariant every course, behind in earned {
+      every at: Int { behind.has(at) == @is_spent(at, passed, required, course) }
+    }
+
+    spec before = given
+    added = search.give([code], edit given)
+    prove search.has_earned(given, position + 1)
+    for done, course in added {
+      invariant every other: Text {
+        earned.has(other)
+          == (required.has(other) and (before.has(other) or added[..done].has(other)))
+      }
+
+      invariant every other, behind in earned {
+        every at: Int { behind.has(at) == @is_spent(at, passed, required, other) }
+      }
+
       if search.stops.has(course) {
         earned[course] = search.spent_on(course, position + 1, given)
       }
     }
   }
 
+  proof nothing_else_is_credited(self, given.keys(), passed, required)
   earned
 }
 
@@ -78,15 +100,35 @@ pub fn Table.retakes(self, passed: [Text]) -> List<Bool> {
 
   // One sweep finds those that the earlier passes give, which then need no search of their own.
   var retakes = List<Bool>(), given = Set<Text>()
-  for code in passed {
+  for position, code in passed {
+    invariant search.has_earned(given, position) and retakes.size == position
+    invariant every at, is_retake in retakes { is_retake == @gives(passed[..at], passed[at]) }
+
+    proof nothing_else_is_credited(self, given.keys(), passed[..position], [])
     retakes.push(given.has(code))
     _ = search.give([code], edit given)
   }
 
   var later = Set<Text>()
   for at, code in reverse passed {
+    invariant every other, is_retake in retakes {
+      is_retake
+        == if other < at {
+          @gives(passed[..other], passed[other])
+        } else {
+          @is_retake(other, passed)
+        }
+    }
+
+    invariant has_just(later, @originals_from(at, passed))
+    invariant every kept in later { given.has(kept) }
+
     if retakes[at] { continue }
-    retakes[at] = search.earns_without(at, later, code, search.sources(code, given))
+    sources = search.sources(code, given)
+    proof sources_decide(search, at, later, code, sources, given)
+    proof is_retake_when(self, at, passed, later)
+    retakes[at] = search.earns_without(at, later, code, sources)
+    prove retakes[at] == @is_retake(at, passed)
     if not retakes[at] { later.add(code) }
   }
 
@@ -95,11 +137,7 @@ pub fn Table.retakes(self, passed: [Text]) -> List<Bool> {
 
 // Whether `passed` gives a course, directly or by any chain of rows: nobody could have those passes
 // and all that the rows promise, and still lack it. No edition has a say in this.
-pub spec fn Table.gives(self, passed: [Text], course: Text) -> Bool {
-  every bound: List<Text> {
-    if (every code in passed { bound.has(code) }) and honors(@rows, bound, []) { bound.has(course) }
-  }
-}
+pub spec fn Table.gives(self, passed: [Text], course: Text) -> Bool { @credits(passed, [], course) }
 
 // The same, under an edition: a course in `required` counts toward no other.
 pub spec fn Table.credits(self, passed: [Text], required: [Text], course: Text) -> Bool {
@@ -163,4 +201,8 @@ spec fn qualifies(row: Row, courses: [Text], required: [Text]) -> Bool {
   } else {
     every code in row.from { courses.has(code) and not required.has(code) }
   }
+}
+
+spec fn has_just(courses: Set<Text>, listed: [Text]) -> Bool {
+  (every code in courses { listed.has(code) }) and every code in listed { courses.has(code) }
 }
