@@ -4,6 +4,8 @@ import ./editions { Amount, Course, Credits, Edition }
 import ./equivalence { Earned, Table }
 import ./record { Pass }
 
+part proofs/audit
+
 pub type Fate = converted(Conversion) | elective(Elective) | unused(Unused)
 
 pub Fate is Json { tag = :member("kind") }
@@ -35,7 +37,11 @@ pub type Coursework {
   pub readonly passes: [Pass],
   pub readonly equivalences: read Table,
   retakes: List<Bool>,
+  order: List<Int>,     // The passes' positions, with the retakes last.
+  in_turn: List<Text>,  // Their codes in that order, which is how they're credited.
 }
+  claim @order == retakes_last(passed_codes(@passes), @equivalences)
+  claim @in_turn == codes_at(@order, passed_codes(@passes))
   claim @retakes.size == @passes.size
   claim every at, is_retake in @retakes {
     is_retake == @equivalences.is_retake(at, passed_codes(@passes))
@@ -45,19 +51,36 @@ pub fn Coursework.new(passes: [Pass], equivalences: Table) -> Coursework {
   claim result.passes == passes and identical(result.equivalences, equivalences)
 
   retakes = equivalences.retakes(passes.map(pass => pass.course.code))
-  Coursework { passes, equivalences, retakes }
+  positions = List.filled_by(passes.size, at => at)
+  order = positions.filter(at => not retakes[at]) + positions.filter(at => retakes[at])
+  prove positions == range_list(0, passes.size)
+  prove order == retakes_last(passed_codes(passes), equivalences)
+  Coursework {
+    passes,
+    equivalences,
+    retakes,
+    order,
+    in_turn: order.map(at => passes[at].course.code),
+  }
 }
 
-// Finds the passes behind each course that's credited. The retakes take their turn after the rest.
+// Finds the passes that are spent on each required course, by their positions in the record.
 fn Coursework.carry(self, required: [Text]) -> Earned {
-  positions = List.filled_by(@passes.size, at => at)
-  order = positions.filter(at => not @retakes[at]) + positions.filter(at => @retakes[at])
+  claim @is_carried_to(result, required)
+
   var earned = Earned()
-  for course, turns in @equivalences.carry(order.map(at => @passes[at].course.code), required) {
-    earned[course] = Set.of(turns.keys().map(turn => order[turn]))
+  for course, turns in @equivalences.carry(@in_turn, required) {
+    earned[course] = @positions_of(turns)
   }
 
   earned
+}
+
+fn Coursework.positions_of(self, turns: Set<Int>) -> Set<Int> {
+  claim every turn, at in @order { result.has(at) == turns.has(turn) }
+
+  proof order_has_each_pass_once(self)
+  Set.of(turns.keys().map(turn => @order[turn]))
 }
 
 pub fn audit(edition: Edition, work: Coursework) -> Audit {
@@ -85,7 +108,10 @@ pub fn audit(edition: Edition, work: Coursework) -> Audit {
   }
 
   earned = work.carry(edition.required.map(course => course.code))
-  settle(edition, work.passes, earned, work.retakes)
+  found = settle(edition, work.passes, earned, work.retakes)
+  proof conversions_are_right(found, edition, work, earned)
+  proof retakes_are_given_by_others(work)
+  found
 }
 
 fn settle(edition: Edition, passes: [Pass], earned: Earned, retakes: [Bool]) -> Audit {
@@ -101,16 +127,7 @@ fn settle(edition: Edition, passes: [Pass], earned: Earned, retakes: [Bool]) -> 
       == edition.required.any(course => helps_earn(at, course.code, earned))
   }
 
-  claim every outcome in result.outcomes {
-    if outcome.fate is :converted(conversion) { not conversion.counts_as.is_empty() }
-  }
-
-  claim every at, outcome in result.outcomes {
-    every code: Text {
-      outcome.fate.counts_toward(code)
-        == (required_codes(edition).has(code) and helps_earn(at, code, earned))
-    }
-  }
+  claim result.converts_as(earned, edition)
 
   // Any other pass is called a repeat exactly when it's a retake.
   claim every at, outcome in result.outcomes {
@@ -214,8 +231,8 @@ spec fn Audit.converts_in_turn(
   every turn, at in order {
     @outcomes.get(at) is some(outcome)
       and outcome.fate.converts_to(
-        required.filter(
-          code => equivalences.is_spent(turn, codes_at(order, passed), required, code)
+        edition.required.filter(
+          course => equivalences.is_spent(turn, codes_at(order, passed), required, course.code)
         )
       )
   }
@@ -277,6 +294,24 @@ spec fn Audit.owes_the_rest(self, edition: Edition, passes: [Pass], equivalences
   ) and @credits_left == @missing.sum(course => course.credits) + @elective_credits_left
 }
 
+spec fn Coursework.is_carried_to(self, earned: Earned, required: [Text]) -> Bool {
+  (every course: Text {
+    earned.has(course)
+      == (required.has(course) and @equivalences.credits(@in_turn, required, course))
+  })
+    and every course, behind in earned {
+      every turn, at in @order {
+        behind.has(at) == @equivalences.is_spent(turn, @in_turn, required, course)
+      }
+    }
+}
+
+spec fn Audit.converts_as(self, earned: Earned, edition: Edition) -> Bool {
+  every at, outcome in @outcomes {
+    outcome.fate.converts_to(edition.required.filter(course => helps_earn(at, course.code, earned)))
+  }
+}
+
 spec fn Audit.converted_codes(self) -> [Text] {
   @outcomes
     .filter(outcome => outcome.fate is :converted(_))
@@ -295,12 +330,9 @@ spec fn Audit.other_codes_toward(self, code: Text, at: Int) -> [Text] {
     .map(other => @outcomes[other].pass.course.code)
 }
 
-spec fn Fate.converts_to(self, codes: [Text]) -> Bool {
-  if self is :converted(conversion) {
-    conversion.counts_as == codes and not codes.is_empty()
-  } else {
-    codes.is_empty()
-  }
+spec fn Fate.converts_to(self, courses: [Course]) -> Bool {
+  :converted(conversion) = self else return courses.is_empty()
+  conversion.counts_as == courses.map(course => course.code) and not courses.is_empty()
 }
 
 spec fn Fate.counts_toward(self, code: Text) -> Bool {
@@ -330,8 +362,12 @@ spec fn is_given_earlier(at: Int, passes: [Pass], equivalences: Table) -> Bool {
 
 spec fn is_given_by_others(at: Int, passes: [Pass], equivalences: Table) -> Bool {
   codes = passed_codes(passes)
-  others = range_list(0, codes.size)
-    .filter(other => other != at and not equivalences.is_retake(other, codes))
-    .map(other => codes[other])
-  0 <= at < codes.size and equivalences.gives(others, codes[at])
+  0 <= at < codes.size and equivalences.gives(other_originals(at, codes, equivalences), codes[at])
+}
+
+// The passes that aren't retakes, apart from this one.
+spec fn other_originals(at: Int, passed: [Text], equivalences: Table) -> [Text] {
+  range_list(0, passed.size)
+    .filter(other => other != at and not equivalences.is_retake(other, passed))
+    .map(other => passed[other])
 }

@@ -255,3 +255,161 @@ proof fn nothing_later_is_spent(
     nothing_later_is_spent(table, end + 1, passed, required, course)
   }
 }
+
+proof fn spent_from_lists(
+  table: Table,
+  start: Int,
+  passed: [Text],
+  required: [Text],
+  course: Text,
+) {
+  spec kept = table.spent_from(start, passed, required, course)
+
+  require 0 <= start <= passed.size, table.credits(passed, required, course)
+
+  claim every at in start..passed.size {
+    if table.is_spent(at, passed, required, course) { kept.has(passed[at]) }
+  }
+
+  claim every code in kept {
+    any at in start..passed.size {
+      passed[at] == code and table.is_spent(at, passed, required, course)
+    }
+  }
+
+  decreases passed.size - start
+
+  if start < passed.size { spent_from_lists(table, start + 1, passed, required, course) }
+}
+
+// Any passes that include those spent on a course earn it.
+pub proof fn spent_are_enough(
+  table: Table,
+  chosen: [Text],
+  passed: [Text],
+  required: [Text],
+  course: Text,
+) {
+  require table.credits(passed, required, course)
+  require every at, code in passed {
+    if table.is_spent(at, passed, required, course) { chosen.has(code) }
+  }
+
+  claim table.credits(chosen, required, course)
+
+  what_remains_is_enough(table, 0, passed, required, course)
+  spent_from_lists(table, 0, passed, required, course)
+  prove every code in table.spent_from(0, passed, required, course) { chosen.has(code) }
+}
+
+// The other passes that are spent on a course wouldn't earn it without this one.
+pub proof fn spent_is_needed(
+  table: Table,
+  at: Int,
+  others: [Text],
+  passed: [Text],
+  required: [Text],
+  course: Text,
+) {
+  require table.is_spent(at, passed, required, course)
+  require every code in others {
+    any other in 0..passed.size {
+      other != at and passed[other] == code and table.is_spent(other, passed, required, course)
+    }
+  }
+
+  claim not table.credits(others, required, course)
+
+  spent_from_lists(table, at + 1, passed, required, course)
+  prove every code in others {
+    (passed[..at] + table.spent_from(at + 1, passed, required, course)).has(code)
+  }
+}
+
+// A course that's passed before anything else has earned it rests on that pass alone.
+pub proof fn stands_alone(table: Table, at: Int, passed: [Text], required: [Text]) {
+  require 0 <= at < passed.size, not table.gives(passed[..at], passed[at])
+
+  claim every other in 0..passed.size {
+    if table.is_spent(other, passed, required, passed[at]) { other == at }
+  }
+
+  prove every bound: List<Text> {
+    if honors(table.rows, bound, []) { honors(table.rows, bound, required) }
+  }
+
+  prove not table.credits(passed[..at], required, passed[at])
+
+  nothing_later_is_spent(table, at + 1, passed, required, passed[at])
+  prove table.is_spent(at, passed, required, passed[at])
+  prove every other in 0..at { not table.is_spent(other, passed, required, passed[at]) } by {
+    spent_from_lists(table, other + 1, passed, required, passed[at])
+    prove table.spent_from(other + 1, passed, required, passed[at]).has(passed[at])
+  }
+}
+
+proof fn originals_from_lists(table: Table, start: Int, passed: [Text]) {
+  spec kept = table.originals_from(start, passed)
+
+  require 0 <= start <= passed.size
+
+  claim every at in start..passed.size { table.is_retake(at, passed) or kept.has(passed[at]) }
+  claim every code in kept {
+    any at in start..passed.size { passed[at] == code and not table.is_retake(at, passed) }
+  }
+
+  decreases passed.size - start
+
+  if start < passed.size { originals_from_lists(table, start + 1, passed) }
+}
+
+// Leaving out the retakes loses nothing.
+proof fn originals_give_all(table: Table, start: Int, passed: [Text], bound: [Text]) {
+  require 0 <= start <= passed.size, honors(table.rows, bound, [])
+  require every at, code in passed {
+    if at < start or not table.is_retake(at, passed) { bound.has(code) }
+  }
+
+  claim every code in passed { bound.has(code) }
+  decreases passed.size - start
+
+  if start < passed.size {
+    originals_from_lists(table, start + 1, passed)
+    prove every code in passed[..start] + table.originals_from(start + 1, passed) {
+      bound.has(code)
+    }
+
+    prove bound.has(passed[start])
+    originals_give_all(table, start + 1, passed, bound)
+  }
+}
+
+// A pass is a retake if the others that aren't retakes give its course, and not otherwise.
+pub proof fn originals_decide(table: Table, at: Int, others: [Text], passed: [Text]) {
+  require 0 <= at < passed.size
+  require every code in others {
+    any other in 0..passed.size {
+      other != at and passed[other] == code and not table.is_retake(other, passed)
+    }
+  }
+
+  claim if table.gives(others, passed[at]) { table.is_retake(at, passed) }
+  claim if table.is_retake(at, passed)
+      and every other, code in passed { table.is_retake(other, passed) or others.has(code) } {
+    table.gives(others, passed[at])
+  }
+
+  originals_from_lists(table, at + 1, passed)
+  prove every code in others {
+    (passed[..at] + table.originals_from(at + 1, passed)).has(code)
+  }
+
+  prove every bound: List<Text> {
+    if honors(table.rows, bound, [])
+        and every other, code in passed { table.is_retake(other, passed) or bound.has(code) } {
+      bound.has(passed[at])
+    }
+  } by {
+    originals_give_all(table, 0, passed, bound)
+  }
+}

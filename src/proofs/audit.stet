@@ -1,0 +1,257 @@
+// Why what's proved of the passes in their turns carries over to the fates in an audit.
+part of audit
+
+proof fn order_has_each_pass_once(work: Coursework) {
+  claim work.in_turn.size == work.order.size
+  claim every turn, at in work.order {
+    0 <= at < work.passes.size and work.in_turn[turn] == work.passes[at].course.code
+  }
+
+  claim every at in 0..work.passes.size {
+    0 <= work.turn_of(at) < work.order.size and work.order[work.turn_of(at)] == at
+  }
+
+  claim every turn, at in work.order { work.turn_of(at) == turn }
+  claim every turn, at in work.order {
+    every earlier in work.order[..turn] {
+      earlier != at and (work.retakes[at] or not work.retakes[earlier])
+    }
+  }
+}
+
+proof fn retakes_are_given_by_others(work: Coursework) {
+  spec passed = passed_codes(work.passes)
+
+  claim every at, is_retake in work.retakes {
+    is_retake == is_given_by_others(at, work.passes, work.equivalences)
+  } by {
+    equivalence.originals_decide(
+      work.equivalences,
+      at,
+      other_originals(at, passed, work.equivalences),
+      passed,
+    )
+  }
+}
+
+proof fn conversions_are_right(found: Audit, edition: Edition, work: Coursework, earned: Earned) {
+  spec required = required_codes(edition)
+  spec passed = passed_codes(work.passes)
+  spec table = work.equivalences
+
+  require found.has_every_pass(work.passes),
+    found.converts_as(earned, edition),
+    work.is_carried_to(earned, required)
+  require found.missing == edition.required.filter(course => not earned.has(course.code))
+
+  claim found.missing
+    == edition.required.filter(course => not table.credits(passed, required, course.code))
+  claim found.converts_in_turn(edition, work.passes, table)
+  claim found.spends_just_enough(edition, table)
+  claim found.spends_nothing_on_passed_courses(work.passes, table)
+  claim every course in edition.required {
+    found.missing.has(course) or table.credits(found.converted_codes(), required, course.code)
+  }
+
+  same_courses_are_missing(found, edition, work, earned)
+  conversions_follow_the_turns(found, edition, work, earned)
+  prove every course in edition.required {
+    if not found.missing.has(course) {
+      table.credits(found.codes_toward(course.code), required, course.code)
+        and table.credits(found.converted_codes(), required, course.code)
+    }
+  } by {
+    converted_are_enough(found, work, required, course.code)
+  }
+
+  prove every at, outcome in found.outcomes {
+    every code: Text {
+      if outcome.fate.counts_toward(code) {
+        not table.credits(found.other_codes_toward(code, at), required, code)
+      }
+    }
+  } by {
+    converted_is_needed(found, work, required, code, at)
+  }
+
+  prove every at, code in passed {
+    if not table.is_retake(at, passed) {
+      every other, outcome in found.outcomes {
+        if outcome.fate.counts_toward(code) { other == at }
+      }
+    }
+  } by {
+    original_stands_alone(found, work, required, at)
+  }
+}
+
+// Whether each pass counts toward just the required courses that its turn spends it on.
+spec fn Audit.follows(self, work: Coursework, required: [Text]) -> Bool {
+  @has_every_pass(work.passes) and every at, outcome in @outcomes {
+    every code: Text {
+      outcome.fate.counts_toward(code)
+        == (required.has(code)
+          and work.equivalences.is_spent(work.turn_of(at), work.in_turn, required, code))
+    }
+  }
+}
+
+spec fn Coursework.turn_of(self, at: Int) -> Int { @order.find_where(other => other == at) else -1 }
+
+proof fn same_courses_are_missing(
+  found: Audit,
+  edition: Edition,
+  work: Coursework,
+  earned: Earned,
+) {
+  spec required = required_codes(edition)
+  spec passed = passed_codes(work.passes)
+
+  require work.is_carried_to(earned, required)
+  require found.missing == edition.required.filter(course => not earned.has(course.code))
+
+  claim found.missing == edition.required.filter(
+    course => not work.equivalences.credits(passed, required, course.code)
+  )
+
+  order_has_each_pass_once(work)
+  prove every code in passed { work.in_turn.has(code) }
+  prove every code in work.in_turn { passed.has(code) }
+  prove every course in edition.required {
+    earned.has(course.code) == work.equivalences.credits(passed, required, course.code)
+  }
+}
+
+proof fn conversions_follow_the_turns(
+  found: Audit,
+  edition: Edition,
+  work: Coursework,
+  earned: Earned,
+) {
+  spec required = required_codes(edition)
+
+  require found.has_every_pass(work.passes),
+    found.converts_as(earned, edition),
+    work.is_carried_to(earned, required)
+
+  claim found.converts_in_turn(edition, work.passes, work.equivalences)
+  claim found.follows(work, required)
+
+  order_has_each_pass_once(work)
+  prove every turn, at in work.order {
+    every course in edition.required {
+      helps_earn(at, course.code, earned)
+        == work.equivalences.is_spent(turn, work.in_turn, required, course.code)
+    }
+  }
+
+  prove every at, outcome in found.outcomes {
+    every code: Text {
+      outcome.fate.counts_toward(code) == (required.has(code) and helps_earn(at, code, earned))
+    }
+  }
+}
+
+proof fn converted_are_enough(found: Audit, work: Coursework, required: [Text], course: Text) {
+  require found.follows(work, required),
+    required.has(course),
+    work.equivalences.credits(work.in_turn, required, course)
+
+  claim work.equivalences.credits(found.codes_toward(course), required, course)
+  claim work.equivalences.credits(found.converted_codes(), required, course)
+
+  order_has_each_pass_once(work)
+  prove every turn, at in work.order {
+    if work.equivalences.is_spent(turn, work.in_turn, required, course) {
+      found.outcomes[at].fate.counts_toward(course)
+    }
+  }
+
+  prove every turn, code in work.in_turn {
+    if work.equivalences.is_spent(turn, work.in_turn, required, course) {
+      found.codes_toward(course).has(code) and found.converted_codes().has(code)
+    }
+  } by {
+    spec outcome = found.outcomes[work.order[turn]]
+    prove outcome.fate.counts_toward(course) and outcome.pass.course.code == code
+  }
+
+  equivalence.spent_are_enough(
+    work.equivalences,
+    found.codes_toward(course),
+    work.in_turn,
+    required,
+    course,
+  )
+  equivalence.spent_are_enough(
+    work.equivalences,
+    found.converted_codes(),
+    work.in_turn,
+    required,
+    course,
+  )
+}
+
+proof fn converted_is_needed(
+  found: Audit,
+  work: Coursework,
+  required: [Text],
+  course: Text,
+  at: Int,
+) {
+  spec others = found.other_codes_toward(course, at)
+
+  require found.follows(work, required),
+    0 <= at < found.outcomes.size,
+    found.outcomes[at].fate.counts_toward(course)
+
+  claim not work.equivalences.credits(others, required, course)
+
+  order_has_each_pass_once(work)
+  prove every other, outcome in found.outcomes {
+    if other != at and outcome.fate.counts_toward(course) {
+      any turn in 0..work.in_turn.size {
+        turn != work.turn_of(at)
+          and work.in_turn[turn] == outcome.pass.course.code
+          and work.equivalences.is_spent(turn, work.in_turn, required, course)
+      }
+    }
+  } by {
+    prove work.in_turn[work.turn_of(other)] == outcome.pass.course.code
+  }
+
+  equivalence.spent_is_needed(
+    work.equivalences,
+    work.turn_of(at),
+    others,
+    work.in_turn,
+    required,
+    course,
+  )
+}
+
+proof fn original_stands_alone(found: Audit, work: Coursework, required: [Text], at: Int) {
+  spec passed = passed_codes(work.passes)
+  spec turn = work.turn_of(at)
+
+  require found.follows(work, required),
+    0 <= at < passed.size,
+    not work.equivalences.is_retake(at, passed)
+
+  claim every other, outcome in found.outcomes {
+    if outcome.fate.counts_toward(passed[at]) { other == at }
+  }
+
+  order_has_each_pass_once(work)
+  prove every earlier, code in work.in_turn[..turn] {
+    any other in 0..passed.size {
+      other != at and passed[other] == code and not work.equivalences.is_retake(other, passed)
+    }
+  } by {
+    spec its = work.order[earlier]
+    prove its != at and not work.retakes[its] and passed[its] == code
+  }
+
+  equivalence.originals_decide(work.equivalences, at, work.in_turn[..turn], passed)
+  equivalence.stands_alone(work.equivalences, turn, work.in_turn, required)
+}
