@@ -114,6 +114,21 @@ pub fn audit(edition: Edition, work: Coursework) -> Audit {
   found
 }
 
+// The order of the table's rows never changes an audit.
+pub proof fn order_of_rows_is_ignored(edition: Edition, work: Coursework, shuffled: Coursework) {
+  require work.passes == shuffled.passes
+  require is_permutation(work.equivalences.rows, shuffled.equivalences.rows)
+
+  claim if audit(edition, work) returns found and audit(edition, shuffled) returns other {
+    found == other
+  }
+
+  if audit(edition, work) returns found and audit(edition, shuffled) returns other {
+    is_right_in_any_order(found, edition, work, shuffled.equivalences)
+    only_one_is_right(found, other, edition, work.passes, shuffled.equivalences)
+  }
+}
+
 fn settle(edition: Edition, passes: [Pass], earned: Earned, retakes: [Bool]) -> Audit {
   require retakes.size == passes.size
 

@@ -255,3 +255,91 @@ proof fn original_stands_alone(found: Audit, work: Coursework, required: [Text],
   equivalence.originals_decide(work.equivalences, at, work.in_turn[..turn], passed)
   equivalence.stands_alone(work.equivalences, turn, work.in_turn, required)
 }
+
+proof fn is_right_in_any_order(found: Audit, edition: Edition, work: Coursework, shuffled: Table) {
+  spec listed = work.equivalences
+  spec passed = passed_codes(work.passes)
+  spec required = required_codes(edition)
+
+  require found.is_right(edition, work.passes, listed), is_permutation(listed.rows, shuffled.rows)
+
+  claim found.is_determined(edition, work.passes, shuffled)
+
+  prove found.is_determined(edition, work.passes, listed)
+  prove every at in 0..passed.size {
+    listed.is_retake(at, passed) == shuffled.is_retake(at, passed)
+  } by {
+    equivalence.agree_in_any_order(listed, shuffled, at, passed, required, "")
+  }
+
+  prove work.order == retakes_last(passed, shuffled)
+  prove every course in edition.required {
+    listed.credits(passed, required, course.code) == shuffled.credits(passed, required, course.code)
+  } by {
+    equivalence.agree_in_any_order(listed, shuffled, 0, passed, required, course.code)
+  }
+
+  prove every turn in 0..work.in_turn.size {
+    every course in edition.required {
+      listed.is_spent(turn, work.in_turn, required, course.code)
+        == shuffled.is_spent(turn, work.in_turn, required, course.code)
+    }
+  } by {
+    equivalence.agree_in_any_order(listed, shuffled, turn, work.in_turn, required, course.code)
+  }
+
+  prove found.converts_in_turn(edition, work.passes, shuffled)
+  prove found.owes_the_rest(edition, work.passes, shuffled)
+}
+
+// The parts of `is_right` that say what an audit is, and leave nothing open.
+spec fn Audit.is_determined(self, edition: Edition, passes: [Pass], equivalences: Table) -> Bool {
+  @has_every_pass(passes)
+    and @converts_in_turn(edition, passes, equivalences)
+    and @names_repeats(passes, equivalences)
+    and @fills_electives(edition)
+    and @owes_the_rest(edition, passes, equivalences)
+}
+
+proof fn only_one_is_right(
+  found: Audit,
+  other: Audit,
+  edition: Edition,
+  passes: [Pass],
+  table: Table,
+) {
+  require found.is_determined(edition, passes, table), other.is_right(edition, passes, table)
+
+  claim found == other
+
+  prove other.is_determined(edition, passes, table)
+  prove every at in 0..passes.size { retakes_last(passed_codes(passes), table).has(at) }
+  prove every at, outcome in found.outcomes { outcome.fate.is_like(other.outcomes[at].fate) }
+
+  electives_fill_alike(found, other, edition, passes.size)
+  prove found.outcomes == other.outcomes
+}
+
+// Whether two fates are the same, but for the room among the electives.
+spec fn Fate.is_like(self, other: Fate) -> Bool {
+  if self is :converted(_) or other is :converted(_) {
+    self == other
+  } else {
+    @is_repeat() == other.is_repeat()
+  }
+}
+
+proof fn electives_fill_alike(found: Audit, other: Audit, edition: Edition, end: Int) {
+  require 0 <= end <= found.outcomes.size, found.outcomes.size == other.outcomes.size
+  require found.fills_electives(edition), other.fills_electives(edition)
+  require every at, outcome in found.outcomes {
+    outcome.pass == other.outcomes[at].pass and outcome.fate.is_like(other.outcomes[at].fate)
+  }
+
+  claim found.outcomes[..end] == other.outcomes[..end]
+
+  if end > 0 {
+    electives_fill_alike(found, other, edition, end - 1)
+    prove found.outcomes[end - 1] == other.outcomes[end - 1]
+  }
+}

@@ -413,3 +413,33 @@ pub proof fn originals_decide(table: Table, at: Int, others: [Text], passed: [Te
     originals_give_all(table, 0, passed, bound)
   }
 }
+
+// The rules on passes ask only which rows a table has, and not in what order.
+pub proof fn agree_in_any_order(
+  listed: Table,
+  shuffled: Table,
+  start: Int,
+  passed: [Text],
+  required: [Text],
+  course: Text,
+) {
+  require is_permutation(listed.rows, shuffled.rows), 0 <= start <= passed.size
+
+  claim listed.credits(passed, required, course) == shuffled.credits(passed, required, course)
+  claim listed.originals_from(start, passed) == shuffled.originals_from(start, passed)
+  claim listed.is_retake(start, passed) == shuffled.is_retake(start, passed)
+  claim listed.spent_from(start, passed, required, course)
+    == shuffled.spent_from(start, passed, required, course)
+  claim listed.is_spent(start, passed, required, course)
+    == shuffled.is_spent(start, passed, required, course)
+  decreases passed.size - start
+
+  prove every bound: List<Text> {
+    honors(listed.rows, bound, required) == honors(shuffled.rows, bound, required)
+      and honors(listed.rows, bound, []) == honors(shuffled.rows, bound, [])
+  }
+
+  if start < passed.size {
+    agree_in_any_order(listed, shuffled, start + 1, passed, required, course)
+  }
+}
