@@ -106,8 +106,6 @@ pub fn advise(catalog: Catalog, record: Record, term: Str, other_major: Text? = 
     history.recent_enough_since(standing, transcript.entries, catalog.rules)
   }
 
-  prove if binding is some(current) { current.is_right(transcript.passes, catalog) }
-
   var alternatives = List<Alternative>()
   for at, edition in open {
     invariant every alternative in alternatives {
@@ -154,7 +152,6 @@ fn held_by_enrolling_in(major: Str, entries: [Entry], catalog: Catalog) -> List<
   instead = entries[..last] + [Entry { term: entries[last].term, attendance: :enrolled, major }]
   replayed = history.replay(instead, catalog.editions, catalog.rules)
   standing = replayed.standing else panic("an enrollment gives a standing")
-  proof if is_orderly(entries) { history.holds_what_is_open(standing, instead, catalog.rules) }
   standing.held(catalog.editions)
 }
 

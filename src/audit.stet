@@ -53,8 +53,6 @@ pub fn Coursework.new(passes: [Pass], equivalences: Table) -> Coursework {
   retakes = equivalences.retakes(passes.map(pass => pass.course.code))
   positions = List.filled_by(passes.size, at => at)
   order = positions.filter(at => not retakes[at]) + positions.filter(at => retakes[at])
-  prove positions == range_list(0, passes.size)
-  prove order == retakes_last(passed_codes(passes), equivalences)
   Coursework {
     passes,
     equivalences,

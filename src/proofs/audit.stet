@@ -116,7 +116,6 @@ proof fn same_courses_are_missing(
 
   order_has_each_pass_once(work)
   prove every code in passed { work.in_turn.has(code) }
-  prove every code in work.in_turn { passed.has(code) }
   prove every course in edition.required {
     earned.has(course.code) == work.equivalences.credits(passed, required, course.code)
   }
@@ -161,11 +160,6 @@ proof fn converted_are_enough(found: Audit, work: Coursework, required: [Text], 
   claim work.equivalences.credits(found.converted_codes(), required, course)
 
   order_has_each_pass_once(work)
-  prove every turn, at in work.order {
-    if work.equivalences.is_spent(turn, work.in_turn, required, course) {
-      found.outcomes[at].fate.counts_toward(course)
-    }
-  }
 
   prove every turn, code in work.in_turn {
     if work.equivalences.is_spent(turn, work.in_turn, required, course) {
@@ -179,13 +173,6 @@ proof fn converted_are_enough(found: Audit, work: Coursework, required: [Text], 
   equivalence.spent_are_enough(
     work.equivalences,
     found.codes_toward(course),
-    work.in_turn,
-    required,
-    course,
-  )
-  equivalence.spent_are_enough(
-    work.equivalences,
-    found.converted_codes(),
     work.in_turn,
     required,
     course,
@@ -216,8 +203,6 @@ proof fn converted_is_needed(
           and work.equivalences.is_spent(turn, work.in_turn, required, course)
       }
     }
-  } by {
-    prove work.in_turn[work.turn_of(other)] == outcome.pass.course.code
   }
 
   equivalence.spent_is_needed(
@@ -243,14 +228,6 @@ proof fn original_stands_alone(found: Audit, work: Coursework, required: [Text],
   }
 
   order_has_each_pass_once(work)
-  prove every earlier, code in work.in_turn[..turn] {
-    any other in 0..passed.size {
-      other != at and passed[other] == code and not work.equivalences.is_retake(other, passed)
-    }
-  } by {
-    spec its = work.order[earlier]
-    prove its != at and not work.retakes[its] and passed[its] == code
-  }
 
   equivalence.originals_decide(work.equivalences, at, work.in_turn[..turn], passed)
   equivalence.stands_alone(work.equivalences, turn, work.in_turn, required)
@@ -317,7 +294,6 @@ proof fn only_one_is_right(
   prove every at, outcome in found.outcomes { outcome.fate.is_like(other.outcomes[at].fate) }
 
   electives_fill_alike(found, other, edition, passes.size)
-  prove found.outcomes == other.outcomes
 }
 
 // Whether two fates are the same, but for the room among the electives.
@@ -338,8 +314,5 @@ proof fn electives_fill_alike(found: Audit, other: Audit, edition: Edition, end:
 
   claim found.outcomes[..end] == other.outcomes[..end]
 
-  if end > 0 {
-    electives_fill_alike(found, other, edition, end - 1)
-    prove found.outcomes[end - 1] == other.outcomes[end - 1]
-  }
+  if end > 0 { electives_fill_alike(found, other, edition, end - 1) }
 }

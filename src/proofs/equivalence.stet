@@ -299,7 +299,6 @@ pub proof fn spent_are_enough(
 
   what_remains_is_enough(table, 0, passed, required, course)
   spent_from_lists(table, 0, passed, required, course)
-  prove every code in table.spent_from(0, passed, required, course) { chosen.has(code) }
 }
 
 // The other passes that are spent on a course wouldn't earn it without this one.
@@ -321,9 +320,6 @@ pub proof fn spent_is_needed(
   claim not table.credits(others, required, course)
 
   spent_from_lists(table, at + 1, passed, required, course)
-  prove every code in others {
-    (passed[..at] + table.spent_from(at + 1, passed, required, course)).has(code)
-  }
 }
 
 // A course that's passed before anything else has earned it rests on that pass alone.
@@ -338,13 +334,9 @@ pub proof fn stands_alone(table: Table, at: Int, passed: [Text], required: [Text
     if honors(table.rows, bound, []) { honors(table.rows, bound, required) }
   }
 
-  prove not table.credits(passed[..at], required, passed[at])
-
   nothing_later_is_spent(table, at + 1, passed, required, passed[at])
-  prove table.is_spent(at, passed, required, passed[at])
   prove every other in 0..at { not table.is_spent(other, passed, required, passed[at]) } by {
     spent_from_lists(table, other + 1, passed, required, passed[at])
-    prove table.spent_from(other + 1, passed, required, passed[at]).has(passed[at])
   }
 }
 
@@ -375,11 +367,7 @@ proof fn originals_give_all(table: Table, start: Int, passed: [Text], bound: [Te
 
   if start < passed.size {
     originals_from_lists(table, start + 1, passed)
-    prove every code in passed[..start] + table.originals_from(start + 1, passed) {
-      bound.has(code)
-    }
 
-    prove bound.has(passed[start])
     originals_give_all(table, start + 1, passed, bound)
   }
 }
