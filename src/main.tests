@@ -54,6 +54,31 @@ test "a retake under another code is already earned, in the text and in the JSON
   })
 }
 
+test "the text and the JSON show an early retake, and the edition that staying would keep"
+    with scenarios {
+  with_tool(() => {
+    write_file(
+      "bo.json",
+      """
+        \{"student": "Bo", "terms": [
+          \{"term": "2021-fall", "major": "CS", "passed": ["CS250"]},
+          \{"term": "2022-spring", "passed": ["CS210", "CS220"]},
+          \{"term": "2022-fall", "major": "Math"}
+        ]}
+        """,
+    )
+    command = "advise university.json bo.json --term 2022-fall --major CS"
+
+    // It's said under Math-2019, which binds, and under CS-2019 and CS-2022.
+    text = run_command(command).stdout
+    expect text.count("2021-fall    unused: already earned") == 3
+    expect text.contains("Switching to CS-2019") and text.count("Still to earn: 27 credits") == 3
+    expect run_command("{command} --json").stdout
+        .count(`"term":"2021-fall"},"fate":{"kind":"unused","reason":"repeat"}`)
+      == 3
+  })
+}
+
 test "advise refuses what doesn't fit the catalog" with scenarios {
   with_tool(() => {
     expect run_command("advise university.json ada.json --term 2040-fall")
