@@ -1,7 +1,9 @@
 # Notes
 
 ## Open questions for the owner
-None.
+1. Should the parts of a merge together bring a group no more than the merged course is worth? The limit is
+   on each pass, so if two 3-credit courses merged into one of 3 credits, they bring 6 to a group that
+   lists it. That's what happens today.
 
 ## Rules that must always hold
 1. Approved leave never breaks my continuous enrollment.
@@ -19,6 +21,9 @@ None.
 10. No pass is spent on a course that the other passes spent on it would earn alone, and the order of the
     table's rows never changes my advice.
 11. Asking about another major offers exactly the editions that I'd hold by enrolling in it this term.
+12. No other placing of my passes in the groups would leave me fewer credits to earn.
+13. No credit counts twice. A pass counts in one group at most, in none if it's converted or already
+    earned, and as an elective never for more than it's worth.
 
 ## Other rules
 - Advice is as of the term asked about. The student is taken to enroll in it, whatever status the record
@@ -36,8 +41,12 @@ None.
 - If an edition closes while the one that it replaced still runs, a newcomer never falls back on the older
   one. They have no edition until the next one opens.
 - A record that switches to an edition which the student didn't hold in that term is refused.
-- An edition is a list of required courses and a number of free elective credits, with no "choose two
-  of these" groups.
+- An edition is a list of required courses, any groups, and a number of free elective credits on top of
+  those. A group asks for credits, and never for a number of courses.
+- A group that asks for negative credits is refused, like one that asks for none.
+- The parts of a merge are placed one by one, so they may go to different groups.
+- A pass that would bring a group no credits isn't placed in it.
+- In the JSON, an audit of an edition without groups has an empty `groups`.
 - A student can't decline a conversion. So if two courses merged into one that is worth less than the
   first of them, passing the second can leave more credits to earn than before, though never more
   required courses.
@@ -45,8 +54,8 @@ None.
   edition that lists both an old course and its replacement needs both.
 - A pass that several rows name counts toward each, as a split does.
 - A converted pass is spent whole, even if the edition requires just one part of its split.
-- A pass that's neither converted nor already earned is an elective at its own credits while there's
-  room, and the last may count in part.
+- A pass that's neither converted nor already earned is spare. What it doesn't put in a group is a free
+  elective while there's room, and the last may count in part.
 - A row may not name a course twice, so a course that is split or absorbs another needs a new code.
 - Names and codes are compared exactly. Unknown fields and names are refused, except that the courses,
   majors and editions in terms after the one asked about aren't looked up.
