@@ -36,6 +36,8 @@ pub type Amount = editions.Amount
 pub type Credits = editions.Credits
 pub type DraftEdition = catalog.DraftEdition
 pub type Edition = editions.Edition
+pub type DraftGroup = catalog.DraftGroup
+pub type Group = editions.Group
 pub type Row = equivalence.Row
 pub type Codes = equivalence.Codes
 
@@ -64,5 +66,6 @@ pub type Cost = advice.Cost
 // Why a catalog or a record is refused.
 pub type CalendarError = calendar.CalendarError
 pub type CatalogError = catalog.CatalogError
+pub type GroupFault = catalog.GroupFault
 pub type RecordError = record.RecordError
 pub type ForbiddenSwitch = history.ForbiddenSwitch

@@ -3,7 +3,7 @@ import json { Json }
 import time { Date }
 import ./calendar { Calendar, CalendarError, Term }
 import ./continuity { Rules }
-import ./editions { Amount, Course, Credits, Edition }
+import ./editions { Amount, Course, Credits, Edition, Group }
 import ./equivalence { Row, Table }
 
 // A catalog as the university writes it, before it has been checked.
@@ -21,8 +21,11 @@ pub data DraftEdition {
   opens: Date,
   closes: Date? = none,
   required: List<Text> = [],
+  groups: List<DraftGroup> = [],
   elective_credits: Credits = 0,
 }
+
+pub data DraftGroup { name: Text, credits: Amount, courses: List<Text> }
 
 pub Draft is Json
 
@@ -45,8 +48,17 @@ pub type CatalogError =
   | unknown_requirement(edition: Text, code: Text)
   | repeated_requirement(edition: Text, code: Text)
   | too_many_credits(Text)
+  | bad_group(edition: Text, group: Text, fault: GroupFault)
   | unknown_equivalent(row: Int, code: Text)
   | repeated_equivalent(row: Int, code: Text)
+
+pub type GroupFault =
+  | repeated_name
+  | no_credits
+  | more_than_its_courses
+  | unknown_course(Text)
+  | repeated_course(Text)
+  | required_course(Text)
 
 CatalogError is Shown {
   fn text(self) -> Text {
@@ -58,8 +70,22 @@ CatalogError is Shown {
       :unknown_requirement(name, code) => "{name} requires {code}, which isn't among the courses"
       :repeated_requirement(name, code) => "{name} requires {code} twice"
       :too_many_credits(name) => "{name} asks for more credits than can be added up"
+      :bad_group(name, group, fault) => "the group {group} of {name} {fault}"
       :unknown_equivalent(row, code) => "equivalences[{row}]: {code} isn't among the courses"
       :repeated_equivalent(row, code) => "equivalences[{row}]: {code} is named twice"
+    }
+  }
+}
+
+GroupFault is Shown {
+  fn text(self) -> Text {
+    match self {
+      :repeated_name => "is listed twice"
+      :no_credits => "asks for no credits"
+      :more_than_its_courses => "asks for more credits than its courses are worth"
+      :unknown_course(code) => "lists {code}, which isn't among the courses"
+      :repeated_course(code) => "lists {code} twice"
+      :required_course(code) => "lists {code}, which that edition requires"
     }
   }
 }
@@ -183,7 +209,52 @@ fn check_edition(draft: DraftEdition, replaced: Date?, courses: Map<Text, Course
     required.push(course)
   }
 
-  Edition { name, major, opens, closes, replaced, required, elective_credits }
+  groups = check_groups(draft, codes, courses)
+  for group in groups {
+    total = total.checked_add(group.credits) else fail CatalogError.too_many_credits(name)
+  }
+
+  Edition { name, major, opens, closes, replaced, required, groups, elective_credits }
+}
+
+fn check_groups(
+  edition: DraftEdition,
+  required: Set<Text>,
+  courses: Map<Text, Course>,
+) -> List<Group> {
+  var groups = List<Group>(), names = Set<Text>()
+  for draft in edition.groups {
+    if names.has(draft.name) {
+      fail CatalogError.bad_group(edition.name, draft.name, :repeated_name)
+    }
+
+    group = check_group(draft, required, courses) catch fault {
+      fail CatalogError.bad_group(edition.name, draft.name, fault)
+    }
+
+    names.add(draft.name)
+    groups.push(group)
+  }
+
+  groups
+}
+
+fn check_group(draft: DraftGroup, required: Set<Text>, courses: Map<Text, Course>) -> Group {
+  if draft.credits <= 0 { fail GroupFault.no_credits }
+
+  // This counts down, since the courses together may be worth more than can be added up.
+  var listed = List<Course>(), codes = Set<Text>(), uncovered: Credits = draft.credits
+  for code in draft.courses {
+    course = courses.get(code) else fail GroupFault.unknown_course(code)
+    if codes.has(code) { fail GroupFault.repeated_course(code) }
+    if required.has(code) { fail GroupFault.required_course(code) }
+    uncovered -= min(course.credits, uncovered)
+    codes.add(code)
+    listed.push(course)
+  }
+
+  if uncovered > 0 { fail GroupFault.more_than_its_courses }
+  Group { name: draft.name, credits: draft.credits, courses: listed }
 }
 
 // A row that names a course twice is refused. With A and A in `from`, one pass would earn a merged

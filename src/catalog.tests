@@ -1,4 +1,4 @@
-import ./helpers { date }
+import ./helpers { codes, date, group, with_groups }
 
 const logic = Course { code: "LOGIC", credits: 7.5 }
 
@@ -77,4 +77,45 @@ test "an equivalence has to name different courses of the catalog on both sides"
     path: "equivalences[0].from",
     ..,
   }
+}
+
+fn group_refusal(groups: [DraftGroup]) -> Text {
+  _ = Catalog(with_groups("CS-2022", groups)) catch e { return "{e}" }
+  "accepted"
+}
+
+test "a bad group is refused, with its edition and its name" {
+  expect group_refusal([group("Applied", 3, "CS360"), group("Applied", 3, "MA210")])
+    == "the group Applied of CS-2022 is listed twice"
+  expect group_refusal([group("Applied", each(0, -3), "CS360")])
+    == "the group Applied of CS-2022 asks for no credits"
+  expect group_refusal([group("Applied", 6.01, each("CS360 MA210", ""))])
+    == "the group Applied of CS-2022 asks for more credits than its courses are worth"
+  expect group_refusal([group("Applied", 3, "CS999")])
+    == "the group Applied of CS-2022 lists CS999, which isn't among the courses"
+  expect group_refusal([group("Applied", 3, "CS360 CS360")])
+    == "the group Applied of CS-2022 lists CS360 twice"
+  expect group_refusal([group("Applied", 3, "CS310")])
+    == "the group Applied of CS-2022 lists CS310, which that edition requires"
+}
+
+test "a group may ask for all its courses, share them, and have a namesake in another edition" {
+  var draft = with_groups("CS-2022", [group("Applied", 6, "CS360 MA210"), group("AI", 3, "CS360")])
+  draft.editions[2].groups = [group("Applied", 3, "HU100")]
+  catalog = Catalog(draft)
+  applied = catalog.edition("CS-2022")?.groups[0] else panic("the example has that edition")
+  expect applied.name == "Applied" and applied.credits == 6
+  expect codes(applied.courses) == ["CS360", "MA210"]
+  expect catalog.edition("CS-2025")?.groups[0].credits == 3
+}
+
+test "a group's credits count toward an overflow, and what its courses are worth doesn't" {
+  most = Amount.units(Int.max_value())
+  courses = [logic, Course { code: "HUGE", credits: most }]
+  fine = DraftEdition { ..edition("a"), groups: [group("g", most, "LOGIC HUGE")] }
+  expect catalog_of([fine], courses).editions.size == 1
+  expect catalog_of(
+    [DraftEdition { ..fine, elective_credits: 1 }],
+    courses,
+  ) fails :too_many_credits("a")
 }

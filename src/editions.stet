@@ -10,6 +10,9 @@ pub data Course { code: Text, title: Text = "", credits: Credits }
 
 pub Course is Json
 
+// So many credits from these courses.
+pub data Group { name: Text, credits: Credits, courses: List<Course> }
+
 pub data Edition {
   name: Text,
   major: Text,
@@ -17,7 +20,8 @@ pub data Edition {
   closes: Date? = none,    // The last day on which a term can start under this edition.
   replaced: Date? = none,  // The day on which the major's next edition opens.
   required: List<Course> = [],
-  elective_credits: Credits = 0,
+  groups: List<Group> = [],
+  elective_credits: Credits = 0,  // The free electives, on top of the groups.
 } where replaced is none or replaced is some(day) and opens < day
 
 pub fn Edition.is_closed(self, day: Date) -> Bool { @closes is some(last_day) and last_day < day }

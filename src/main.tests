@@ -23,6 +23,26 @@ test "check accepts the example, and says what is wrong with another catalog" wi
   })
 }
 
+// The example, with one group in CS-2022.
+fn write_grouped(group: Str) {
+  name = `"name": "CS-2022",`
+  write_file(
+    "grouped.json",
+    university_json.utf8_lossy().replace(name, "{name} \"groups\": [{group}],"),
+  )
+}
+
+test "check reads an edition's groups, and names one that it refuses" with scenarios {
+  with_tool(() => {
+    write_grouped(`{"name": "Applied", "credits": 6, "courses": ["CS360", "MA210"]}`)
+    expect run_command("check grouped.json").exit_code == 0
+
+    write_grouped(`{"name": "Applied", "credits": 0, "courses": ["CS360"]}`)
+    expect run_command("check grouped.json")
+      == refusal("grouped.json: the group Applied of CS-2022 asks for no credits")
+  })
+}
+
 test "advise prints the report, with another major if it's asked for" with scenarios {
   with_tool(() => {
     command = "advise university.json ada.json --term 2027-spring"
