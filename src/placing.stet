@@ -62,11 +62,15 @@ fn fewest_left(offers: [Offer], rooms: [Credits]) -> Credits {
   search.fewest
 }
 
-// Tries every way to place the passes.
+// Tries every way to place the passes that might do better than the best so far.
 type Search {
   offers: [Offer],
-  fewest: Credits,  // What the best placing so far leaves unfilled.
+  fewest: Credits,                            // What the best placing so far leaves unfilled.
+  tried: Set<(Size, List<Credits>)> = Set(),  // The positions and rooms that have been explored.
 }
+
+// With this many passes to go, or fewer, it's quicker to try every way than to rule some out.
+const few_passes = 3
 
 // Places the passes from `at` on. `unfilled` is the sum of the rooms, which are left as they were.
 // allow(deep-input): it's one level for each pass with a choice, so time runs out before the stack.
@@ -79,6 +83,9 @@ fn Search.explore(edit self, at: Size, edit rooms: List<Credits>, unfilled: Cred
     return
   }
 
+  is_early = @offers.size - at > few_passes
+  if is_early and @is_hopeless(at, rooms) { return }
+
   var has_room = false
   for group, credits in offer {
     added = min(credits, rooms[group])
@@ -90,4 +97,33 @@ fn Search.explore(edit self, at: Size, edit rooms: List<Credits>, unfilled: Cred
   }
 
   if not has_room { @explore(at + 1, edit rooms, unfilled) }
+  if is_early { @tried.add((at, copy rooms)) }
+}
+
+fn Search.is_hopeless(self, at: Size, rooms: [Credits]) -> Bool {
+  left_if_pooled(@offers[at..], rooms) >= @fewest
+    or left_if_reused(@offers[at..], rooms) >= @fewest
+    or @tried.has((at, copy rooms))
+}
+
+// What would be unfilled if each pass gave all that it could to one pool of all the rooms.
+fn left_if_pooled(offers: [Offer], rooms: [Credits]) -> Credits {
+  var left: Credits = rooms.sum()
+  for offer in offers {
+    var most: Credits = 0
+    for group, room in rooms { most = max(most, min(offer[group], room)) }
+    left -= min(most, left)
+  }
+
+  left
+}
+
+// What would be unfilled if each pass could count in every group that it fits.
+fn left_if_reused(offers: [Offer], rooms: [Credits]) -> Credits {
+  var left = copy rooms
+  for offer in offers {
+    for group, edit room in left { room -= min(offer[group], room) }
+  }
+
+  left.sum()
 }

@@ -35,6 +35,17 @@ test "there may be no groups, or no passes" {
   expect place([], [group_of(3, 1)]) == Placing { shares: [], rooms: [3] }
 }
 
+// Each of these has too many placings to try them all.
+test "many passes that share groups are placed quickly, if they're alike or have room to spare" {
+  alike: List<Offer> = List.filled(40, [3, 3])
+  expect place(alike, [group_of(61, 2), group_of(59, 2)]).rooms == [1, 0]
+
+  varied: List<Offer> =
+    List.filled_by(40, at => List.filled(3, Credits(Amount.units(100 + at * at))))
+  expect place(varied, List.filled(3, group_of(999, 2))).shares.all(share => share?.group == 0)
+  expect place(varied, List.filled(3, group_of(50, 2))).rooms == [0, 0, 0]
+}
+
 // A slow model. It lists every placing, with -1 for no group, and then applies the rule on ties.
 
 fn filled(placing: [Int], offers: [Offer], groups: [Group], group: Int) -> Credits {
