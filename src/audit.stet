@@ -67,7 +67,7 @@ fn Coursework.carry(self, required: [Text]) -> Earned {
   claim @is_carried_to(result, required)
 
   var earned = Earned()
-  for course, turns in @equivalences.carry(@in_turn, required) {
+  for course, turns in @equivalences.carry(@in_turn, wanted: required, required: required) {
     earned[course] = @positions_of(turns)
   }
 

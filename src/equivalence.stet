@@ -39,16 +39,15 @@ pub fn Table.new(rows: [Row]) -> Table {
   Table { rows: copy rows, rows_from, rows_to }
 }
 
-// For each required course that a student is credited with, the positions of the passes spent on
-// it.
+// For each wanted course that a student is credited with, the positions of the passes spent on it.
 pub type Earned = Map<Text, Set<Int>>
 
-// Carries each pass in turn as far as the table takes it. A course in `required` counts as itself
-// and goes no further, so that an edition which lists both an old course and its replacement needs
-// both.
-pub fn Table.carry(self, passed: [Text], required: [Text]) -> Earned {
+// Carries each pass in turn as far as the table takes it, toward the `wanted` courses. A course in
+// `required` counts as itself and goes no further, so that an edition which lists both an old
+// course and its replacement needs both.
+pub fn Table.carry(self, passed: [Text], wanted: [Text], required: [Text]) -> Earned {
   claim every course: Text {
-    result.has(course) == (required.has(course) and @credits(passed, required, course))
+    result.has(course) == (wanted.has(course) and @credits(passed, required, course))
   }
 
   claim every course, behind in result {
@@ -56,11 +55,12 @@ pub fn Table.carry(self, passed: [Text], required: [Text]) -> Earned {
   }
 
   search = Search(self, passed, required)
+  goals = Set.of(wanted)
   var earned = Earned(), given = Set<Text>()
   for position, code in passed {
     invariant search.has_earned(given, position)
     invariant every course: Text {
-      earned.has(course) == (required.has(course) and given.has(course))
+      earned.has(course) == (wanted.has(course) and given.has(course))
     }
 
     invariant every course, behind in earned {
@@ -72,15 +72,14 @@ pub fn Table.carry(self, passed: [Text], required: [Text]) -> Earned {
     prove search.has_earned(given, position + 1)
     for done, course in added {
       invariant every other: Text {
-        earned.has(other)
-          == (required.has(other) and (before.has(other) or added[..done].has(other)))
+        earned.has(other) == (wanted.has(other) and (before.has(other) or added[..done].has(other)))
       }
 
       invariant every other, behind in earned {
         every at: Int { behind.has(at) == @is_spent(at, passed, required, other) }
       }
 
-      if search.stops.has(course) {
+      if goals.has(course) {
         earned[course] = search.spent_on(course, position + 1, given)
       }
     }

@@ -8,7 +8,7 @@ fn row(from: Str, to: Str, one_is_enough: Bool = false) -> Row {
 // Lists each required course that's credited with the passes behind it, as in "A=A X=AB".
 fn carry(rows: [Row], passed: Str, required: Str) -> Text {
   passes = codes(passed)
-  earned = Table(rows).carry(passes, codes(required))
+  earned = Table(rows).carry(passes, wanted: codes(required), required: codes(required))
   lines =
     earned.map((code, behind) => "{code}={behind.keys().sorted().map(at => passes[at]).join("")}")
   lines.sorted().join(" ")
