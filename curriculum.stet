@@ -8,6 +8,7 @@ import ./src/catalog
 import ./src/continuity
 import ./src/editions
 import ./src/equivalence
+import ./src/groups
 import ./src/history
 import ./src/record
 import ./src/report
@@ -58,8 +59,10 @@ pub type Pass = record.Pass
 pub type Fate = audit.Fate
 pub type Conversion = audit.Conversion
 pub type Elective = audit.Elective
+pub type Placement = groups.Placement
 pub type Unused = audit.Unused
 pub type Waste = audit.Waste
+pub type Progress = groups.Progress
 pub type Alternative = advice.Alternative
 pub type Cost = advice.Cost
 

@@ -2,6 +2,7 @@
 import json { Json }
 import ./editions { Amount, Course, Credits, Edition }
 import ./equivalence { Earned, Table }
+import ./groups { Placement, Progress }
 import ./record { Pass }
 
 part proofs/audit
@@ -13,9 +14,9 @@ pub Fate is Json { tag = :member("kind") }
 // The required courses that a pass earns or helps to earn. One that's still required earns itself.
 pub data Conversion { counts_as: List<Text> }
 
-// The credits that count, which are fewer than the course's if it's the one that fills the
-// electives.
-pub data Elective { credits: Credits }
+// All the credits that count, in a group or as free. They're fewer than the course's if there's no
+// room for the rest.
+pub data Elective { credits: Credits, group: Placement? = none }
 
 pub data Unused { reason: Waste }
 
@@ -27,7 +28,8 @@ pub data Outcome { pass: Pass, fate: Fate }
 pub data Audit {
   outcomes: List<Outcome>,
   missing: List<Course>,
-  elective_credits_left: Credits,
+  groups: List<Progress> = [],
+  elective_credits_left: Credits,  // The free ones.
   credits_left: Credits,
 }
 
@@ -106,7 +108,7 @@ pub fn audit(edition: Edition, work: Coursework) -> Audit {
   }
 
   earned = work.carry(edition.required.map(course => course.code))
-  found = settle(edition, work.passes, earned, work.retakes)
+  found = settle(edition, work.passes, earned, work.retakes, work.equivalences)
   proof conversions_are_right(found, edition, work, earned)
   proof retakes_are_given_by_others(work)
   found
@@ -127,7 +129,13 @@ pub proof fn order_of_rows_is_ignored(edition: Edition, work: Coursework, shuffl
   }
 }
 
-fn settle(edition: Edition, passes: [Pass], earned: Earned, retakes: [Bool]) -> Audit {
+fn settle(
+  edition: Edition,
+  passes: [Pass],
+  earned: Earned,
+  retakes: [Bool],
+  equivalences: Table,
+) -> Audit {
   require retakes.size == passes.size
 
   // Every pass appears once, in order.
@@ -167,32 +175,45 @@ fn settle(edition: Edition, passes: [Pass], earned: Earned, retakes: [Bool]) -> 
   claim result.credits_left
     == result.missing.sum(course => course.credits) + result.elective_credits_left
 
+  settled =
+    List.filled_by(passes.size, at => settled_fate(at, retakes[at], edition.required, earned))
+  spare = List.filled_by(passes.size, at => at).filter(at => settled[at] is none)
+  filling = groups.fill(edition.groups, spare.map(at => passes[at].course), passes, equivalences)
+  placed = spread(filling.placements, spare, passes.size)
+
   var outcomes = List<Outcome>(), room: Credits = edition.elective_credits
-  for position, pass in passes {
-    fate = fate_of(position, pass.course, retakes[position], edition.required, earned, room)
-    room -= fate.elective_credits()
+  for at, pass in passes {
+    fate = settled[at] else spare_fate(pass.course, placed[at], room)
+    room -= fate.free_credits()
     outcomes.push(Outcome { pass, fate })
   }
 
   missing = edition.required.filter(course => not earned.has(course.code))
-  credits_left = missing.sum(course => course.credits) + room
-  Audit { outcomes, missing, elective_credits_left: room, credits_left }
+  credits_left =
+    missing.sum(course => course.credits) + filling.progress.sum(group => group.credits_left) + room
+  Audit { outcomes, missing, groups: filling.progress, elective_credits_left: room, credits_left }
 }
 
-fn fate_of(
-  position: Int,
-  course: Course,
-  is_retake: Bool,
-  required: [Course],
-  earned: Earned,
-  room: Credits,
-) -> Fate {
+// The fate of a pass that's converted or already earned. Any other pass is spare.
+fn settled_fate(position: Int, is_retake: Bool, required: [Course], earned: Earned) -> Fate? {
   counts_as =
     required.filter(target => helps_earn(position, target.code, earned)).map(target => target.code)
   if not counts_as.is_empty() { return :converted(Conversion { counts_as }) }
-  if is_retake { return :unused(Unused { reason: :repeat }) }
-  if room == 0 { return :unused(Unused { reason: :electives_full }) }
-  :elective(Elective { credits: min(course.credits, room) })
+  if is_retake { :unused(Unused { reason: :repeat }) } else { none }
+}
+
+// Puts each spare pass's placement at that pass's position among them all.
+fn spread(placements: [Placement?], spare: [Int], size: Size) -> List<Placement?> {
+  var placed = List<Placement?>.filled(size, none)
+  for turn, at in spare { placed[at] = placements[turn] }
+  placed
+}
+
+// What a spare pass doesn't put in a group counts as free, as far as there's room.
+fn spare_fate(course: Course, group: Placement?, room: Credits) -> Fate {
+  if group is none and room == 0 { return :unused(Unused { reason: :electives_full }) }
+  placed: Credits = group?.credits else 0
+  :elective(Elective { credits: placed + min(course.credits - placed, room), group })
 }
 
 fn helps_earn(position: Int, code: Str, earned: Earned) -> Bool {
@@ -206,6 +227,12 @@ pub fn Fate.elective_credits(self) -> Credits {
   }
 
   if self is :elective(kept) { kept.credits } else { 0 }
+}
+
+// The part of an elective's credits that isn't in a group.
+pub fn Fate.free_credits(self) -> Amount {
+  :elective(kept) = self else return 0
+  Amount(kept.credits) - (kept.group?.credits else 0)
 }
 
 // All that the rules ask of an audit of these passes.

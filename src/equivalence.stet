@@ -89,6 +89,13 @@ pub fn Table.carry(self, passed: [Text], wanted: [Text], required: [Text]) -> Ea
   earned
 }
 
+// Finds all the courses that these passes give, directly or by any chain of rows.
+pub fn Table.given_by(self, passed: [Text]) -> Set<Text> {
+  var given = Set<Text>()
+  _ = Search(self, passed, required: []).give(passed, edit given)
+  given
+}
+
 // Says of each pass whether it's a retake. Unlike `carry`, this follows the rows past required
 // courses, since what a student has already studied is the same under every edition.
 pub fn Table.retakes(self, passed: [Text]) -> List<Bool> {

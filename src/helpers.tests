@@ -34,6 +34,8 @@ pub fn codes(courses: [Course]) -> List<Text> { courses.map(course => course.cod
 pub fn fates(found: Audit) -> List<Text> {
   found.outcomes.map(outcome => match outcome.fate {
     :converted(conversion) => conversion.counts_as.join("+")
+    :elective(kept) if kept.group is some(placed) =>
+      "elective {kept.credits}, {placed.credits} in {placed.name}"
     :elective(kept) => "elective {kept.credits}"
     :unused(unused) => unused.reason.name
   })
