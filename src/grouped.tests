@@ -1,4 +1,5 @@
 // Advice under editions that have groups.
+import json
 import ./advice { Advice }
 import ./audit { Audit }
 import ./catalog { Catalog, Draft, DraftGroup }
@@ -85,6 +86,12 @@ test "a split course gives a group its part, unless another part is required" {
   expect fates(spare) == ["elective 6.00, 3.00 in Computing"]
   expect rooms(spare) == ["Computing 3.00"] and spare.groups[0].choices == ["CS310", "CS360"]
   expect spare.elective_credits_left == 15 and spare.credits_left == 30
+
+  encoded = json.encode(advise_math(draft, ["CS101"]))
+  expect encoded.contains(`"credits":6.00,"group":{"name":"Computing","credits":3.00}}`)
+  expect encoded.contains(
+    `"credits":6.00,"credits_left":3.00,"choices":["CS310","CS360"]}],"elective_credits_left":15.00`
+  )
 }
 
 test "a later pass moves an earlier one to another group" {

@@ -43,6 +43,21 @@ test "check reads an edition's groups, and names one that it refuses" with scena
   })
 }
 
+test "the JSON has an audit's groups, and a group only on a pass that's placed" with scenarios {
+  with_tool(() => {
+    write_grouped(`{"name": "Applied", "credits": 7, "courses": ["CS360", "MA130", "MA210"]}`)
+    printed = run_command("advise grouped.json ada.json --term 2027-spring --json").stdout
+    expect printed.contains(
+      `{"kind":"elective","credits":3.00,"group":{"name":"Applied","credits":3.00}}`
+    )
+    expect printed.contains(`{"kind":"elective","credits":3.00}`)
+    expect printed.contains(
+      `"groups":[{"name":"Applied","credits":7.00,"credits_left":4.00,"choices":["CS360","MA210"]}]`
+    )
+    expect printed.contains(`"groups":[],`)
+  })
+}
+
 test "advise prints the report, with another major if it's asked for" with scenarios {
   with_tool(() => {
     command = "advise university.json ada.json --term 2027-spring"

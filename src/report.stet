@@ -4,6 +4,7 @@ import unicode
 import ./advice { Advice, Alternative, Assessment, Cost }
 import ./audit { Fate, Outcome }
 import ./editions { Amount }
+import ./groups { Progress }
 import ./history { Step }
 import ./rights { Reason }
 
@@ -63,6 +64,10 @@ fn title(assessment: Assessment) -> Text {
 fn audit_lines(assessment: Assessment) -> Text {
   found = assessment.audit
   var needs = found.missing.map(course => course.code)
+  for group in found.groups {
+    if group.credits_left > 0 { needs.push("{credits(group.credits_left)} of {group.name}") }
+  }
+
   if found.elective_credits_left > 0 {
     needs.push("{credits(found.elective_credits_left)} of electives")
   }
@@ -73,7 +78,17 @@ fn audit_lines(assessment: Assessment) -> Text {
     "{credits(found.credits_left)} ({needs.join(", ")})"
   }
 
-  indented_table(found.outcomes.map(outcome_row)) + line("  Still to earn: {left}")
+  indented_table(found.outcomes.map(outcome_row))
+    + found.groups.map(group_line).join("")
+    + line("  Still to earn: {left}")
+}
+
+fn group_line(group: Progress) -> Text {
+  filled =
+    "  {group.name}: {number(group.credits - group.credits_left)} of {credits(group.credits)}"
+  if group.credits_left == 0 { return line(filled) }
+  if group.choices.is_empty() { return line("{filled} (no course left)") }
+  line("{filled} (choose from {group.choices.join(", ")})")
 }
 
 fn outcome_row(outcome: Outcome) -> List<Text> {
@@ -84,7 +99,11 @@ fn outcome_row(outcome: Outcome) -> List<Text> {
 fn describe(fate: Fate) -> Text {
   match fate {
     :converted(conversion) => "converted: {conversion.counts_as.join(", ")}"
-    :elective(kept) => "elective: {credits(kept.credits)}"
+    :elective(kept) => {
+      placed = kept.group else return "elective: {credits(kept.credits)}"
+      free = if fate.free_credits() > 0 { ", {credits(fate.free_credits())} free" } else { "" }
+      "elective: {credits(placed.credits)} in {placed.name}{free}"
+    }
     :unused(unused) => match unused.reason {
       :repeat => "unused: already earned"
       :electives_full => "unused: no room among the electives"
@@ -105,8 +124,10 @@ fn difference(extra: Amount) -> Text {
 }
 
 fn credits(amount: Amount) -> Text {
-  if amount == 1 { "1 credit" } else { "{amount.text().without_trailing_zeros()} credits" }
+  if amount == 1 { "1 credit" } else { "{number(amount)} credits" }
 }
+
+fn number(amount: Amount) -> Text { amount.text().without_trailing_zeros() }
 
 fn list_line(label: Str, codes: [Text]) -> Text {
   if codes.is_empty() { "" } else { line("    {label}: {codes.join(", ")}") }

@@ -1,5 +1,5 @@
-import ./catalog { Catalog }
-import ./helpers { student, university, university_json }
+import ./catalog { Catalog, DraftGroup }
+import ./helpers { ada_json, group, student, university, university_json, with_groups }
 import ./record { Record, RecordedTerm }
 
 const freshman = RecordedTerm { term: "2022-spring", major: "CS" }
@@ -68,6 +68,48 @@ test "a name can't add lines or terminal codes to the report" {
   record = Record { student: "A\nB\u{1b}", terms: [freshman] }
   expect render(advice.advise(university(), record, "2022-spring"))
     .starts_with("A\u{fffd}B\u{fffd}, enrolling")
+}
+
+test "a placed pass names its group, and the group has a line above what is still to earn" {
+  catalog = Catalog(with_groups("CS-2022", [group("Applied", 6, "CS360 MA130 MA210")]))
+  text = render(advice.advise(catalog, Record.from_json(ada_json), "2027-spring"))
+  expect text.contains("  HU100  World History      2021-fall    elective: 3 credits\n")
+  expect text.contains("""
+      MA130  Combinatorics      2025-spring  elective: 3 credits in Applied
+      Applied: 3 of 6 credits (choose from CS360, MA210)
+      Still to earn: 12 credits (CS320, 3 credits of Applied, 6 credits of electives)
+
+    """)
+  expect text.contains("Cost of switching: no extra credits")
+}
+
+fn math_lines(listed: [DraftGroup], passed: [Text]) -> Text {
+  record = student([RecordedTerm { term: "2021-fall", major: "Math", passed }])
+  given = advice.advise(Catalog(with_groups("Math-2019", listed)), record, "2021-fall")
+  audit_lines(given.binding else panic("Math-2019 is open"))
+}
+
+test "each group is shown in the edition's order, whether it's full, open or out of courses" {
+  listed = [
+    group("Upper", 3, "CS360 CS350 CS250"),
+    group("Systems", 3, "CS310 CS350"),
+    group("Coding", 1, "CS112"),
+  ]
+
+  expect math_lines(listed, ["CS101", "CS350"]) == """
+      CS101  Programming       2021-fall  converted: CS111
+      CS350  Computer Systems  2021-fall  elective: 3 credits in Systems, 3 credits free
+      Upper: 0 of 3 credits (choose from CS360, CS250)
+      Systems: 3 of 3 credits
+      Coding: 0 of 1 credit (no course left)
+      Still to earn: 31 credits (MA101, MA120, MA130, MA210, 3 credits of Upper, 1 credit of Coding, 15 credits of electives)
+
+    """
+}
+
+test "a group's name can't add lines or terminal codes to the report" {
+  text = math_lines([group("A\nB\u{1b}", 4.5, "CS310 CS360")], ["CS310"])
+  expect text.lines().size == 3 and not text.contains("\u{1b}")
 }
 
 expect difference(0) == "no extra credits"
