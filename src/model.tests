@@ -4,10 +4,11 @@ import time { Date }
 import ./advice { Advice, Cost, advise }
 import ./audit { Audit, Elective, Unused }
 import ./calendar { Term }
-import ./catalog { Catalog, Draft, DraftEdition }
+import ./catalog { Catalog, Draft, DraftEdition, DraftGroup }
 import ./continuity { Attendance, MajorChange, Rules }
 import ./editions { Amount, Course }
 import ./equivalence { Row }
+import ./groups { Placement, Progress }
 import ./helpers { codes, date, student }
 import ./history { ForbiddenSwitch, Loss, Step }
 import ./record { Pass, RecordedTerm }
@@ -284,10 +285,28 @@ fn worth(numbers: [Text]) -> Int {
   numbers.sum(code => code.to_int() else panic("a code is a number"))
 }
 
+data Wish { listed: Numbers, credits: Room }
+type Wishes = List<Wish> where it.size <= 3
+
 // What an edition asks for.
-data Demands { wanted: [Number; 3], room: Room }
+data Demands { wanted: [Number; 3], room: Room, wishes: Wishes = [] }
 
 fn Demands.required(self) -> List<Text> { Set.of(@wanted.map(number => "{number}")).keys() }
+
+// Trims each wish to a group that a catalog may have.
+fn Demands.groups(self) -> List<DraftGroup> {
+  var valid = List<DraftGroup>()
+  for at, wish in @wishes {
+    listed = Set.of(wish.listed.map(number => "{number}")).keys()
+    courses = listed.filter(code => not @required().has(code))
+    credits = min(1 + wish.credits, worth(courses))
+    if credits > 0 {
+      valid.push(DraftGroup { name: "g{at}", credits: Amount(credits), courses })
+    }
+  }
+
+  valid
+}
 
 fn Demands.edition(self, name: Str, major: Str, year: Int) -> DraftEdition {
   DraftEdition {
@@ -295,6 +314,7 @@ fn Demands.edition(self, name: Str, major: Str, year: Int) -> DraftEdition {
     major,
     opens: day(year),
     required: @required(),
+    groups: @groups(),
     elective_credits: Amount(@room),
   }
 }
@@ -394,6 +414,99 @@ fn expect_passes_behind(
   if passed[last] == code { expect behind == [last] }
 }
 
+// What each pass can bring to a group, which is nothing unless it's spare.
+fn brought_to(group: DraftGroup, passed: [Text], spare: [Int], rows: [Row]) -> List<Amount> {
+  positions(passed).map(at => {
+    pickers =
+      group.courses.filter(code => spent_on(code, passed, spare, rows, required: []).has(at))
+    Amount(min(worth([passed[at]]), worth(pickers)))
+  })
+}
+
+// Lists every placing, as the group that each pass goes to and the credits that it adds there.
+// Those that the rule on ties prefers come first.
+fn placings(
+  listed: [DraftGroup],
+  passed: [Text],
+  spare: [Int],
+  rows: [Row],
+) -> List<List<Placement?>> {
+  preferred = listed.sorted_by(group => group.courses.size)
+  brought = preferred.map(group => brought_to(group, passed, spare, rows))
+  var all: List<List<Placement?>> = [[]]
+  for at in positions(passed) {
+    var longer = List<List<Placement?>>()
+    for start in all {
+      for rank, group in preferred {
+        added = min(brought[rank][at], group.credits - placed_in(group, start))
+        if added > 0 {
+          longer.push(start + [some(Placement { name: group.name, credits: added })])
+        }
+      }
+
+      longer.push(start + [none])
+    }
+
+    all = longer
+  }
+
+  all
+}
+
+fn placed_in(group: DraftGroup, placing: [Placement?]) -> Amount {
+  placing.sum(placed => if placed is some(it) and it.name == group.name {
+    Amount(it.credits)
+  } else {
+    0
+  })
+}
+
+// Checks the spare passes and the groups, and returns the credits left in groups and electives.
+fn expect_electives(
+  found: Audit,
+  passed: [Text],
+  spare: [Int],
+  rows: [Row],
+  demands: Demands,
+) -> Amount {
+  listed = demands.groups()
+  all = placings(listed, passed, spare, rows)
+  best = all.max_by(placing => listed.sum(group => placed_in(group, placing)))
+    else panic("there's always a placing")
+
+  var room = Amount(demands.room)
+  for at in spare {
+    if best[at] is none and room == 0 {
+      expect found.outcomes[at].fate == :unused(Unused { reason: :electives_full })
+      continue
+    }
+
+    placed: Amount = best[at]?.credits else 0
+    free = min(Amount(worth([passed[at]])) - placed, room)
+    expect found.outcomes[at].fate
+      == :elective(Elective { credits: placed + free, group: best[at] })
+    room -= free
+  }
+
+  expect found.elective_credits_left == room
+  given = credited(passed, rows, required: [])
+  expect found.groups == listed.map(group => {
+    credits_left = group.credits - placed_in(group, best)
+    choices = group.courses.filter(code => credits_left > 0 and not given.has(code))
+    Progress { name: group.name, credits: group.credits, credits_left, choices }
+  })
+
+  // No other placing would leave fewer credits to earn.
+  left = room + found.groups.sum(group => group.credits_left)
+  for placing in all {
+    placed = listed.sum(group => placed_in(group, placing))
+    free = Amount(worth(spare.map(at => passed[at]))) - placed
+    expect left <= listed.sum(group => group.credits) - placed + max(Amount(demands.room) - free, 0)
+  }
+
+  left
+}
+
 // Checks an audit, and returns the credits that the model says are left.
 fn expect_audit(found: Audit, passed: [Text], rows: [Row], demands: Demands) -> Amount {
   required = demands.required()
@@ -408,7 +521,7 @@ fn expect_audit(found: Audit, passed: [Text], rows: [Row], demands: Demands) -> 
     expect_passes_behind(code, found, passed, order, rows, required)
   }
 
-  var room: Int = demands.room
+  var spare = List<Int>()
   for at, outcome in found.outcomes {
     if outcome.fate is :converted(conversion) {
       expect not conversion.counts_as.is_empty()
@@ -419,17 +532,13 @@ fn expect_audit(found: Audit, passed: [Text], rows: [Row], demands: Demands) -> 
       expect not credited(before.map(other => passed[other]), rows, required).has(passed[at])
     } else if late.has(at) {
       expect outcome.fate == :unused(Unused { reason: :repeat })
-    } else if room == 0 {
-      expect outcome.fate == :unused(Unused { reason: :electives_full })
     } else {
-      kept = min(worth([passed[at]]), room)
-      expect outcome.fate == :elective(Elective { credits: Amount(kept) })
-      room -= kept
+      spare.push(at)
     }
   }
 
-  left = Amount(worth(missing) + room)
-  expect found.elective_credits_left == Amount(room) and found.credits_left == left
+  left = Amount(worth(missing)) + expect_electives(found, passed, spare, rows, demands)
+  expect found.credits_left == left
   left
 }
 
@@ -454,6 +563,27 @@ test "which passes are spent matches a model, whatever the order of the rows" (s
 
   passed = List.filled_by(7, _ => "{1 + rng.below(5)}")
   demands = Demands { wanted: [0; 3], room: 12 }
+  editions = [demands.edition("e", "a", 0)]
+  given = advise_after(passed, rows, editions)
+  _ = expect_audit(given.binding?.audit else panic("the edition is open"), passed, rows, demands)
+
+  rng.shuffle(edit rows)
+  expect advise_after(passed, rows, editions) == given
+}
+
+// With one required course and three groups, the passes often compete for them.
+test "how the groups are filled matches a model, whatever the order of the rows" (
+  seed: u64,
+  changes: Changes,
+) {
+  var rng = random.new(seed), rows = copy changes.filter_map(change => change.row()).first_items(3)
+  wishes = List.filled_by(3, _ => Wish {
+    listed: List.filled_by(4, _ => Number(rng.below(6))),
+    credits: rng.below(8),
+  })
+
+  demands = Demands { wanted: [rng.below(6); 3], room: rng.below(6), wishes }
+  passed = List.filled_by(7, _ => "{rng.below(6)}")
   editions = [demands.edition("e", "a", 0)]
   given = advise_after(passed, rows, editions)
   _ = expect_audit(given.binding?.audit else panic("the edition is open"), passed, rows, demands)
