@@ -1,0 +1,65 @@
+#!/usr/bin/env python3
+"""Runs the built program on ten groups and 60 passes, 15 of which fit several, and on far more."""
+import json
+import os
+import random
+import resource
+import subprocess
+
+
+def audit(passes, groups):
+    """Takes each pass as (hundredths, groups that list it), and what each group asks for."""
+    codes = [f"C{n:05}" for n in range(len(passes))]
+    listed = [
+        {
+            "name": f"G{group}",
+            "credits": asked / 100,
+            "courses": [code for code, (_, fits) in zip(codes, passes) if group in fits] + ["BIG"],
+        }
+        for group, asked in enumerate(groups)
+    ]
+    catalog = {
+        "terms": [{"name": "T", "starts": "2000-09-01"}],
+        "rules": {"max_missed_in_a_row": 0},
+        "courses": [{"code": code, "credits": worth / 100} for code, (worth, _) in zip(codes, passes)]
+        + [{"code": "BIG", "credits": 1_000_000}],
+        "editions": [{"name": "E", "major": "M", "opens": "2000-01-01", "groups": listed}],
+    }
+    record = {"student": "Ada", "terms": [{"term": "T", "major": "M", "passed": codes}]}
+    for name, value in [("catalog.json", catalog), ("record.json", record)]:
+        with open(name, "w") as file:
+            json.dump(value, file)
+
+    command = [os.environ["PROGRAM"], "advise", "catalog.json", "record.json", "--term", "T", "--json"]
+    return json.loads(subprocess.check_output(command, timeout=60))["binding"]["audit"]
+
+
+def quick_audit(passes, groups):
+    """The same, in under a second. It's processor time, so a busy machine makes no difference."""
+    before = resource.getrusage(resource.RUSAGE_CHILDREN).ru_utime
+    found = audit(passes, groups)
+    seconds = resource.getrusage(resource.RUSAGE_CHILDREN).ru_utime - before
+    assert seconds < 1, seconds
+    return found
+
+
+rng = random.Random(1)
+
+# Each group asks for just what a hidden placing gives it, so only a perfect placing fills them all.
+for shared_groups in [3, 3, 4, 5, 7, 10]:
+    passes = [(rng.randrange(100, 900), rng.sample(range(shared_groups), 3)) for _ in range(15)]
+    passes += [(rng.randrange(100, 900), [n % 10]) for n in range(45)]
+    rng.shuffle(passes)
+    groups = [sum(worth for worth, fits in passes if fits[0] == group) for group in range(10)]
+    assert quick_audit(passes, groups)["credits_left"] == 0
+
+# The slowest shape that we know of: nothing rules a placing out until the last two passes.
+early = [(rng.randrange(100_000, 700_000), [0, 1, 2]) for _ in range(13)]
+passes = early + [(30, [6 + n % 4]) for n in range(45)] + [(300, [3, 4, 5])] * 2
+groups = [4_000_000] * 3 + [300, 100, 100] + [900] * 4
+placed = sum(worth for worth, _ in early) + 45 * 30 + 400
+assert round(100 * audit(passes, groups)["credits_left"]) == sum(groups) - placed
+
+# Passes that fit just one group need no search, however many there are.
+found = audit([(300, [n % 100]) for n in range(2000)], [6300] * 100)
+assert [group["credits_left"] for group in found["groups"]] == [3] * 100
