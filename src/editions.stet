@@ -25,3 +25,9 @@ pub data Edition {
 } where replaced is none or replaced is some(day) and opens < day
 
 pub fn Edition.is_closed(self, day: Date) -> Bool { @closes is some(last_day) and last_day < day }
+
+pub spec fn have_own_names(groups: [Group]) -> Bool {
+  every at, group in groups {
+    every earlier in groups[..at] { earlier.name != group.name }
+  }
+}

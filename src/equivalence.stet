@@ -91,8 +91,11 @@ pub fn Table.carry(self, passed: [Text], wanted: [Text], required: [Text]) -> Ea
 
 // Finds all the courses that these passes give, directly or by any chain of rows.
 pub fn Table.given_by(self, passed: [Text]) -> Set<Text> {
+  claim every course: Text { result.has(course) == @gives(passed, course) }
+
   var given = Set<Text>()
   _ = Search(self, passed, required: []).give(passed, edit given)
+  proof nothing_else_is_credited(self, given.keys(), passed, [])
   given
 }
 
