@@ -166,27 +166,63 @@ fn settle(
     }
   }
 
+  claim result.fills_groups(edition, passes, equivalences)
   claim result.fills_electives(edition)
 
-  // What's left is the edition's electives less those kept, and each required course not earned.
+  // What's left is the edition's free electives less those kept, each group's unfilled credits, and
+  // each required course not earned.
   claim result.elective_credits_left
-    == edition.elective_credits - result.outcomes.sum(outcome => outcome.fate.elective_credits())
+    == edition.elective_credits - result.outcomes.sum(outcome => outcome.fate.free_credits())
   claim result.missing == edition.required.filter(course => not earned.has(course.code))
   claim result.credits_left
-    == result.missing.sum(course => course.credits) + result.elective_credits_left
+    == result.missing.sum(course => course.credits)
+      + result.groups.sum(group => group.credits_left)
+      + result.elective_credits_left
 
   settled =
     List.filled_by(passes.size, at => settled_fate(at, retakes[at], edition.required, earned))
-  spare = List.filled_by(passes.size, at => at).filter(at => settled[at] is none)
+  spare = unsettled(settled)
   filling = groups.fill(edition.groups, spare.map(at => passes[at].course), passes, equivalences)
   placed = spread(filling.placements, spare, passes.size)
+  proof groups.stay_within_their_worth(
+    filling.placements,
+    spare.map(at => passes[at].course),
+    edition.groups,
+    equivalences,
+  )
+  prove every at in spare {
+    groups.placed_credits(placed[at]) <= passes[at].course.credits
+  }
+
+  prove every at, pass in passes {
+    settled[at] is not none or groups.placed_credits(placed[at]) <= pass.course.credits
+  }
 
   var outcomes = List<Outcome>(), room: Credits = edition.elective_credits
   for at, pass in passes {
+    invariant outcomes.size == at and fill_free_electives(outcomes, edition, room)
+    invariant every done, outcome in outcomes {
+      outcome.pass == passes[done]
+        and if settled[done] is some(fate) {
+          outcome.fate == fate
+        } else {
+          outcome.fate.is_spare() and outcome.fate.group() == placed[done]
+        }
+    }
+
+    invariant every outcome in outcomes {
+      if outcome.fate == :unused(Unused { reason: :electives_full }) { room == 0 }
+    }
+
     fate = settled[at] else spare_fate(pass.course, placed[at], room)
     room -= fate.free_credits()
     outcomes.push(Outcome { pass, fate })
   }
+
+  proof spare_are_unsettled(spare, outcomes, settled)
+
+  prove spare_placements(outcomes) == filling.placements
+  prove spare_courses(outcomes) == spare.map(at => passes[at].course)
 
   missing = edition.required.filter(course => not earned.has(course.code))
   credits_left =
@@ -196,14 +232,28 @@ fn settle(
 
 // The fate of a pass that's converted or already earned. Any other pass is spare.
 fn settled_fate(position: Int, is_retake: Bool, required: [Course], earned: Earned) -> Fate? {
+  claim if result is some(fate) { not fate.is_spare() }
+
   counts_as =
     required.filter(target => helps_earn(position, target.code, earned)).map(target => target.code)
   if not counts_as.is_empty() { return :converted(Conversion { counts_as }) }
   if is_retake { :unused(Unused { reason: :repeat }) } else { none }
 }
 
+fn unsettled(settled: [Fate?]) -> List<Int> {
+  claim result == range_list(0, settled.size).filter(at => settled[at] is none)
+
+  List.filled_by(settled.size, at => at).filter(at => settled[at] is none)
+}
+
 // Puts each spare pass's placement at that pass's position among them all.
 fn spread(placements: [Placement?], spare: [Int], size: Size) -> List<Placement?> {
+  proved require every turn, at in spare {
+    every earlier in spare[..turn] { earlier != at }
+  }
+
+  claim result.size == size and every turn, at in spare { result.get(at) == placements.get(turn) }
+
   var placed = List<Placement?>.filled(size, none)
   for turn, at in spare { placed[at] = placements[turn] }
   placed
@@ -230,7 +280,7 @@ pub fn Fate.elective_credits(self) -> Credits {
 }
 
 // The part of an elective's credits that isn't in a group.
-pub fn Fate.free_credits(self) -> Amount {
+internal fn Fate.free_credits(self) -> Amount {
   :elective(kept) = self else return 0
   Amount(kept.credits) - (kept.group?.credits else 0)
 }
@@ -249,6 +299,7 @@ internal spec fn Audit.is_right(
     and @spends_just_enough(edition, equivalences)
     and @spends_nothing_on_passed_courses(passes, equivalences)
     and @names_repeats(passes, equivalences)
+    and @fills_groups(edition, passes, equivalences)
     and @fills_electives(edition)
     and @owes_the_rest(edition, passes, equivalences)
 }
@@ -312,26 +363,42 @@ spec fn Audit.names_repeats(self, passes: [Pass], equivalences: Table) -> Bool {
   }
 }
 
-// The other passes fill the electives in order, each in full if there's room for all of it.
+// The spare passes are placed in the groups by the rules of groups.stet and placing.stet.
+spec fn Audit.fills_groups(self, edition: Edition, passes: [Pass], equivalences: Table) -> Bool {
+  offers = groups.offered(spare_courses(@outcomes), edition.groups, equivalences)
+  groups.are_placed(spare_placements(@outcomes), offers, edition.groups)
+    and groups.shows_progress(@groups, offers, edition.groups, passes, equivalences)
+}
+
+// What remains of each fills the free electives in order, in full if there's room for all of it.
 spec fn Audit.fills_electives(self, edition: Edition) -> Bool {
-  @elective_credits_left
-      == edition.elective_credits - @outcomes.sum(outcome => outcome.fate.elective_credits())
-    and every at, outcome in @outcomes {
-      room =
-        edition.elective_credits - @outcomes[..at].sum(earlier => earlier.fate.elective_credits())
+  fill_free_electives(@outcomes, edition, @elective_credits_left)
+}
+
+spec fn fill_free_electives(outcomes: [Outcome], edition: Edition, left: Credits) -> Bool {
+  left == edition.elective_credits - outcomes.sum(outcome => outcome.fate.free_credits())
+    and every at, outcome in outcomes {
+      room = edition.elective_credits - outcomes[..at].sum(earlier => earlier.fate.free_credits())
+      placed = groups.placed_credits(outcome.fate.group())
       match outcome.fate {
-        :elective(kept) => room > 0 and kept.credits == min(outcome.pass.course.credits, room)
+        :elective(kept) => (room > 0 or kept.group is not none)
+          and kept.credits == placed + min(outcome.pass.course.credits - placed, room)
         :unused(unused) => unused.reason is :repeat or room == 0
         :converted(_) => true
       }
     }
 }
 
-// What's left is each required course that the table doesn't credit, and the unfilled electives.
+// What's left is each required course that the table doesn't credit, and the unfilled credits of
+// the groups and the free electives.
 spec fn Audit.owes_the_rest(self, edition: Edition, passes: [Pass], equivalences: Table) -> Bool {
   @missing == edition.required.filter(
     course => not equivalences.credits(passed_codes(passes), required_codes(edition), course.code)
-  ) and @credits_left == @missing.sum(course => course.credits) + @elective_credits_left
+  )
+    and @credits_left
+      == @missing.sum(course => course.credits)
+        + @groups.sum(group => group.credits_left)
+        + @elective_credits_left
 }
 
 spec fn Coursework.is_carried_to(self, earned: Earned, required: [Text]) -> Bool {
@@ -394,6 +461,24 @@ spec fn codes_at(positions: [Int], passed: [Text]) -> [Text] {
 }
 
 spec fn Fate.is_repeat(self) -> Bool { self is :unused(unused) and unused.reason is :repeat }
+
+spec fn Fate.is_spare(self) -> Bool { self is not :converted(_) and not @is_repeat() }
+
+spec fn Fate.group(self) -> Placement? {
+  if self is :elective(kept) { kept.group } else { none }
+}
+
+spec fn spare_positions(outcomes: [Outcome]) -> [Int] {
+  range_list(0, outcomes.size).filter(at => outcomes[at].fate.is_spare())
+}
+
+spec fn spare_courses(outcomes: [Outcome]) -> [Course] {
+  spare_positions(outcomes).map(at => outcomes[at].pass.course)
+}
+
+spec fn spare_placements(outcomes: [Outcome]) -> [Placement?] {
+  spare_positions(outcomes).map(at => outcomes[at].fate.group())
+}
 
 spec fn is_given_earlier(at: Int, passes: [Pass], equivalences: Table) -> Bool {
   codes = passed_codes(passes)

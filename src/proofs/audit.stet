@@ -267,6 +267,18 @@ proof fn is_right_in_any_order(found: Audit, edition: Edition, work: Coursework,
 
   prove found.converts_in_turn(edition, work.passes, shuffled)
   prove found.owes_the_rest(edition, work.passes, shuffled)
+  prove found.fills_groups(edition, work.passes, shuffled) by {
+    spec spare = spare_courses(found.outcomes)
+    groups.offers_ignore_the_order_of_rows(spare, edition.groups, listed, shuffled)
+    groups.progress_ignores_the_order_of_rows(
+      found.groups,
+      groups.offered(spare, edition.groups, listed),
+      edition.groups,
+      work.passes,
+      listed,
+      shuffled,
+    )
+  }
 }
 
 // The parts of `is_right` that say what an audit is, and leave nothing open.
@@ -274,6 +286,7 @@ spec fn Audit.is_determined(self, edition: Edition, passes: [Pass], equivalences
   @has_every_pass(passes)
     and @converts_in_turn(edition, passes, equivalences)
     and @names_repeats(passes, equivalences)
+    and @fills_groups(edition, passes, equivalences)
     and @fills_electives(edition)
     and @owes_the_rest(edition, passes, equivalences)
 }
@@ -293,10 +306,45 @@ proof fn only_one_is_right(
   prove every at in 0..passes.size { retakes_last(passed_codes(passes), table).has(at) }
   prove every at, outcome in found.outcomes { outcome.fate.is_like(other.outcomes[at].fate) }
 
+  groups_fill_alike(found, other, edition, passes, table)
   electives_fill_alike(found, other, edition, passes.size)
 }
 
-// Whether two fates are the same, but for the room among the electives.
+proof fn groups_fill_alike(
+  found: Audit,
+  other: Audit,
+  edition: Edition,
+  passes: [Pass],
+  table: Table,
+) {
+  require found.has_every_pass(passes), other.has_every_pass(passes)
+  require found.fills_groups(edition, passes, table), other.fills_groups(edition, passes, table)
+  require every at, outcome in found.outcomes { outcome.fate.is_like(other.outcomes[at].fate) }
+
+  claim found.groups == other.groups
+  claim every at, outcome in found.outcomes {
+    outcome.fate.group() == other.outcomes[at].fate.group()
+  }
+
+  filter_same(
+    range_list(0, passes.size),
+    at => found.outcomes[at].fate.is_spare(),
+    at => other.outcomes[at].fate.is_spare(),
+  )
+  prove spare_positions(found.outcomes) == spare_positions(other.outcomes)
+  prove spare_courses(found.outcomes) == spare_courses(other.outcomes)
+  prove spare_placements(found.outcomes) == spare_placements(other.outcomes)
+  prove every turn, at in spare_positions(found.outcomes) {
+    spare_placements(found.outcomes)[turn] == found.outcomes[at].fate.group()
+      and spare_placements(other.outcomes)[turn] == other.outcomes[at].fate.group()
+  }
+
+  prove every at, outcome in found.outcomes {
+    outcome.fate.is_spare() == spare_positions(found.outcomes).has(at)
+  }
+}
+
+// Whether two fates are the same, but for the room in the groups and among the electives.
 spec fn Fate.is_like(self, other: Fate) -> Bool {
   if self is :converted(_) or other is :converted(_) {
     self == other
@@ -309,10 +357,26 @@ proof fn electives_fill_alike(found: Audit, other: Audit, edition: Edition, end:
   require 0 <= end <= found.outcomes.size, found.outcomes.size == other.outcomes.size
   require found.fills_electives(edition), other.fills_electives(edition)
   require every at, outcome in found.outcomes {
-    outcome.pass == other.outcomes[at].pass and outcome.fate.is_like(other.outcomes[at].fate)
+    outcome.pass == other.outcomes[at].pass
+      and outcome.fate.is_like(other.outcomes[at].fate)
+      and outcome.fate.group() == other.outcomes[at].fate.group()
   }
 
   claim found.outcomes[..end] == other.outcomes[..end]
 
   if end > 0 { electives_fill_alike(found, other, edition, end - 1) }
+}
+
+proof fn spare_are_unsettled(spare: [Int], outcomes: [Outcome], settled: [Fate?]) {
+  require outcomes.size == settled.size
+  require every at, outcome in outcomes { outcome.fate.is_spare() == (settled[at] is none) }
+  require spare == range_list(0, settled.size).filter(at => settled[at] is none)
+
+  claim spare_positions(outcomes) == spare
+
+  filter_same(
+    range_list(0, settled.size),
+    at => outcomes[at].fate.is_spare(),
+    at => settled[at] is none,
+  )
 }
