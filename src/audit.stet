@@ -3,6 +3,7 @@ import json { Json }
 import ./editions { Amount, Course, Credits, Edition }
 import ./equivalence { Earned, Table }
 import ./groups { Placement, Progress }
+import ./placing
 import ./record { Pass }
 
 part proofs/audit
@@ -111,6 +112,7 @@ pub fn audit(edition: Edition, work: Coursework) -> Audit {
   found = settle(edition, work.passes, earned, work.retakes, work.equivalences)
   proof conversions_are_right(found, edition, work, earned)
   proof retakes_are_given_by_others(work)
+  proof groups_do_no_harm(found, edition, work.passes, work.equivalences)
   found
 }
 
@@ -302,6 +304,8 @@ internal spec fn Audit.is_right(
     and @fills_groups(edition, passes, equivalences)
     and @fills_electives(edition)
     and @owes_the_rest(edition, passes, equivalences)
+    and @counts_nothing_twice(edition)
+    and @has_the_best_placing(edition, equivalences)
 }
 
 // Every pass appears once, in order.
@@ -399,6 +403,41 @@ spec fn Audit.owes_the_rest(self, edition: Edition, passes: [Pass], equivalences
       == @missing.sum(course => course.credits)
         + @groups.sum(group => group.credits_left)
         + @elective_credits_left
+}
+
+// No elective counts for more than it's worth, and what it has in a group is part of that. Each
+// group has gained just the credits of the passes that are shown in it.
+spec fn Audit.counts_nothing_twice(self, edition: Edition) -> Bool {
+  opaque
+
+  (every outcome in @outcomes {
+    groups.placed_credits(outcome.fate.group())
+      <= outcome.fate.elective_credits()
+      <= outcome.pass.course.credits
+  })
+    and if editions.have_own_names(edition.groups) {
+      every group in @groups {
+        group.credits.units - group.credits_left.units
+          == @outcomes.sum(outcome => groups.units_in(group.name, outcome.fate.group()))
+      }
+    }
+}
+
+// No other placing of the spare passes, with the rest of their credits free, leaves fewer to earn.
+spec fn Audit.has_the_best_placing(self, edition: Edition, equivalences: Table) -> Bool {
+  opaque
+
+  spare = spare_courses(@outcomes)
+  offers = groups.offered(spare, edition.groups, equivalences)
+  every other: List<Int> {
+    unfilled = placing.left_by(other, offers, edition.groups)
+    placed = edition.groups.sum(group => group.credits.units) - unfilled
+    free = spare.sum(course => course.credits.units) - placed
+    @credits_left.units
+      <= @missing.sum(course => course.credits.units)
+        + unfilled
+        + max(0, edition.elective_credits.units - free)
+  }
 }
 
 spec fn Coursework.is_carried_to(self, earned: Earned, required: [Text]) -> Bool {

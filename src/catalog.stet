@@ -3,7 +3,7 @@ import json { Json }
 import time { Date }
 import ./calendar { Calendar, CalendarError, Term }
 import ./continuity { Rules }
-import ./editions { Amount, Course, Credits, Edition, Group }
+import ./editions { Amount, Course, Credits, Edition, Group, have_own_names }
 import ./equivalence { Row, Table }
 
 // A catalog as the university writes it, before it has been checked.
@@ -39,6 +39,7 @@ pub type Catalog {
   claim every code, course in @courses { course.code == code }
   claim has_unique_names(@editions)
   claim every edition in @editions { is_replaced_by_next(edition, @editions) }
+  claim every edition in @editions { has_sound_groups(edition) }
 
 pub type CatalogError =
   | repeated_course(Text)
@@ -142,12 +143,18 @@ fn index_courses(listed: [Course]) -> Map<Text, Course> {
 }
 
 fn check_editions(drafts: [DraftEdition], courses: Map<Text, Course>) -> List<Edition> {
+  proved require every code, course in courses { course.code == code }
+
   claim if succeeds {
     has_unique_names(result) and are_as_drafted(result, drafts, courses)
   }
 
   claim if succeeds {
     every edition in result { is_replaced_by_next(edition, result) }
+  }
+
+  claim if succeeds {
+    every edition in result { has_sound_groups(edition) }
   }
 
   var editions = List<Edition>(), names = Set<Text>(), openings = Map<(Text, Date), Text>()
@@ -158,7 +165,7 @@ fn check_editions(drafts: [DraftEdition], courses: Map<Text, Course>) -> List<Ed
       editions[done].replaced == next_opening(drafts[done], drafts)
     }
 
-    invariant every edition in editions { names.has(edition.name) }
+    invariant every edition in editions { names.has(edition.name) and has_sound_groups(edition) }
     invariant has_unique_names(editions)
 
     if names.has(draft.name) { fail CatalogError.repeated_edition(draft.name) }
@@ -192,8 +199,12 @@ fn next_opening(draft: DraftEdition, drafts: [DraftEdition]) -> Date? {
 }
 
 fn check_edition(draft: DraftEdition, replaced: Date?, courses: Map<Text, Course>) -> Edition {
+  proved require every code, course in courses { course.code == code }
+
   claim if succeeds {
-    is_as_drafted(result, draft, courses) and result.replaced == replaced
+    is_as_drafted(result, draft, courses)
+      and result.replaced == replaced
+      and has_sound_groups(result)
   }
 
   DraftEdition { name, major, opens, closes, elective_credits, .. } = draft
@@ -222,6 +233,24 @@ fn check_groups(
   required: Set<Text>,
   courses: Map<Text, Course>,
 ) -> List<Group> {
+  proved require every code, course in courses { course.code == code }
+
+  claim if succeeds {
+    have_own_names(result) and result.size == edition.groups.size
+  }
+
+  claim if succeeds {
+    every at, group in result {
+      is_group_as_drafted(group, edition.groups[at], courses) and is_sound(group)
+    }
+  }
+
+  claim if succeeds {
+    every draft in edition.groups {
+      every code in draft.courses { not required.has(code) }
+    }
+  }
+
   var groups = List<Group>(), names = Set<Text>()
   for draft in edition.groups {
     if names.has(draft.name) {
@@ -240,11 +269,23 @@ fn check_groups(
 }
 
 fn check_group(draft: DraftGroup, required: Set<Text>, courses: Map<Text, Course>) -> Group {
+  proved require every code, course in courses { course.code == code }
+
+  claim if succeeds {
+    is_group_as_drafted(result, draft, courses) and is_sound(result)
+  }
+
+  claim if succeeds {
+    every code in draft.courses { not required.has(code) }
+  }
+
   if draft.credits <= 0 { fail GroupFault.no_credits }
 
   // This counts down, since the courses together may be worth more than can be added up.
   var listed = List<Course>(), codes = Set<Text>(), uncovered: Credits = draft.credits
   for code in draft.courses {
+    invariant draft.credits - uncovered <= listed.sum(course => course.credits)
+
     course = courses.get(code) else fail GroupFault.unknown_course(code)
     if codes.has(code) { fail GroupFault.repeated_course(code) }
     if required.has(code) { fail GroupFault.required_course(code) }
@@ -309,6 +350,32 @@ spec fn is_as_drafted(edition: Edition, draft: DraftEdition, courses: Map<Text, 
     and edition.opens == draft.opens
     and edition.closes == draft.closes
     and edition.elective_credits == draft.elective_credits
+    and edition.groups.size == draft.groups.size
+    and (every at, group in edition.groups {
+      is_group_as_drafted(group, draft.groups[at], courses)
+    })
     and edition.required.size == draft.required.size
     and every at, code in draft.required { courses.get(code) == edition.required[at] }
+}
+
+spec fn is_group_as_drafted(group: Group, draft: DraftGroup, courses: Map<Text, Course>) -> Bool {
+  group.name == draft.name
+    and group.credits == draft.credits
+    and group.courses.size == draft.courses.size
+    and every at, code in draft.courses { courses.get(code) == group.courses[at] }
+}
+
+// Each group has its own name, and lists no course that the edition requires.
+spec fn has_sound_groups(edition: Edition) -> Bool {
+  have_own_names(edition.groups) and every group in edition.groups {
+    is_sound(group) and every course in group.courses { not edition.required.has(course) }
+  }
+}
+
+// A group asks for some credits, but no more than its courses are worth, and lists none twice.
+spec fn is_sound(group: Group) -> Bool {
+  0 < group.credits <= group.courses.sum(course => course.credits)
+    and every at, course in group.courses {
+      every earlier in group.courses[..at] { earlier.code != course.code }
+    }
 }

@@ -193,3 +193,8 @@ spec fn still_open(courses: [Course], passes: [Pass], equivalences: Table) -> [T
 }
 
 pub spec fn placed_credits(placement: Placement?) -> Credits { placement?.credits else 0 }
+
+// The hundredths that a placement puts in the group of this name.
+pub spec fn units_in(name: Text, placement: Placement?) -> Int {
+  if placement is some(it) and it.name == name { it.credits.units } else { 0 }
+}

@@ -380,3 +380,126 @@ proof fn spare_are_unsettled(spare: [Int], outcomes: [Outcome], settled: [Fate?]
     at => settled[at] is none,
   )
 }
+
+proof fn groups_do_no_harm(found: Audit, edition: Edition, passes: [Pass], table: Table) {
+  spec outcomes = found.outcomes
+  spec spare = spare_courses(outcomes)
+  spec placements = spare_placements(outcomes)
+  spec offers = groups.offered(spare, edition.groups, table)
+
+  require found.fills_groups(edition, passes, table), found.fills_electives(edition)
+  require found.credits_left
+    == found.missing.sum(course => course.credits)
+      + found.groups.sum(group => group.credits_left)
+      + found.elective_credits_left
+
+  claim found.counts_nothing_twice(edition)
+  claim found.has_the_best_placing(edition, table)
+
+  groups.stay_within_their_worth(placements, spare, edition.groups, table)
+  groups.credits_are_kept(offers.size, placements, offers, edition.groups)
+  prove placements[..offers.size] == placements
+  each_stays_within_its_worth(outcomes)
+  prove every group in found.groups {
+    placements.sum(placement => groups.units_in(group.name, placement))
+      == outcomes.sum(outcome => groups.units_in(group.name, outcome.fate.group()))
+  } by {
+    only_spare_passes_count(outcomes, group.name)
+  }
+
+  only_spare_passes_count(outcomes, "")
+  free_electives_take_all_they_can(outcomes.size, outcomes, edition, found.elective_credits_left)
+  prove outcomes[..outcomes.size] == outcomes
+
+  spec unfilled = placing.total(placing.rooms_after(offers.size, offers, edition.groups))
+  prove found.groups.sum(group => group.credits_left.units) == unfilled
+  prove found.credits_left.units
+    == found.missing.sum(course => course.credits.units)
+      + unfilled
+      + found.elective_credits_left.units
+  prove every other: List<Int> { unfilled <= placing.left_by(other, offers, edition.groups) } by {
+    placing.no_placing_leaves_less(other, offers, edition.groups)
+  }
+}
+
+proof fn each_stays_within_its_worth(outcomes: [Outcome]) {
+  require every turn, placement in spare_placements(outcomes) {
+    groups.placed_credits(placement) <= spare_courses(outcomes)[turn].credits
+  }
+
+  claim every outcome in outcomes {
+    groups.placed_credits(outcome.fate.group()) <= outcome.pass.course.credits
+  }
+
+  prove every turn, at in spare_positions(outcomes) {
+    spare_placements(outcomes)[turn] == outcomes[at].fate.group()
+      and spare_courses(outcomes)[turn] == outcomes[at].pass.course
+  }
+
+  prove every at, outcome in outcomes {
+    outcome.fate.is_spare() == spare_positions(outcomes).has(at)
+  }
+}
+
+// The hundredths that a pass has for the free electives.
+spec fn Outcome.unplaced(self) -> Int {
+  if @fate.is_spare() {
+    @pass.course.credits.units - groups.placed_credits(@fate.group()).units
+  } else {
+    0
+  }
+}
+
+proof fn only_spare_passes_count(outcomes: [Outcome], name: Text) {
+  spec placements = spare_placements(outcomes)
+
+  claim placements.sum(placement => groups.units_in(name, placement))
+    == outcomes.sum(outcome => groups.units_in(name, outcome.fate.group()))
+  claim spare_courses(outcomes).sum(course => course.credits.units)
+      - placements.sum(placement => groups.placed_credits(placement).units)
+    == outcomes.sum(outcome => outcome.unplaced())
+
+  spec spare = outcomes.filter(outcome => outcome.fate.is_spare())
+  spare_are_found_in_order(outcomes.size, outcomes)
+  prove outcomes[..outcomes.size] == outcomes
+  prove spare_positions(outcomes).map(at => outcomes[at]) == spare
+  prove placements == spare.map(outcome => outcome.fate.group())
+  prove spare_courses(outcomes) == spare.map(outcome => outcome.pass.course)
+}
+
+proof fn spare_are_found_in_order(end: Int, outcomes: [Outcome]) {
+  require 0 <= end <= outcomes.size
+
+  claim range_list(0, end).filter(at => outcomes[at].fate.is_spare()).map(at => outcomes[at])
+    == outcomes[..end].filter(outcome => outcome.fate.is_spare())
+  decreases end
+
+  if end > 0 { spare_are_found_in_order(end - 1, outcomes) }
+}
+
+proof fn free_electives_take_all_they_can(
+  end: Int,
+  outcomes: [Outcome],
+  edition: Edition,
+  left: Credits,
+) {
+  require 0 <= end <= outcomes.size, fill_free_electives(outcomes, edition, left)
+  require every outcome in outcomes {
+    groups.placed_credits(outcome.fate.group()) <= outcome.pass.course.credits
+  }
+
+  claim edition.elective_credits.units
+      - outcomes[..end].sum(outcome => outcome.fate.free_credits()).units
+    == max(0, edition.elective_credits.units - outcomes[..end].sum(outcome => outcome.unplaced()))
+  claim every outcome in outcomes[..end] {
+    groups.placed_credits(outcome.fate.group())
+      <= outcome.fate.elective_credits()
+      <= outcome.pass.course.credits
+  }
+
+  decreases end
+
+  if end > 0 {
+    free_electives_take_all_they_can(end - 1, outcomes, edition, left)
+  }
+}

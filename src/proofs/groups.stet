@@ -32,11 +32,7 @@ pub proof fn credits_are_kept(
     every at, group in groups {
       rooms[at].units
         == group.credits.units
-          - placements[..count].sum(placement => if placement?.name == group.name {
-            placed_credits(placement).units
-          } else {
-            0
-          })
+          - placements[..count].sum(placement => units_in(group.name, placement))
     }
   }
 
