@@ -83,7 +83,6 @@ fn credits_brought(spare: [Course], group: Group, equivalences: Table) -> List<C
 
   var brought = List<Credits>.filled(spare.size, 0)
   for done, course in group.courses {
-    invariant brought.size == spare.size
     invariant every at, credits in brought {
       credits.units == min(
         spare[at].credits.units,
@@ -103,7 +102,6 @@ fn credits_brought(spare: [Course], group: Group, equivalences: Table) -> List<C
 
     picked = picks.get(course.code) else continue
     for at, pass in spare {
-      invariant brought.size == spare.size
       invariant every other, credits in brought {
         credits.units == min(
           spare[other].credits.units,

@@ -29,9 +29,6 @@ pub fn place(offers: [Offer], groups: [Group]) -> Placing {
   var shares = List<Share?>(), rooms = groups.map(group => group.credits)
   for at in 0..offers.size {
     invariant shares.size == at and rooms == rooms_after(at, offers, groups)
-    invariant every done, share in shares {
-      is_share_of(share, offers[done..], rooms_after(done, offers, groups), groups)
-    }
 
     share = choose(offers[at..], rooms, groups)
     if share is some(chosen) { rooms = after(chosen, rooms) }
@@ -56,15 +53,6 @@ fn choose(offers: [Offer], rooms: [Credits], groups: [Group]) -> Share? {
     open.min_by(
       share => (fewest_left(later, after(share, rooms)), groups[share.group].courses.size)
     )
-  }
-
-  prove every share in open {
-    after(share, rooms) == placed_in(share.group, offers[0], rooms)
-  }
-
-  prove if best is some(it) {
-    open.has(it)
-      and every share in open { ranks_before(it.group, share.group, offers, rooms, groups) }
   }
 
   proof first_in_rank_is_chosen(best, offers, rooms, groups)
@@ -107,14 +95,12 @@ fn fewest_left(offers: [Offer], rooms: [Credits]) -> Credits {
   for at, offer in offers {
     invariant least_left(shared + offers[at..], left) == least_left(offers, rooms)
 
-    prove shared + offers[at..] == shared + [offer] + offers[at + 1..]
     match open_shares(offer, left) {
       [] => {
         proof no_choice_goes_first(shared, offer, offers[at + 1..], left, -1)
       }
       [only] => {
         proof no_choice_goes_first(shared, offer, offers[at + 1..], left, only.group)
-        prove after(only, left) == placed_in(only.group, offer, left)
         left = after(only, left)
       }
       else => shared.push(offer)
@@ -124,10 +110,7 @@ fn fewest_left(offers: [Offer], rooms: [Credits]) -> Credits {
   unfilled = left.sum()
   var search = Search { offers: shared, fewest: unfilled }
   proof least_is_in_range(shared, left)
-  prove least_left(shared, left) == least_left(offers, rooms)
-  prove unfilled.units == total(left)
   search.explore(0, edit left, unfilled)
-  prove search.offers[0..] == shared
   search.fewest
 }
 
@@ -163,11 +146,9 @@ fn Search.explore(edit self, at: Size, edit rooms: List<Credits>, unfilled: Cred
   if is_early and @is_hopeless(at, rooms) { return }
 
   proof an_open_group_is_best(@offers[at..], rooms)
-  prove @offers[at..][1..] == @offers[at + 1..] and @offers[at..][0] == offer
 
   var has_room = false
   for group, credits in offer {
-    invariant @offers == old @offers and rooms == old rooms
     invariant has_room == any done in 0..group { added(offer, rooms, done) > 0 }
     invariant @fewest <= old @fewest
     invariant @fewest.units >= min((old @fewest).units, least_left(@offers[at..], rooms))
@@ -181,7 +162,6 @@ fn Search.explore(edit self, at: Size, edit rooms: List<Credits>, unfilled: Cred
     if taken == 0 { continue }
     has_room = true
     rooms[group] -= taken
-    prove rooms == placed_in(group, offer, old rooms)
     @explore(at + 1, edit rooms, unfilled - taken)
     rooms[group] += taken
   }
@@ -208,9 +188,6 @@ fn left_if_pooled(offers: [Offer], rooms: [Credits]) -> Credits {
   spec var given: List<Int> = []
   for at, offer in offers {
     invariant given.size == at and left.units == max(0, total(rooms) - given.sum())
-    invariant every done, most in given {
-      0 <= most and every group in 0..rooms.size { added(offers[done], rooms, group).units <= most }
-    }
 
     var most: Credits = 0
     for group, room in rooms {
@@ -232,12 +209,7 @@ fn left_if_reused(offers: [Offer], rooms: [Credits]) -> Credits {
   claim result.units <= least_left(offers, rooms)
 
   var left = copy rooms
-  for at, offer in offers {
-    invariant left.size == rooms.size
-    invariant every group, room in left {
-      room.units == max(0, rooms[group].units - supply(offers[..at], group))
-    }
-
+  for offer in offers {
     for group, edit room in left { room -= min(offer[group], room) }
   }
 

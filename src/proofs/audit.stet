@@ -194,7 +194,6 @@ proof fn converted_is_needed(
 
   claim not work.equivalences.credits(others, required, course)
 
-  order_has_each_pass_once(work)
   prove every other, outcome in found.outcomes {
     if other != at and outcome.fate.counts_toward(course) {
       any turn in 0..work.in_turn.size {
@@ -373,12 +372,6 @@ proof fn spare_are_unsettled(spare: [Int], outcomes: [Outcome], settled: [Fate?]
   require spare == range_list(0, settled.size).filter(at => settled[at] is none)
 
   claim spare_positions(outcomes) == spare
-
-  filter_same(
-    range_list(0, settled.size),
-    at => outcomes[at].fate.is_spare(),
-    at => settled[at] is none,
-  )
 }
 
 proof fn groups_do_no_harm(found: Audit, edition: Edition, passes: [Pass], table: Table) {
@@ -398,7 +391,6 @@ proof fn groups_do_no_harm(found: Audit, edition: Edition, passes: [Pass], table
 
   groups.stay_within_their_worth(placements, spare, edition.groups, table)
   groups.credits_are_kept(offers.size, placements, offers, edition.groups)
-  prove placements[..offers.size] == placements
   each_stays_within_its_worth(outcomes)
   prove every group in found.groups {
     placements.sum(placement => groups.units_in(group.name, placement))
@@ -409,14 +401,9 @@ proof fn groups_do_no_harm(found: Audit, edition: Edition, passes: [Pass], table
 
   only_spare_passes_count(outcomes, "")
   free_electives_take_all_they_can(outcomes.size, outcomes, edition, found.elective_credits_left)
-  prove outcomes[..outcomes.size] == outcomes
 
   spec unfilled = placing.total(placing.rooms_after(offers.size, offers, edition.groups))
   prove found.groups.sum(group => group.credits_left.units) == unfilled
-  prove found.credits_left.units
-    == found.missing.sum(course => course.credits.units)
-      + unfilled
-      + found.elective_credits_left.units
   prove every other: List<Int> { unfilled <= placing.left_by(other, offers, edition.groups) } by {
     placing.no_placing_leaves_less(other, offers, edition.groups)
   }
@@ -429,15 +416,6 @@ proof fn each_stays_within_its_worth(outcomes: [Outcome]) {
 
   claim every outcome in outcomes {
     groups.placed_credits(outcome.fate.group()) <= outcome.pass.course.credits
-  }
-
-  prove every turn, at in spare_positions(outcomes) {
-    spare_placements(outcomes)[turn] == outcomes[at].fate.group()
-      and spare_courses(outcomes)[turn] == outcomes[at].pass.course
-  }
-
-  prove every at, outcome in outcomes {
-    outcome.fate.is_spare() == spare_positions(outcomes).has(at)
   }
 }
 

@@ -48,7 +48,6 @@ proof fn least_is_in_range(offers: [Offer], rooms: [Credits]) {
   claim 0 <= least_left(offers, rooms) <= total(rooms)
 
   if offers.size > 0 {
-    least_is_least(offers, rooms, -1)
     least_is_in_range(offers[1..], rooms)
     least_is_in_range(offers[1..], placed_in(a_best_group(offers, rooms), offers[0], rooms))
   }
@@ -67,8 +66,6 @@ proof fn less_room_leaves_no_more(offers: [Offer], less: [Credits], more: [Credi
       placed_in(group, offers[0], less),
       placed_in(group, offers[0], more),
     )
-  } else {
-    prove total(less) <= total(more)
   }
 }
 
@@ -90,15 +87,11 @@ proof fn an_open_group_is_best(offers: [Offer], rooms: [Credits]) {
 
   spec best = a_best_group(offers, rooms)
   if added(offers[0], rooms, best) == 0 {
-    prove placed_in(best, offers[0], rooms) == rooms
     prove every group in 0..rooms.size {
       least_left(offers[1..], placed_in(group, offers[0], rooms)) == least_left(offers, rooms)
     } by {
-      least_is_least(offers, rooms, group)
       less_room_leaves_no_more(offers[1..], placed_in(group, offers[0], rooms), rooms)
     }
-  } else {
-    prove may_go_to(best, offers, rooms)
   }
 }
 
@@ -121,34 +114,19 @@ proof fn no_choice_goes_first(
   decreases earlier.size
 
   if earlier.is_empty() {
-    prove all[1..] == later and all[0] == offer and rest == later
     least_is_least(all, rooms, only)
     less_room_leaves_no_more(later, left, placed_in(a_best_group(all, rooms), offer, rooms))
   } else {
-    prove all[1..] == earlier[1..] + [offer] + later and rest[1..] == earlier[1..] + later
-    prove all[0] == earlier[0] and rest[0] == earlier[0]
     prove every group in -1..rooms.size {
       least_left(all[1..], placed_in(group, earlier[0], rooms))
         == least_left(rest[1..], placed_in(group, earlier[0], left))
     } by {
       no_choice_goes_first(earlier[1..], offer, later, placed_in(group, earlier[0], rooms), only)
-      order_is_ignored(earlier[0], group, offer, only, rooms)
     }
 
     least_is_least(all, rooms, a_best_group(rest, left))
     least_is_least(rest, left, a_best_group(all, rooms))
   }
-}
-
-proof fn order_is_ignored(
-  offer: Offer,
-  group: Int,
-  other: Offer,
-  its_group: Int,
-  rooms: [Credits],
-) {
-  claim placed_in(its_group, other, placed_in(group, offer, rooms))
-    == placed_in(group, offer, placed_in(its_group, other, rooms))
 }
 
 proof fn pooling_leaves_no_more(offers: [Offer], rooms: [Credits], given: [Int]) {
@@ -160,10 +138,8 @@ proof fn pooling_leaves_no_more(offers: [Offer], rooms: [Credits], given: [Int])
   claim max(0, total(rooms) - given.sum()) <= least_left(offers, rooms)
   decreases offers.size
 
-  least_is_in_range(offers, rooms)
   if offers.size > 0 {
     spec left = placed_in(a_best_group(offers, rooms), offers[0], rooms)
-    prove total(left) >= total(rooms) - given[0]
     pooling_leaves_no_more(offers[1..], left, given[1..])
   }
 }
@@ -184,17 +160,11 @@ proof fn reuse_leaves_no_more(offers: [Offer], rooms: [Credits], left: [Credits]
   decreases offers.size
 
   if offers.size > 0 {
-    prove every group in 0..rooms.size {
-      supply(offers, group) == (offers[0].get(group) else 0).units + supply(offers[1..], group)
-    }
-
     reuse_leaves_no_more(
       offers[1..],
       placed_in(a_best_group(offers, rooms), offers[0], rooms),
       left,
     )
-  } else {
-    prove total(left) <= total(rooms)
   }
 }
 
@@ -246,13 +216,8 @@ pub proof fn no_placing_leaves_less(other: [Int], offers: [Offer], groups: [Grou
   choices_keep_the_least(offers.size, offers, groups)
   spec left = range_list(0, groups.size)
     .map(group => max(0, (groups.get(group)?.credits else 0).units - sent_to(group, other, offers)))
-  prove every group in 0..groups.size {
-    sent_from(0, group, other, offers) == sent_to(group, other, offers)
-  }
 
   least_is_no_more(0, other, offers, rooms, left)
-  prove offers[0..] == offers
-  prove left.sum() == left_by(other, offers, groups)
 }
 
 proof fn choices_keep_the_least(count: Int, offers: [Offer], groups: [Group]) {
@@ -267,14 +232,11 @@ proof fn choices_keep_the_least(count: Int, offers: [Offer], groups: [Group]) {
     spec rooms = rooms_after(count - 1, offers, groups)
     choices_keep_the_least(count - 1, offers, groups)
     an_open_group_is_best(rest, rooms)
-    prove rest[1..] == offers[count..] and rest[0] == offers[count - 1]
     prove every group in 0..groups.size {
       if may_go_to(group, rest, rooms) { chosen(rest, rooms, groups) is not none }
     } by {
       one_is_preferred(group, rest, rooms, groups)
     }
-  } else {
-    prove offers[0..] == offers
   }
 }
 
@@ -316,16 +278,8 @@ proof fn least_is_no_more(
 
   if start < offers.size {
     spec next = other.get(start) else -1
-    prove every group in 0..rooms.size {
-      sent_from(start, group, other, offers)
-        == sent_from(start + 1, group, other, offers)
-          + if group == next { offered(start, group, offers) } else { 0 }
-    }
 
     least_is_least(offers[start..], rooms, next)
-    prove offers[start..][1..] == offers[start + 1..] and offers[start..][0] == offers[start]
     least_is_no_more(start + 1, other, offers, placed_in(next, offers[start], rooms), left)
-  } else {
-    prove total(rooms) <= left.sum()
   }
 }
