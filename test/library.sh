@@ -12,7 +12,7 @@ cat > src/main.stet <<'END'
 import json
 import time { Date }
 import registrar/curriculum {
-  Catalog, Course, Draft, DraftEdition, Record, RecordedTerm, Row, Rules, Term,
+  Catalog, Course, Draft, DraftEdition, DraftGroup, Record, RecordedTerm, Row, Rules, Term,
 }
 
 const university_json: [u8] = embed "university.json"
@@ -41,6 +41,13 @@ fn main() {
   Console.print(json.encode(given.binding?.audit.outcomes[0].fate))
   Console.print(json.encode(given.alternatives[0].cost?.extra_credits))
 
+  core = DraftGroup { name: "Core", credits: 2, courses: ["NEW"] }
+  grouped = Catalog(Draft { ..draft, editions: [DraftEdition { ..draft.editions[1], groups: [core] }] })
+  lawyer = Record { student: "Di", terms: [RecordedTerm { ..line, major: "Law" }] }
+  found = curriculum.advise(grouped, lawyer, "fall").binding?.audit else panic("Law-1 is open")
+  progress: curriculum.Progress = found.groups[0]
+  Console.print("{json.encode(found.outcomes[0].fate)} {progress.name} {progress.credits_left}")
+
   // Each kind of failure has its message here too.
   switcher = Record { student: "Cy", terms: [RecordedTerm { ..line, switch_to: "Law-1" }] }
   _ = curriculum.advise(catalog, switcher, "fall") catch e { Console.print("{e}") }
@@ -55,6 +62,7 @@ cat "$library/examples/ada.txt" - <<'END' | diff - out
 
 {"kind":"converted","counts_as":["NEW"]}
 2.00
+{"kind":"elective","credits":3.00,"group":{"name":"Core","credits":2.00}} Core 0.00
 the student had no right to switch to Law-1 in fall
 the catalog has no term 2021-fall
 Art-1 requires NEW, which isn't among the courses
