@@ -1,9 +1,14 @@
 # Notes
 
 ## Open questions for the owner
-1. Should the parts of a merge together bring a group no more than the merged course is worth? The limit is
-   on each pass, so if two 3-credit courses merged into one of 3 credits, they bring 6 to a group that
-   lists it. That's what happens today.
+1. May a dean grant an edition that has closed, or that was replaced before the student first enrolled? The
+   ticket on petitions says that the student then holds it, but rule 3 below forbids that, and the ticket
+   doesn't lift it. So the record is accepted and the history shows the petition, but it gives only the
+   editions that rule 3 allows, in any major. Should such a record be refused, or rule 3 make an exception?
+2. Under `keep_start`, should a petition for an edition that's already held still move the rights back to its
+   opening? The ticket says that they stay as they are, and so they do. But then a petition in one major can
+   leave a later one in another major with no effect, where that one alone would have reached further back.
+   So rule 14 holds from a petition's term up to the student's next petition, and not always beyond it.
 
 ## Rules that must always hold
 1. Approved leave never breaks my continuous enrollment.
@@ -24,6 +29,7 @@
 12. No other placing of my passes in the groups would leave me fewer credits to earn.
 13. No credit counts twice. A pass counts in one group at most, in none if it's converted or already
     earned, and as an elective never for more than it's worth.
+14. A petition never costs me an edition, and never changes my history before its term.
 
 ## Other rules
 - Advice is as of the term asked about. The student is taken to enroll in it, whatever status the record
@@ -41,6 +47,11 @@
 - If an edition closes while the one that it replaced still runs, a newcomer never falls back on the older
   one. They have no edition until the next one opens.
 - A record that switches to an edition which the student didn't hold in that term is refused.
+- A petition moves the rights back to the day that its edition opened, but never to before the student's
+  first enrollment, and never forward. So one for an edition that hasn't opened changes no rights.
+- A petition is spent in its term. A later break, switch, or change of major under `restart` takes away what
+  it gave, and returning to that major doesn't bring it back.
+- A petition in a term that isn't enrolled, or beside `switch_to`, is refused even after the term asked about.
 - An edition is a list of required courses, any groups, and a number of free elective credits on top of
   those. A group asks for credits, and never for a number of courses.
 - A group that asks for negative credits is refused, like one that asks for none.
