@@ -32,6 +32,7 @@ ForbiddenSwitch is Shown {
   }
 }
 
+// The terms begin with the student's first enrollment.
 pub fn replay(entries: [Entry], editions: [Edition], rules: Rules) -> History {
   claim if succeeds { result.steps.size == entries.size }
 
@@ -73,7 +74,7 @@ pub fn replay(entries: [Entry], editions: [Edition], rules: Rules) -> History {
       every done, step in steps { step.is_last_of(entries[..=done], editions, rules) }
     }
 
-    after = advance(standing, entry, rules)
+    after = advance(standing, entry, entries[0].term.starts, rules)
     proof if is_orderly(entries) {
       advance_follows_the_rules(standing, after, entries[..=at], rules)
     }

@@ -5,7 +5,13 @@ import ./continuity { Attendance, Missed, Rules }
 import ./editions { Edition }
 
 // What a student did in one term.
-pub data Entry { term: Term, attendance: Attendance, major: Text, switch_to: Edition? = none }
+pub data Entry {
+  term: Term,
+  attendance: Attendance,
+  major: Text,
+  switch_to: Edition? = none,
+  petition: Edition? = none,
+}
 
 // Where a continuously enrolled student stands. After a break there is no Standing.
 pub data Standing {
@@ -64,7 +70,8 @@ pub fn Standing.binding(self, editions: [Edition]) -> read Edition? {
 }
 
 // Returns the standing after one more term. Only an enrollment can begin one or change its major.
-pub fn advance(standing: Standing?, entry: Entry, rules: Rules) -> Standing? {
+// `started` is the day of the student's very first enrollment, whatever breaks came after it.
+pub fn advance(standing: Standing?, entry: Entry, started: Date, rules: Rules) -> Standing? {
   // Leave changes nothing but the date and the run of missed terms.
   claim if entry.attendance is :leave and standing is some(before) {
     result is some(after) and after.major == before.major and after.since == before.since
@@ -84,6 +91,12 @@ pub fn advance(standing: Standing?, entry: Entry, rules: Rules) -> Standing? {
   if entry.major != next.major and rules.on_major_change is :restart { next.since = today }
   next.major = entry.major
   if entry.switch_to is some(chosen) and next.since < chosen.opens { next.since = chosen.opens }
+
+  // A petition only moves the rights back, and not to editions replaced before the student started.
+  if entry.petition is some(granted) and not next.holds(granted) {
+    next.since = min(next.since, max(granted.opens, started))
+  }
+
   next
 }
 
@@ -102,12 +115,13 @@ pub proof fn no_edition_is_lost_without_cause(
   edition: Edition,
   before: Standing,
   entry: Entry,
+  started: Date,
   rules: Rules,
 ) {
   require before.holds(edition), before.today <= entry.term.starts
 
-  claim match why_lost(edition, before, advance(before, entry, rules), entry.term.starts) {
-    none => advance(before, entry, rules) is some(after) and after.holds(edition)
+  claim match why_lost(edition, before, advance(before, entry, started, rules), entry.term.starts) {
+    none => advance(before, entry, started, rules) is some(after) and after.holds(edition)
     some(:closed) => edition.closes is some(day) and day < entry.term.starts
     some(:missed_terms) => entry.attendance is :absent
       and not entry.term.optional

@@ -24,7 +24,10 @@ fn entry(day: Str, attendance: Attendance = :enrolled, major: Str = "CS") -> Ent
 
 fn held_after(entries: [Entry], policy: Rules = rules) -> List<Text> {
   var standing: Standing? = none
-  for next in entries { standing = advance(standing, next, policy) }
+  for next in entries {
+    standing = advance(standing, next, entries[0].term.starts, policy)
+  }
+
   now = standing else return []
   now.held(listed).map(held => held.name)
 }
@@ -60,6 +63,47 @@ test "a new major dates from the change or from the start, as the rules say" {
 test "switching gives up the older editions" {
   expect held_after([freshman, Entry { ..entry("2022-09-01"), switch_to: listed[1] }])
     == ["CS-2022"]
+}
+
+const keep_start = Rules { ..rules, on_major_change: :keep_start }
+
+fn petition(day: Str, granted: Edition) -> Entry {
+  Entry { ..entry(day, major: granted.major), petition: granted }
+}
+
+test "a petition gives its edition and the later ones, after a break, a change of major or a switch" {
+  setback = each(entry("2022-09-01", :absent), entry("2022-09-01", major: "Art"), Entry {
+    ..entry("2022-09-01"),
+    switch_to: listed[1],
+  })
+
+  expect held_after([freshman, setback, entry("2023-09-01")]) == ["CS-2022"]
+  expect held_after([freshman, setback, petition("2023-09-01", listed[0])])
+    == ["CS-2019", "CS-2022"]
+}
+
+test "a petition for an edition that is held, or that hasn't opened, leaves the rights alone" {
+  expect held_after([freshman, petition("2022-09-01", listed[1])]) == ["CS-2019", "CS-2022"]
+  expect held_after([freshman, petition("2020-09-01", listed[1])]) == ["CS-2019"]
+
+  // Rights from the opening of CS-2019 would reach Art-2019.
+  back = [freshman, entry("2020-09-01", :absent), petition("2021-09-01", listed[0])]
+  expect held_after(back + [entry("2022-09-01", major: "Art")], keep_start) == ["Art-2021"]
+}
+
+test "a petition gives no edition that has closed" {
+  away = [freshman, entry("2020-09-01", :absent)]
+  expect held_after(away + [petition("2024-09-01", listed[0])]) == ["CS-2019", "CS-2022"]
+  expect held_after(away + [petition("2024-09-02", listed[0])]) == ["CS-2022"]
+}
+
+test "a petition gives no edition that was replaced before the first enrollment, in any major" {
+  granted = petition("2023-09-01", listed[0])
+  expect held_after([entry("2022-08-01"), granted]) == ["CS-2022"]
+
+  rest = [entry("2022-09-01", :absent), granted, entry("2024-01-18", major: "Art")]
+  expect held_after([entry("2021-07-31")] + rest, keep_start) == ["Art-2019", "Art-2021"]
+  expect held_after([entry("2021-08-01")] + rest, keep_start) == ["Art-2021"]
 }
 
 test "the oldest edition that is held binds, whatever order they come in" {

@@ -12,7 +12,7 @@ proof fn advance_follows_the_rules(
   spec entry = entries[entries.size - 1]
 
   require sums_up(before, entries[..entries.size - 1], rules)
-  require after == advance(before, entry, rules)
+  require after == advance(before, entry, entries[0].term.starts, rules)
 
   spec is_accepted = if entry.switch_to is some(chosen) { after is some(now) and now.holds(chosen) }
 
@@ -58,7 +58,7 @@ proof fn step_is_true(
   spec entry = entries[entries.size - 1]
 
   require sums_up(before, entries[..entries.size - 1], rules), sums_up(after, entries, rules)
-  require after == advance(before, entry, rules)
+  require after == advance(before, entry, entries[0].term.starts, rules)
   require step == make_step(entry, before, after, editions)
 
   claim step.is_last_of(entries, editions, rules)
