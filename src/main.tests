@@ -125,6 +125,33 @@ test "advise refuses what doesn't fit the catalog" with scenarios {
   })
 }
 
+// Ben enrolls in CS in 2021-fall, and is away until the term that these fields describe.
+fn write_ben(fields: Str) {
+  first = `{"term": "2021-fall", "major": "CS", "passed": ["CS101", "MA101"]}`
+  write_file("ben.json", "\{\"student\": \"Ben\", \"terms\": [{first}, \{{fields}}]}")
+}
+
+const advise_ben = "advise university.json ben.json --term 2023-fall"
+
+test "advise refuses a petition that no dean could grant" with scenarios {
+  with_tool(() => {
+    write_ben(`"term": "2023-fall", "petition": "CS-1999"`)
+    expect run_command(advise_ben) == refusal("the catalog has no edition CS-1999")
+
+    write_ben(`"term": "2023-fall", "petition": "Math-2019"`)
+    expect run_command(advise_ben)
+      == refusal("Math-2019, granted in 2023-fall, isn't of that term's major")
+
+    write_ben(`"term": "2023-fall", "petition": "CS-2019", "switch_to": "CS-2022"`)
+    expect run_command(advise_ben)
+      == refusal("ben.json: \"terms[1]\": a term can't have both switch_to and a petition")
+
+    write_ben(`"term": "2023-spring", "petition": "CS-2019", "status": "leave"`)
+    expect run_command(advise_ben)
+      == refusal("ben.json: \"terms[1]\": only an enrolled term can have a petition")
+  })
+}
+
 test "a missing file or a wrong command line exits with 2" with scenarios {
   with_tool(() => {
     expect run_command("check x")

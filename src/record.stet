@@ -14,10 +14,13 @@ pub data RecordedTerm {
   status: Attendance = :enrolled,
   major: Text? = none,  // Needed for the first enrollment, and for each change.
   switch_to: Text? = none,
+  petition: Text? = none,  // An edition of this term's major that a dean has granted.
   passed: List<Text> = [],
 }
   where status is :enrolled or major is none and switch_to is none and passed.is_empty(),
-    "only an enrolled term can have major, switch_to or passed"
+    "only an enrolled term can have major, switch_to or passed",
+    status is :enrolled or petition is none, "only an enrolled term can have a petition",
+    switch_to is none or petition is none, "a term can't have both switch_to and a petition"
 
 pub Record is Json
 
@@ -38,6 +41,7 @@ pub type RecordError =
   | unknown_major(Text)
   | unknown_edition(Text)
   | no_major(term: Text)
+  | petition_outside_major(term: Text, edition: Text)
 
 RecordError is Shown {
   fn text(self) -> Text {
@@ -48,6 +52,7 @@ RecordError is Shown {
       :unknown_major(name) => "the catalog has no edition for the major {name}"
       :unknown_edition(name) => "the catalog has no edition {name}"
       :no_major(term) => "the record gives no major for the enrollment in {term}"
+      :petition_outside_major(term, name) => "{name}, granted in {term}, isn't of that term's major"
     }
   }
 }
@@ -181,6 +186,12 @@ fn make_entry(
   var entry = Entry { term, attendance, major }
   if line.switch_to is some(name) {
     entry.switch_to = catalog.edition(name) else fail RecordError.unknown_edition(name)
+  }
+
+  if line.petition is some(name) {
+    granted = catalog.edition(name) else fail RecordError.unknown_edition(name)
+    if granted.major != major { fail RecordError.petition_outside_major(term.name, name) }
+    entry.petition = granted
   }
 
   entry

@@ -53,7 +53,30 @@ test "a record that doesn't fit the catalog is refused" {
 
 test "names in later terms aren't looked up" {
   later = RecordedTerm { term: "2021-fall", major: "X", switch_to: "X", passed: ["X"] }
-  expect transcript_of([freshman, later]) == transcript_of([freshman])
+  granted = RecordedTerm { term: "2022-spring", petition: "X" }
+  expect transcript_of([freshman, later, granted]) == transcript_of([freshman])
+}
+
+test "a petition names an edition of that term's major, and belongs to that term alone" {
+  changed = RecordedTerm { term: "2020-fall", major: "Math", petition: "Math-2019" }
+  expect transcript_of([freshman, changed]).entries.map(entry => entry.petition?.name else "-")
+    == ["-", "-", "Math-2019", "-"]
+
+  expect transcript_of([RecordedTerm { ..freshman, petition: "X" }]) fails :unknown_edition("X")
+  expect transcript_of([
+    freshman,
+    RecordedTerm { ..changed, petition: "CS-2019" },
+  ]) fails :petition_outside_major("2020-fall", "CS-2019")
+  expect transcript_of([
+    freshman,
+    RecordedTerm { ..changed, major: none },
+  ]) fails :petition_outside_major("2020-fall", "Math-2019")
+}
+
+test "a petition needs an enrollment without a switch" {
+  clash = each(`"status": "leave"`, `"status": "absent"`, `"switch_to": "c"`)
+  source = `{"student": "Ada", "terms": [{"term": "a", "petition": "b", ` + clash + `}]}`
+  expect Record.from_json(source) fails json.Error { path: "terms[0]", .. }
 }
 
 test "a course can't be passed while on leave" {
