@@ -19,6 +19,7 @@ pub data Step {
   is_continuous: Bool,  // False from the term of a break until the next enrollment.
   binding: Text?,
   lost: List<Loss>,
+  petition: Text? = none,  // The edition that was granted in this term.
 }
 
 pub data History { steps: List<Step>, standing: Standing? }
@@ -102,6 +103,7 @@ fn make_step(entry: Entry, before: Standing?, after: Standing?, editions: [Editi
     is_continuous: after is not none,
     binding: binding_name(after, editions),
     lost: losses(editions, before, after, entry.term.starts),
+    petition: entry.petition?.name,
   }
 }
 

@@ -133,6 +133,27 @@ fn write_ben(fields: Str) {
 
 const advise_ben = "advise university.json ben.json --term 2023-fall"
 
+test "the text and the JSON show a petition in its term alone" with scenarios {
+  with_tool(() => {
+    write_ben(`"term": "2023-fall", "petition": "CS-2019"`)
+    expect run_command(advise_ben).stdout.starts_with("""
+      Ben, enrolling in CS for 2023-fall, is bound by CS-2019.
+
+      History
+        2021-fall    enrolled   CS-2019
+        2022-spring  absent     CS-2019
+        2022-fall    absent     -        continuous enrollment ended; lost CS-2019 (too many missed terms)
+        2023-spring  absent     -
+        2023-fall    enrolling  CS-2019  granted CS-2019 by petition
+
+      """)
+
+    printed = run_command("{advise_ben} --json").stdout
+    expect printed.count("petition") == 1
+    expect printed.contains(`"binding":"CS-2019","lost":[],"petition":"CS-2019"}],`)
+  })
+}
+
 test "advise refuses a petition that no dean could grant" with scenarios {
   with_tool(() => {
     write_ben(`"term": "2023-fall", "petition": "CS-1999"`)

@@ -31,6 +31,7 @@ fn history_section(steps: [Step]) -> Text {
     var events = step.lost.map(loss => "lost {loss.edition} ({explain(loss.reason)})")
     is_break = at > 0 and steps[at - 1].is_continuous and not step.is_continuous
     if is_break { events.insert(0, "continuous enrollment ended") }
+    if step.petition is some(edition) { events.push("granted {edition} by petition") }
     attendance = if at == steps.size - 1 { "enrolling" } else { step.attendance.name }
     rows.push([step.term, attendance, step.binding else "-", events.join("; ")])
   }

@@ -1,0 +1,126 @@
+// Advice for students who were granted an edition, under the example's catalog.
+import json
+import ./advice { Advice, advise }
+import ./catalog { Catalog, Draft, DraftEdition }
+import ./continuity { MajorChange }
+import ./helpers { ada_json, date, university, university_json }
+import ./record { Record, RecordedTerm }
+import ./report { render }
+
+const freshman = RecordedTerm { term: "2021-fall", major: "CS", passed: ["CS101", "MA101"] }
+const granted = RecordedTerm { term: "2023-fall", petition: "CS-2019" }
+
+// The advice is for the last of these terms.
+fn advise_ben(
+  terms: [RecordedTerm],
+  catalog: Catalog = university(),
+  other_major: Text? = none,
+) -> Advice {
+  advise(catalog, Record { student: "Ben", terms }, terms[terms.size - 1].term, other_major)
+}
+
+// The binding edition comes first.
+fn offered(given: Advice) -> List<Text> {
+  var names = given.alternatives.map(alternative => alternative.assessment.edition)
+  names.insert(0, given.binding?.edition else "-")
+  names
+}
+
+fn bindings(given: Advice) -> List<Text> { given.history.map(step => step.binding else "-") }
+
+fn losses(given: Advice) -> List<Text> {
+  given.history.flat_map(step => {
+    step.lost.map(loss => "{step.term} {loss.edition} {loss.reason.name}")
+  })
+}
+
+test "a petition at a return gives back the edition that the break lost" {
+  given = advise_ben([freshman, granted])
+  expect offered(given) == ["CS-2019", "CS-2022"]
+  expect given.binding?.audit.credits_left == 24 and given.alternatives[0].cost?.extra_credits == 0
+  expect bindings(given) == ["CS-2019", "CS-2019", "-", "-", "CS-2019"]
+  expect losses(given) == ["2022-fall CS-2019 missed_terms"]
+  expect given.history.map(step => step.petition else "-") == ["-", "-", "-", "-", "CS-2019"]
+
+  expect offered(advise_ben([freshman, RecordedTerm { ..granted, petition: none }])) == ["CS-2022"]
+}
+
+test "a petition after a return binds from its own term, and loses nothing" {
+  given = advise_ben([freshman, RecordedTerm { term: "2023-spring" }, granted])
+  expect bindings(given) == ["CS-2019", "CS-2019", "-", "CS-2022", "CS-2019"]
+  expect losses(given) == ["2022-fall CS-2019 missed_terms"]
+}
+
+test "another break loses what a petition gave" {
+  given = advise_ben([freshman, granted, RecordedTerm { term: "2025-spring" }])
+  expect bindings(given)[4..] == ["CS-2019", "CS-2019", "-", "CS-2022"]
+  expect losses(given)[1..] == ["2024-fall CS-2019 missed_terms", "2024-fall CS-2022 missed_terms"]
+  expect offered(given) == ["CS-2022"]
+}
+
+test "a petition undoes a switch" {
+  given = advise_ben([
+    freshman,
+    RecordedTerm { term: "2022-spring" },
+    RecordedTerm { term: "2022-fall", switch_to: "CS-2022" },
+    RecordedTerm { ..granted, term: "2023-spring" },
+  ])
+
+  expect bindings(given) == ["CS-2019", "CS-2019", "CS-2022", "CS-2019"]
+  expect losses(given) == ["2022-fall CS-2019 switched"]
+}
+
+test "a petition takes effect after its term's change of major, and is shown after the losses" {
+  given = advise_ben([
+    RecordedTerm { ..freshman, major: "Math" },
+    RecordedTerm { term: "2022-spring" },
+    RecordedTerm { ..granted, term: "2022-fall", major: "CS" },
+  ])
+
+  expect given.binding?.edition == "CS-2019"
+  expect render(given).contains(
+    "enrolling  CS-2019    lost Math-2019 (change of major); granted CS-2019 by petition\n"
+  )
+}
+
+fn with_math_2022(on_major_change: MajorChange) -> Catalog {
+  var draft = json.decode_strict<Draft>(university_json)
+  draft.rules.on_major_change = on_major_change
+  draft.editions.push(DraftEdition {
+    ..draft.editions[3],
+    name: "Math-2022",
+    opens: date("2022-08-01"),
+  })
+
+  Catalog(draft)
+}
+
+test "under keep_start a petition reaches other majors, unless it's in the term asked about" {
+  expect offered(advise_ben([freshman, granted], with_math_2022(:keep_start), "Math"))
+    == ["CS-2019", "CS-2022", "Math-2022"]
+
+  later = [freshman, granted, RecordedTerm { term: "2024-spring" }]
+  expect offered(advise_ben(later, with_math_2022(:keep_start), "Math"))
+    == ["CS-2019", "CS-2022", "Math-2019", "Math-2022"]
+  expect offered(advise_ben(later, with_math_2022(:restart), "Math"))
+    == ["CS-2019", "CS-2022", "Math-2022"]
+}
+
+test "a petition for an edition that is already held only adds to its term's line" {
+  var ada = Record.from_json(ada_json), expected = advise(university(), ada, "2027-spring")
+  ada.terms[5].petition = "CS-2022"
+  expected.history[5].petition = "CS-2022"
+
+  given = advise(university(), ada, "2027-spring")
+  expect given == expected
+  expect render(given).contains("  2024-spring  enrolled   CS-2019  granted CS-2022 by petition\n")
+}
+
+test "a petition can't offer an edition that has closed, hasn't opened or predates the student" {
+  expect offered(advise_ben([freshman, RecordedTerm { ..granted, term: "2026-fall" }]))
+    == ["CS-2022", "CS-2025"]
+  expect offered(advise_ben([freshman, RecordedTerm { ..granted, petition: "CS-2025" }]))
+    == ["CS-2022"]
+  expect offered(advise_ben([RecordedTerm { ..freshman, term: "2022-fall" }, granted]))
+    == ["CS-2022"]
+}
