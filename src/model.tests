@@ -36,6 +36,8 @@ type Action =
   | change_major
   | choose(IssueIndex)
   | change_and_choose(IssueIndex)
+  | petition(IssueIndex)
+  | change_and_petition(IssueIndex)
 
 type Actions = List<Action> where it.size <= 14
 
@@ -62,14 +64,29 @@ fn catalog_with(rules: Rules) -> Catalog {
 
 // `attendance` has a letter for each term since continuous enrollment began, with A for a missed
 // one.
-data Model { major: Text = "a", attendance: Text = "", barred: Set<Text> = Set() }
+data Model {
+  major: Text = "a",
+  attendance: Text = "",
+  barred: Set<Text> = Set(),
+  first_year: Int? = none,
+}
 
-fn Model.bar_outdated(edit self, year: Int) {
-  for older in issues {
-    if issues.any(newer => newer.major == older.major and older.opens < newer.opens <= year) {
-      @barred.add(older.name)
-    }
-  }
+fn outdated_in(year: Int) -> List<Text> {
+  issues
+    .filter(older => {
+      issues.any(newer => newer.major == older.major and older.opens < newer.opens <= year)
+    })
+    .map(older => older.name)
+}
+
+fn Model.bar_outdated(edit self, year: Int) { @barred.extend(outdated_in(year)) }
+
+// Lifts the bar on all that was current when the edition opened, or came later, except for what was
+// replaced before the student started.
+fn Model.grant(edit self, granted: Issue, year: Int) {
+  if @open(year).has(granted.name) { return }
+  too_old = outdated_in(granted.opens) + outdated_in(@first_year else panic("they've enrolled"))
+  @barred.retain(name => too_old.has(name))
 }
 
 fn Model.open(self, year: Int) -> List<Text> {
@@ -98,7 +115,7 @@ fn Model.act(edit self, action: Action, year: Int, rules: Rules) -> RecordedTerm
     return RecordedTerm { term, status: :absent }
   }
 
-  is_change = action is :change_major | :change_and_choose(_)
+  is_change = action is :change_major | :change_and_choose(_) | :change_and_petition(_)
   if is_change {
     @major = if @major == "a" { "b" } else { "a" }
   }
@@ -108,6 +125,7 @@ fn Model.act(edit self, action: Action, year: Int, rules: Rules) -> RecordedTerm
   }
 
   @attendance.add("E")
+  if @first_year is none { @first_year = year }
   RecordedTerm { term, major: @major }
 }
 
@@ -203,9 +221,24 @@ test "the editions held and lost, and the reasons, match a model" (
       }
     }
 
+    if action is :petition(index) | :change_and_petition(index) {
+      granted = issues[index]
+      petition = RecordedTerm { ..line, petition: granted.name }
+      if granted.major == model.major {
+        model.grant(granted, year)
+        line = petition
+      } else {
+        expect advise(
+          catalog,
+          student(lines + [petition]),
+          line.term,
+        ) fails :petition_outside_major(_, _)
+      }
+    }
+
     lines.push(line)
     if history.is_empty() and line.status is not :enrolled { continue }
-    step = model.step(earlier, year, line.status)
+    step = Step { ..model.step(earlier, year, line.status), petition: line.petition }
     if line.status is :enrolled {
       expect_advice(catalog, lines, year, earlier, model, history + [step])
     } else {
@@ -246,6 +279,37 @@ test "taking leave in place of a missed term never costs an edition" (
 
   with_leave = open_editions(advise(catalog, student(plain + leave), "12"))
   expect open_editions(advise(catalog, student(plain), "12")).all(name => with_leave.has(name))
+}
+
+// Any missed term is a break here, so that a petition often has something to give back.
+test "a petition changes no earlier step, and costs no edition before the next petition" (
+  seed: u64,
+  on_major_change: MajorChange,
+) {
+  catalog = catalog_with(Rules { max_missed_in_a_row: 0, on_major_change })
+  var rng = random.new(seed), lines = List<RecordedTerm>()
+  for year in rng.below(4)..10 {
+    if not lines.is_empty() and rng.below(3) == 0 { continue }
+    issue = issues[rng.below(issues.size)]
+    lines.push(RecordedTerm { term: "{year}", major: issue.major })
+    if rng.below(3) == 0 { lines[lines.size - 1].petition = issue.name }
+  }
+
+  for at, granted in lines {
+    if granted.petition is none { continue }
+    var without = copy lines
+    without[at].petition = none
+    for later, line in lines[at..] {
+      if later > 0 and line.petition is not none { break }
+      other_major = if line.major == "a" { "b" } else { "a" }
+      plain = advise(catalog, student(without), line.term, other_major)
+      given = advise(catalog, student(lines), line.term, other_major)
+      expect open_editions(plain).all(name => open_editions(given).has(name))
+
+      end = given.history.find_where(step => step.term == granted.term) else panic("it's enrolled")
+      expect given.history[..end] == plain.history[..end]
+    }
+  }
 }
 
 // Credit. The courses are 0 to 5, and each is worth its own number of credits.
