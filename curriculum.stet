@@ -15,8 +15,8 @@ import ./src/report
 import ./src/rights
 
 // Advises a student who is enrolling in `term`. With `other_major`, the alternatives also have the
-// editions that they would hold if this term named that major, in place of any major and any
-// switch.
+// editions that they would hold if this term named that major, in place of any major, switch or
+// petition.
 pub fn advise(university: Catalog, student: Record, term: Str, other_major: Text? = none) -> Advice
     fails RecordError | ForbiddenSwitch {
   advice.advise(university, student, term, other_major)

@@ -37,8 +37,8 @@ pub data Cost {
 pub Advice is Json
 
 // Advises a student who is enrolling in `term`. With `other_major`, the alternatives also have the
-// editions that they would hold if this term named that major, in place of any major and any
-// switch.
+// editions that they would hold if this term named that major, in place of any major, switch or
+// petition.
 pub fn advise(catalog: Catalog, record: Record, term: Str, other_major: Text? = none) -> Advice {
   // `Record.transcript` claims that this has the record's terms and passes, and nothing else.
   spec recorded = record.transcript(catalog, term)
@@ -134,7 +134,7 @@ pub fn advise(catalog: Catalog, record: Record, term: Str, other_major: Text? = 
   }
 }
 
-// Replays the terms as if the last one named `major`, in place of any major and any switch.
+// Replays the terms as if the last one named `major`, in place of any major, switch or petition.
 fn held_by_enrolling_in(major: Str, entries: [Entry], catalog: Catalog) -> List<Edition> {
   require entries.last() is some(now) and now.major != major
 

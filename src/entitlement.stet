@@ -10,7 +10,9 @@ pub spec fn is_orderly(entries: [Entry]) -> Bool {
   every at, entry in entries {
     (if at > 0 { entries[at - 1].term.starts <= entry.term.starts })
       and if entry.attendance is not :enrolled {
-        entry.switch_to is none and (at == 0 or entry.major == entries[at - 1].major)
+        entry.switch_to is none
+          and entry.petition is none
+          and (at == 0 or entry.major == entries[at - 1].major)
       }
   }
 }
@@ -53,6 +55,24 @@ pub spec fn renewal(at: Int, start: Int, entries: [Entry], rules: Rules) -> Date
   entry.switch_to?.opens
 }
 
+// Returns the day from which the rights run in the last of these terms, if the student has any.
+// A renewal moves it forward. Then a petition for an edition that isn't held moves it back to that
+// edition's opening, though not to before the first term.
+pub spec fn rights_from(entries: [Entry], rules: Rules) -> Date? {
+  claim (result is none) == (began(entries, rules) is none)
+
+  start = try began(entries, rules)
+  at = entries.size - 1
+  now = entries[at]
+  earlier = rights_from(entries[..at], rules) else now.term.starts
+  day = max(earlier, renewal(at, start, entries, rules) else earlier)
+  granted = now.petition else return day
+  is_held = granted.major == now.major
+    and is_running(granted, now.term.starts)
+    and not was_replaced_by(day, granted)
+  if is_held { day } else { min(day, max(granted.opens, entries[0].term.starts)) }
+}
+
 // Whether the student may use the edition in the last of these terms.
 pub spec fn is_open_to(edition: Edition, entries: [Entry], rules: Rules) -> Bool {
   now = entries.last() else return false
@@ -67,7 +87,7 @@ pub spec fn has_no_forbidden_switch(entries: [Entry], rules: Rules) -> Bool {
 }
 
 // Whether the edition is of another major, and would be open if the last term named that major, in
-// place of any major and any switch that it has.
+// place of any major, switch or petition that it has.
 pub spec fn is_opened_by_change(edition: Edition, entries: [Entry], rules: Rules) -> Bool {
   now = entries.last() else return false
   instead = Entry { term: now.term, attendance: :enrolled, major: edition.major }
@@ -78,12 +98,24 @@ pub spec fn is_running(edition: Edition, day: Date) -> Bool {
   edition.opens <= day and if edition.closes is some(last_day) { day <= last_day }
 }
 
-// Whether the student is continuously enrolled, and the edition outlasted each renewal of their
+// Whether the student is continuously enrolled, and the edition outlasted the start of their
 // rights.
 pub spec fn is_recent_enough(edition: Edition, entries: [Entry], rules: Rules) -> Bool {
-  began(entries, rules) is some(start) and every at in start..entries.size {
-    if renewal(at, start, entries, rules) is some(day) { not was_replaced_by(day, edition) }
+  rights_from(entries, rules) is some(day) and not was_replaced_by(day, edition)
+}
+
+// With no petition, the rights run from the latest renewal.
+pub proof fn without_a_petition(entries: [Entry], rules: Rules) {
+  require every entry in entries { entry.petition is none }
+
+  claim every edition: Edition {
+    is_recent_enough(edition, entries, rules)
+      == (began(entries, rules) is some(start) and every at in start..entries.size {
+        if renewal(at, start, entries, rules) is some(day) { not was_replaced_by(day, edition) }
+      })
   }
+
+  if entries.size > 0 { without_a_petition(entries[..entries.size - 1], rules) }
 }
 
 pub spec fn was_replaced_by(day: Date, edition: Edition) -> Bool {

@@ -4,7 +4,7 @@ import ./continuity { Attendance, Rules }
 import ./editions { Edition }
 import ./entitlement {
   began, has_no_forbidden_switch, is_cause, is_lost, is_missed, is_open_to, is_orderly,
-  missed_in_a_row, names_oldest_open, renewal,
+  missed_in_a_row, names_oldest_open, rights_from,
 }
 import ./rights { Entry, Reason, Standing, advance, why_lost }
 
@@ -119,8 +119,7 @@ fn losses(editions: [Edition], standing: Standing?, after: Standing?, day: Date)
   })
 }
 
-// Whether the standing is what the rules make of these terms. Its rights run from the latest
-// renewal.
+// Whether the standing is what the rules make of these terms.
 pub spec fn sums_up(standing: Standing?, entries: [Entry], rules: Rules) -> Bool {
   opaque
 
@@ -134,10 +133,7 @@ pub spec fn sums_up(standing: Standing?, entries: [Entry], rules: Rules) -> Bool
     and now.missed.in_total == entries[start..].count(is_missed)
     and now.missed.in_a_row <= rules.max_missed_in_a_row
     and (if rules.max_missed_in_total is some(limit) { now.missed.in_total <= limit })
-    and (any at in start..entries.size { renewal(at, start, entries, rules) == now.since })
-    and every at in start..entries.size {
-      if renewal(at, start, entries, rules) is some(day) { day <= now.since }
-    }
+    and rights_from(entries, rules) == now.since
 }
 
 pub spec fn tells(steps: [Step], entries: [Entry], editions: [Edition], rules: Rules) -> Bool {
@@ -158,6 +154,7 @@ internal spec fn Step.is_last_of(
   @term == entry.term.name
     and @attendance == entry.attendance
     and @major == entry.major
+    and @petition == entry.petition?.name
     and @is_continuous == (began(entries, rules) is not none)
     and names_oldest_open(@binding, entries, editions, rules)
     and (every loss in @lost {

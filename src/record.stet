@@ -227,7 +227,11 @@ spec fn Record.agrees_with(
   entry.attendance == (if name == last_term { :enrolled } else { @status_in(name) })
     and (@line_for(name)?.major else earlier_major) == entry.major
     and @line_for(name)?.switch_to == entry.switch_to?.name
-    and if entry.switch_to is some(chosen) { catalog.editions.has(chosen) }
+    and (if entry.switch_to is some(chosen) { catalog.editions.has(chosen) })
+    and @line_for(name)?.petition == entry.petition?.name
+    and if entry.petition is some(granted) {
+      catalog.editions.has(granted) and granted.major == entry.major
+    }
 }
 
 spec fn Record.status_in(self, term: Str) -> Attendance { @line_for(term)?.status else :absent }

@@ -38,7 +38,18 @@ proof fn outlasts_the_first_term(edition: Edition, entries: [Entry], rules: Rule
 
   claim not entitlement.was_replaced_by(entries[0].term.starts, edition)
 
-  if began(entries, rules) is some(start) {
-    prove entitlement.renewal(start, start, entries, rules) == entries[start].term.starts
+  spec last = entries.size - 1
+  spec instead = Entry { term: entries[last].term, attendance: :enrolled, major: edition.major }
+  rights_follow_the_first_term(entries, rules)
+  rights_follow_the_first_term(entries[..last] + [instead], rules)
+}
+
+proof fn rights_follow_the_first_term(entries: [Entry], rules: Rules) {
+  require every entry in entries { entries[0].term.starts <= entry.term.starts }
+
+  claim if entitlement.rights_from(entries, rules) is some(day) { entries[0].term.starts <= day }
+
+  if entries.size > 0 {
+    rights_follow_the_first_term(entries[..entries.size - 1], rules)
   }
 }
