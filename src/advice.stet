@@ -56,6 +56,13 @@ pub fn advise(catalog: Catalog, record: Record, term: Str, other_major: Text? = 
     history.tells(result.history, recorded.entries, catalog.editions, catalog.rules)
   }
 
+  // No step of my history depends on a later term.
+  claim if succeeds {
+    every at, step in result.history {
+      step == history.step_after(recorded.entries[..=at], catalog.editions, catalog.rules)
+    }
+  }
+
   // The editions offered are exactly those that I hold, and those that the other major would open.
   claim if succeeds {
     every edition in catalog.editions {

@@ -140,6 +140,13 @@ pub spec fn names_oldest_open(
   }
 }
 
+// Whether the terms are the same, except that `plain` has no petition after the first `shared`.
+pub spec fn adds_petitions(entries: [Entry], plain: [Entry], shared: Int) -> Bool {
+  entries.size == plain.size and every at, entry in entries {
+    plain[at] == if at < shared { entry } else { Entry { ..entry, petition: none } }
+  }
+}
+
 // Whether the edition was lost in the last of these terms.
 pub spec fn is_lost(edition: Edition, entries: [Entry], rules: Rules) -> Bool {
   entries.size > 0

@@ -63,10 +63,17 @@ pub fn replay(entries: [Entry], editions: [Edition], rules: Rules) -> History {
   // Each step names the oldest edition that's open, and all that were lost, each for a real cause.
   claim if succeeds and is_orderly(entries) { tells(result.steps, entries, editions, rules) }
 
+  // A step depends on no later term.
+  claim if succeeds {
+    every at, step in result.steps { step == step_after(entries[..=at], editions, rules) }
+  }
+
   var steps = List<Step>(), standing: Standing? = none
   for at, entry in entries {
     invariant if is_orderly(entries) { sums_up(standing, entries[..at], rules) }
     invariant steps.size == at
+    invariant standing == standing_after(entries[..at], rules)
+    invariant every done, step in steps { step == step_after(entries[..=done], editions, rules) }
     invariant if is_orderly(entries) {
       every done in 0..at { has_no_forbidden_switch(entries[..=done], rules) }
     }
@@ -134,6 +141,18 @@ pub spec fn sums_up(standing: Standing?, entries: [Entry], rules: Rules) -> Bool
     and now.missed.in_a_row <= rules.max_missed_in_a_row
     and (if rules.max_missed_in_total is some(limit) { now.missed.in_total <= limit })
     and rights_from(entries, rules) == now.since
+}
+
+// These two follow the code, and only serve to show which terms a step depends on.
+spec fn standing_after(entries: [Entry], rules: Rules) -> Standing? {
+  last = try entries.last()
+  advance(standing_after(entries[..entries.size - 1], rules), last, entries[0].term.starts, rules)
+}
+
+internal spec fn step_after(entries: [Entry], editions: [Edition], rules: Rules) -> Step? {
+  last = try entries.last()
+  before = standing_after(entries[..entries.size - 1], rules)
+  make_step(last, before, standing_after(entries, rules), editions)
 }
 
 pub spec fn tells(steps: [Step], entries: [Entry], editions: [Edition], rules: Rules) -> Bool {

@@ -78,6 +78,55 @@ pub proof fn offers_are_not_outdated(
   }
 }
 
+// Petitions never cost me an edition, in my own major or another, and never change my history
+// before their term. `plain` is my record with none from the calendar's term at `first` on.
+pub proof fn petitions_do_no_harm(
+  catalog: Catalog,
+  record: Record,
+  plain: Record,
+  first: Int,
+  term: Str,
+  other_major: Text?,
+) {
+  require record.has_more_petitions_than(plain, first, catalog)
+
+  claim if advise(catalog, record, term, other_major) returns given
+      and advise(catalog, plain, term, other_major) returns otherwise {
+    every edition in catalog.editions {
+      if otherwise.offers(edition) { given.offers(edition) }
+    }
+  }
+
+  claim if advise(catalog, record, term, other_major) returns given
+      and advise(catalog, plain, term, other_major) returns otherwise {
+    given.history.size == otherwise.history.size and every at, step in given.history {
+      if catalog.calendar.position(step.term) is some(position) and position < first {
+        step == otherwise.history[at]
+      }
+    }
+  }
+
+  if advise(catalog, record, term, other_major) returns given
+      and advise(catalog, plain, term, other_major) returns otherwise {
+    spec entries = record.transcript(catalog, term).entries
+    spec others = plain.transcript(catalog, term).entries
+    spec shared = first - (catalog.calendar.position(entries[0].term.name) else 0)
+    record.is_laid_out_alike(plain, first, entries, others, catalog, term)
+    prove entitlement.adds_petitions(entries, others, shared)
+    prove every edition in catalog.editions {
+      if otherwise.offers(edition) { given.offers(edition) }
+    } by {
+      petitions_keep_open(edition, entries, others, shared, catalog.rules)
+    }
+
+    prove every at in 0..entries.size {
+      if at < shared { given.history[at] == otherwise.history[at] }
+    } by {
+      if at < shared { prove entries[..=at] == others[..=at] }
+    }
+  }
+}
+
 // Under every edition offered, each course that I passed by then appears as often as I passed it.
 pub proof fn no_pass_is_lost(catalog: Catalog, record: Record, term: Str, other_major: Text?) {
   claim if advise(catalog, record, term, other_major) returns given {

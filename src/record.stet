@@ -4,7 +4,10 @@ import ./calendar { Term }
 import ./catalog { Catalog }
 import ./continuity { Attendance }
 import ./editions { Course }
+import ./entitlement
 import ./rights { Entry }
+
+part proofs/record
 
 // The terms may come in any order. The student was absent in any term that's left out.
 pub data Record { student: Text, terms: List<RecordedTerm> }
@@ -232,6 +235,21 @@ spec fn Record.agrees_with(
     and if entry.petition is some(granted) {
       catalog.editions.has(granted) and granted.major == entry.major
     }
+}
+
+// Whether `plain` is this record, less its petitions from the calendar's term at `first` on.
+internal spec fn Record.has_more_petitions_than(
+  self,
+  plain: Record,
+  first: Int,
+  catalog: Catalog,
+) -> Bool {
+  plain.terms == @terms.map(line => line.less_petition_from(first, catalog))
+}
+
+spec fn RecordedTerm.less_petition_from(self, first: Int, catalog: Catalog) -> RecordedTerm {
+  is_earlier = catalog.calendar.position(@term) is some(position) and position < first
+  if is_earlier { self } else { RecordedTerm { ..self, petition: none } }
 }
 
 spec fn Record.status_in(self, term: Str) -> Attendance { @line_for(term)?.status else :absent }

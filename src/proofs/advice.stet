@@ -53,3 +53,39 @@ proof fn rights_follow_the_first_term(entries: [Entry], rules: Rules) {
     rights_follow_the_first_term(entries[..entries.size - 1], rules)
   }
 }
+
+proof fn petitions_keep_open(
+  edition: Edition,
+  entries: [Entry],
+  plain: [Entry],
+  shared: Int,
+  rules: Rules,
+) {
+  require entries.size > 0, entitlement.adds_petitions(entries, plain, shared)
+
+  claim if is_open_to(edition, plain, rules) { is_open_to(edition, entries, rules) }
+  claim if is_opened_by_change(edition, plain, rules) {
+    is_opened_by_change(edition, entries, rules)
+  }
+
+  spec last = entries.size - 1
+  spec instead = Entry { term: entries[last].term, attendance: :enrolled, major: edition.major }
+  petitions_move_rights_back(entries, plain, shared, rules)
+  petitions_move_rights_back(entries[..last] + [instead], plain[..last] + [instead], shared, rules)
+}
+
+proof fn petitions_move_rights_back(entries: [Entry], plain: [Entry], shared: Int, rules: Rules) {
+  require entitlement.adds_petitions(entries, plain, shared)
+
+  claim entitlement.missed_in_a_row(entries) == entitlement.missed_in_a_row(plain)
+  claim began(entries, rules) == began(plain, rules)
+  claim if entitlement.rights_from(plain, rules) is some(day) {
+    entitlement.rights_from(entries, rules) is some(granted) and granted <= day
+  }
+
+  if entries.size <= shared {
+    prove entries == plain
+  } else if entries.size > 0 {
+    petitions_move_rights_back(entries[..entries.size - 1], plain[..plain.size - 1], shared, rules)
+  }
+}
