@@ -38,10 +38,7 @@ proof fn outlasts_the_first_term(edition: Edition, entries: [Entry], rules: Rule
 
   claim not entitlement.was_replaced_by(entries[0].term.starts, edition)
 
-  spec last = entries.size - 1
-  spec instead = Entry { term: entries[last].term, attendance: :enrolled, major: edition.major }
   rights_follow_the_first_term(entries, rules)
-  rights_follow_the_first_term(entries[..last] + [instead], rules)
 }
 
 proof fn rights_follow_the_first_term(entries: [Entry], rules: Rules) {
@@ -83,9 +80,7 @@ proof fn petitions_move_rights_back(entries: [Entry], plain: [Entry], shared: In
     entitlement.rights_from(entries, rules) is some(granted) and granted <= day
   }
 
-  if entries.size <= shared {
-    prove entries == plain
-  } else if entries.size > 0 {
+  if entries.size > max(shared, 0) {
     petitions_move_rights_back(entries[..entries.size - 1], plain[..plain.size - 1], shared, rules)
   }
 }

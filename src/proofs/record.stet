@@ -17,13 +17,7 @@ internal proof fn Record.is_laid_out_alike(
 
   claim entitlement.adds_petitions(entries, others, shared)
 
-  spec terms = catalog.calendar.terms
-  spec end = (catalog.calendar.position(term) else 0) + 1
-  prove every name: Text { @status_in(name) == plain.status_in(name) } by {
-    @has_lines_alike(plain, first, catalog, name)
-  }
-
-  prove entries[0].term == terms[end - entries.size] and others[0].term == terms[end - others.size]
+  prove every name: Text { @status_in(name) == plain.status_in(name) }
   prove entries.size == others.size
   prove every at, entry in entries {
     others[at] == if at < shared { entry } else { Entry { ..entry, petition: none } }
