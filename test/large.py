@@ -61,3 +61,15 @@ assert [other["cost"]["extra_credits"] for other in advice["alternatives"]] == [
 text = subprocess.check_output(command, timeout=60, text=True)
 assert text.count("Cost of switching: 3 credits more") == EDITIONS - 1
 assert text.count("unused: already earned") == EDITIONS
+
+# Now they change major every term, and are granted its first edition, the last time in their own.
+for number, term in enumerate(terms[1:], 1):
+    major = (number + 1) % MAJORS
+    term.update(major=f"M{major}", petition=f"M{major}-E0")
+
+with open("record.json", "w") as file:
+    json.dump({"student": "Ada", "terms": terms}, file)
+
+granted = json.loads(subprocess.check_output(command + ["--json"], timeout=60))
+assert [step["binding"] for step in granted["history"][1:]] == [t["petition"] for t in terms[1:]]
+assert granted["binding"] == advice["binding"] and granted["alternatives"] == advice["alternatives"]

@@ -48,6 +48,9 @@ fn main() {
   progress: curriculum.Progress = found.groups[0]
   Console.print("{json.encode(found.outcomes[0].fate)} {progress.name} {progress.credits_left}")
 
+  granted = Record { student: "Ed", terms: [RecordedTerm { ..line, petition: "Art-1" }] }
+  Console.print(curriculum.advise(catalog, granted, "fall").history[0].petition else "no petition")
+
   // Each kind of failure has its message here too.
   switcher = Record { student: "Cy", terms: [RecordedTerm { ..line, switch_to: "Law-1" }] }
   _ = curriculum.advise(catalog, switcher, "fall") catch e { Console.print("{e}") }
@@ -63,6 +66,7 @@ cat "$library/examples/ada.txt" - <<'END' | diff - out
 {"kind":"converted","counts_as":["NEW"]}
 2.00
 {"kind":"elective","credits":3.00,"group":{"name":"Core","credits":2.00}} Core 0.00
+Art-1
 the student had no right to switch to Law-1 in fall
 the catalog has no term 2021-fall
 Art-1 requires NEW, which isn't among the courses
