@@ -73,3 +73,76 @@ Each of these follows a ticket or a stated rule, but could hurt a user. They use
    switches to CS-2022 in 2022-fall and stays enrolled. In 2023-fall he has no edition, though CS-2019 still runs.
 7. **In the library, one bad term stops the caller.** Building a `RecordedTerm` with a petition and the status
    `leave` panics. README.md says that such a record is refused, which is so only when it's read from JSON.
+
+## 2027-01-09, second review, at 5aa32f8
+
+No new kind of bug. The slow placing above is worse than it looked, since ordinary degrees run into it too.
+
+**Tried.** What the first review didn't list:
+- Text in Chinese, Hebrew and Persian, and with emoji and control characters. A byte-order mark, UTF-16, Latin-1,
+  deep nesting, nulls, credits from 0 to the largest allowed, and bad command lines. All was shown or refused cleanly.
+- In another project, the README's sample through `stet run`, `test` and `release`, JSON written and read back, and
+  200,000 calls from eight tasks on one catalog, which all agreed and took 14 MB.
+- 5,000 random records, each also shuffled and less its last pass. Order never changed the missing courses, and a
+  further pass never added one.
+- A search for slow input within the groups ticket's bound. It found nothing over half a second for each edition.
+- 200 random degrees shaped like real ones, as below.
+
+### Bug, as above: a student near the end of an ordinary degree can wait a minute and a half
+
+**Input.** 36 spare passes of 1 to 4 whole credits, and three open editions with the same 12 groups: five subject
+areas, three that cut across those, the major, its advanced courses, upper-level courses and those outside the major.
+The passes and groups were drawn at random, and not built to be slow.
+
+```python
+import json, re
+passes = dict(p.split(":") for p in """CS101:4 HIS208:3 PSY102:3 ART103:3 CHM207:1 MAT209:4 PSY204:3 PSY205:4
+  CS100:3 CS209:3 ENG105:4 ART305:2 BIO309:4 ECO105:3 PSY209:3 PSY301:3 CS302:4 ECO302:3 ECO303:3 PSY206:2
+  CHM401:4 CHM409:3 PHI302:3 PSY306:3 PSY408:1 CS306:4 ENG307:3 PHI309:3 PSY309:1 PSY401:3 ART408:3 CHM403:4
+  CS408:4 ECO409:3 ENG404:3 MAT409:4""".split())
+groups = [("Arts", 6, "ART"), ("Humanities", 6, "ENG|HIS|PHI"), ("Quant", 7, "CS|MAT"), ("Science", 9, "BIO|CHM"),
+          ("Social", 9, "ECO|PSY"), ("Writing", 3, "PSY204|ECO105|PSY209|ECO302|ECO303|CHM401|CHM409|ENG404"),
+          ("Diversity", 3, "CS101|HIS208|PSY205|BIO309|PSY209|CS302|ECO302|PSY306"),
+          ("Global", 6, "CS209|ECO105|CHM401|PHI302|CS306"),
+          ("Major", 18, "PSY"), ("Advanced", 12, "PSY[34]"), ("Upper", 21, "[A-Z]+[34]"), ("Outside", 12, "(?!PSY)")]
+courses = {**passes, "PSY400": 3}
+groups = [{"name": n, "credits": k, "courses": [c for c in courses if re.match(p, c)]} for n, k, p in groups]
+terms = [{"name": f"T{n}", "starts": f"{2000 + n}-09-01"} for n in range(len(passes))]
+json.dump({"terms": terms, "rules": {"max_missed_in_a_row": 0},
+           "courses": [{"code": c, "credits": int(k)} for c, k in courses.items()],
+           "editions": [{"name": f"E{y}", "major": "M", "opens": f"{y}-01-01", "groups": groups}
+                        for y in [2000, 2001, 2002]]}, open("catalog.json", "w"))
+json.dump({"student": "Ben", "terms": [{"term": f"T{n}", "major": "M", "passed": [c]} for n, c in enumerate(passes)]},
+          open("record.json", "w"))
+```
+
+Then run `tmp/main advise catalog.json record.json --term T35`.
+
+**Right answer.** 4 credits left under each edition, within seconds. Major and Advanced ask for 30 credits of PSY,
+Ben has 26, and the other groups can all be filled.
+
+**What it did.** It gave that answer after 93 seconds, and used 700 MB. Of 100 such degrees, each with one edition
+and 20 to 36 spare passes, 14 took over a second and 3 took over ten. With European credits (3 to 15, some 7.5), 17
+in 100 took over ten seconds, and the slowest that I let finish took 56 s and 1.5 GB. Those were run four at a time.
+README.md does warn of more than about 15 shared passes, but an upper-level group and one for courses outside the
+major make nearly every pass a shared one. A fix should be tried on this input as well as the first review's.
+
+### For the owner to decide
+
+These also follow the stated rules, and use the example catalog.
+
+8. **A course that gained a credit leaves its old students stuck.** Add MA211, of 4 credits, and a row from MA210
+   (3 credits) to it. Give CS-2022 a group of 4 credits from MA211. A student who passed MA210 has "3 of 4 credits
+   (no course left)", and passing MA211 as well is "already earned". If MA211 were required, MA210 would earn it all.
+9. **`check` accepts an edition that nobody can finish.** Give CS-2025 the group Systems, of 6 credits from CS310 and
+   CS320. A student with CS350 and CS310 is told "3 of 6 credits (choose from CS320)". Once they pass it, they have
+   "0 of 6 credits (no course left)" and 3 more credits to earn, since the two are now converted to CS350, and their
+   own CS350 is "already earned". Taking either again doesn't help.
+10. **One course can still count twice, by the order of the passes.** Let CS-2019 also require CS111. CS101, and then
+    CS111 and CS112, leave 27 credits. The other order leaves 24: CS101 is converted, and its half CS112 is an
+    elective too. Rule 9 allows it, since CS101 is a retake there, but an adviser could clear a student who is short.
+11. **A course that may be repeated for credit can't be recorded.** A second pass in HU100 is always "already earned",
+    and so would be a second term of a thesis or a choir. Each term of those needs its own code.
+12. **With no edition open, the advice says little.** Let Math-2019 close on 2026-08-31. Ada's advice for 2027-spring
+    is then the same with `--major Math` as without, in text and JSON, and never says that Math has no edition. A Math
+    student is told so, but none of their passes is listed, though SPEC.md says that every one appears.
