@@ -1,0 +1,107 @@
+#!/usr/bin/env python3
+"""Times the built program on whole degrees, in which nearly every pass fits several groups."""
+import json
+import os
+import re
+import resource
+import subprocess
+
+
+def advise(courses, groups, terms, editions=1):
+    """Takes each course's credits, the groups as (name, credits, courses), and each term's passes.
+
+    Returns the text and the processor time, so that a busy machine makes little difference.
+    """
+    listed = [{"name": name, "credits": asked, "courses": codes} for name, asked, codes in groups]
+    catalog = {
+        "terms": [{"name": f"T{n}", "starts": f"{2000 + n}-09-01"} for n in range(len(terms))],
+        "rules": {"max_missed_in_a_row": 0},
+        "courses": [{"code": code, "credits": worth} for code, worth in courses.items()],
+        "editions": [
+            {"name": f"E{n}", "major": "M", "opens": f"{2000 + n}-01-01", "groups": listed}
+            for n in range(editions)
+        ],
+    }
+    lines = [{"term": f"T{n}", "major": "M", "passed": passed} for n, passed in enumerate(terms)]
+    for name, value in [("catalog.json", catalog), ("record.json", {"student": "Ben", "terms": lines})]:
+        with open(name, "w") as file:
+            json.dump(value, file)
+
+    command = [os.environ["PROGRAM"], "advise", "catalog.json", "record.json", "--term", lines[-1]["term"]]
+    before = processor_time()
+    try:
+        text = subprocess.check_output(command, timeout=30, text=True)
+    except subprocess.TimeoutExpired:
+        return "", float("inf")
+    return text, processor_time() - before
+
+
+def processor_time():
+    usage = resource.getrusage(resource.RUSAGE_CHILDREN)
+    return usage.ru_utime + usage.ru_stime
+
+
+def placements(text):
+    """Each pass's group, in order, with - for a pass that's unused."""
+    return [group or "-" for group in re.findall(r"elective: \S+ credits? in (\w+)|unused:", text)]
+
+
+def everyday_groups(courses, writing, diversity, worldwide):
+    def matching(pattern):
+        return [code for code in courses if re.match(pattern, code)]
+
+    return [
+        ("Arts", 6, matching("ART")),
+        ("Humanities", 6, matching("ENG|HIS|PHI")),
+        ("Quant", 7, matching("CS|MAT")),
+        ("Science", 9, matching("BIO|CHM")),
+        ("Social", 9, matching("ECO|PSY")),
+        ("Writing", 3, writing),
+        ("Diversity", 3, diversity),
+        ("Global", 6, worldwide),
+        ("Major", 18, matching("PSY")),
+        ("Advanced", 12, matching("PSY[34]")),
+        ("Upper", 21, matching("[A-Z]+[34]")),
+        ("Outside", 12, matching("(?!PSY)")),
+    ]
+
+
+def test_a_senior_with_three_editions():
+    listed = """
+        CS101:4 HIS208:3 PSY102:3 ART103:3 CHM207:1 MAT209:4 PSY204:3 PSY205:4 CS100:3 CS209:3 ENG105:4 ART305:2
+        BIO309:4 ECO105:3 PSY209:3 PSY301:3 CS302:4 ECO302:3 ECO303:3 PSY206:2 CHM401:4 CHM409:3 PHI302:3 PSY306:3
+        PSY408:1 CS306:4 ENG307:3 PHI309:3 PSY309:1 PSY401:3 ART408:3 CHM403:4 CS408:4 ECO409:3 ENG404:3 MAT409:4
+    """
+    passes = {code: int(worth) for code, worth in re.findall(r"(\w+):(\d)", listed)}
+    courses = {**passes, "PSY400": 3}
+    groups = everyday_groups(
+        courses,
+        writing="PSY204 ECO105 PSY209 ECO302 ECO303 CHM401 CHM409 ENG404".split(),
+        diversity="CS101 HIS208 PSY205 BIO309 PSY209 CS302 ECO302 PSY306".split(),
+        worldwide="CS209 ECO105 CHM401 PHI302 CS306".split(),
+    )
+    text, seconds = advise(courses, groups, [[code] for code in passes], editions=3)
+    assert seconds < 2, seconds
+    assert text.count("Still to earn: 4 credits (3 credits of Major, 1 credit of Advanced)\n") == 3
+    assert placements(text) == 3 * """
+        Quant Humanities Major Arts Science Quant Major Major Outside Global Humanities Upper Science Global
+        Major Advanced Diversity Social Social Major Science Writing Upper Advanced Advanced Upper Outside
+        Outside Advanced Advanced Arts Upper Upper Social Outside Upper
+    """.split()
+
+
+def test_a_ring_of_groups_and_a_late_pass_that_two_others_need():
+    codes = [f"C{n:02}" for n in range(39)]
+    groups = [(f"G{g}", 9, [code for n, code in enumerate(codes) if (g - n) % 12 < 3]) for g in range(12)]
+    groups += [(name, 3, ["Z", name]) for name in ["Ethics", "Writing"]]
+    text, seconds = advise(dict.fromkeys(codes + ["Z", "Ethics", "Writing"], 3), groups, [codes + ["Z"]])
+    assert seconds < 2, seconds
+    assert "Still to earn: 3 credits (3 credits of Writing)\n" in text
+    assert placements(text) == """
+        G0 G1 G4 G5 G5 G5 G6 G7 G8 G9 G10 G11 G0 G1 G4 G4 G6 G6 G7 G7 G8 G9 G10 G11 G0 G3 G3 G3 - - G8 G9
+        G10 G11 - G1 G2 G2 G2 Ethics
+    """.split()
+
+
+test_a_senior_with_three_editions()
+test_a_ring_of_groups_and_a_late_pass_that_two_others_need()
