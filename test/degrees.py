@@ -2,6 +2,7 @@
 """Times the built program on whole degrees, in which nearly every pass fits several groups."""
 import json
 import os
+import random
 import re
 import resource
 import subprocess
@@ -103,5 +104,31 @@ def test_a_ring_of_groups_and_a_late_pass_that_two_others_need():
     """.split()
 
 
+def draw_degree(rng, worths, scale):
+    """Draws a PSY major with 20 to 40 passes, under the everyday groups made `scale` times as large."""
+    subjects = "ART BIO CHM CS ECO ENG HIS MAT PHI PSY".split()
+    count, weights, passes = rng.randint(20, 40), [1] * 9 + [rng.randint(2, 6)], {}
+    while len(passes) < count:
+        passes[f"{rng.choices(subjects, weights)[0]}{rng.randint(1, 4)}0{rng.randrange(10)}"] = rng.choice(worths)
+
+    # Each group lists a course that wasn't passed, so that it doesn't ask for more than it offers.
+    courses = {**passes, **{f"{subject}499": 50 for subject in subjects}}
+    across = [[code for code in passes if rng.random() < 0.2] + ["PSY499"] for _ in range(3)]
+    groups = [(name, scale * asked, codes) for name, asked, codes in everyday_groups(courses, *across)]
+    in_order = sorted(passes, key=lambda code: int(code[-3]) + rng.random())
+    return courses, groups, [[code] for code in in_order]
+
+
+def test_drawn_degrees(worths, scale):
+    rng, slow = random.Random(1), []
+    for _ in range(100):
+        _, seconds = advise(*draw_degree(rng, worths, scale))
+        if seconds >= 1:
+            slow.append(seconds)
+        assert len(slow) <= 5 and sum(seconds >= 10 for seconds in slow) <= 1, (worths, slow)
+
+
 test_a_senior_with_three_editions()
 test_a_ring_of_groups_and_a_late_pass_that_two_others_need()
+test_drawn_degrees([1, 2, 3, 3, 3, 3, 4, 4], scale=1)
+test_drawn_degrees([3, 4, 5, 5, 6, 6, 7.5, 7.5, 9, 10, 12, 15], scale=2)
