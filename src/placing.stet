@@ -1,4 +1,5 @@
 // Shares the spare passes out among an edition's groups, so that the most credits count.
+import ./bottleneck
 import ./editions { Credits, Group }
 
 part proofs/placing
@@ -27,10 +28,13 @@ pub fn place(offers: [Offer], groups: [Group]) -> Placing {
   }
 
   var shares = List<Share?>(), rooms = groups.map(group => group.credits)
+  least = fewest_left(offers, rooms, limit: rooms.sum())
+  proof least_is_in_range(offers, rooms)
   for at in 0..offers.size {
     invariant shares.size == at and rooms == rooms_after(at, offers, groups)
 
-    share = choose(offers[at..], rooms, groups)
+    proof choices_keep_the_least(at, offers, groups)
+    share = choose(offers[at..], rooms, groups, least)
     if share is some(chosen) { rooms = after(chosen, rooms) }
     shares.push(share)
   }
@@ -38,25 +42,28 @@ pub fn place(offers: [Offer], groups: [Group]) -> Placing {
   Placing { shares, rooms }
 }
 
-// Picks the group for the first pass that lets the later ones leave the fewest credits unfilled. Of
-// those that tie, it's the one that lists the fewest courses, and then the first.
-fn choose(offers: [Offer], rooms: [Credits], groups: [Group]) -> Share? {
+// Picks a group for the first pass that lets the later ones leave just `least` unfilled. Of those,
+// it's the one that lists the fewest courses, and then the first.
+fn choose(offers: [Offer], rooms: [Credits], groups: [Group], least: Credits) -> Share? {
   proved require offers.size > 0 and rooms.size == groups.size
+  proved require least.units == least_left(offers, rooms)
 
   claim is_share_of(result, offers, rooms, groups)
 
-  later = offers[1..]
-  open = open_shares(offers[0], rooms)
-  best = if open.size <= 1 {
-    open.first()
-  } else {
-    open.min_by(
-      share => (fewest_left(later, after(share, rooms)), groups[share.group].courses.size)
-    )
+  open = open_shares(offers[0], rooms).sorted_by(share => groups[share.group].courses.size)
+  proof an_open_group_is_best(offers, rooms)
+  for rank, share in open {
+    invariant every earlier in open[..rank] { not may_go_to(earlier.group, offers, rooms) }
+
+    // Some group allows the least, so the last one needs no search.
+    if rank == open.size - 1
+        or fewest_left(offers[1..], after(share, rooms), limit: least + 0.01) == least {
+      proof first_in_rank_is_chosen(share, offers, rooms, groups)
+      return share
+    }
   }
 
-  proof first_in_rank_is_chosen(best, offers, rooms, groups)
-  best
+  none
 }
 
 // Lists what the pass would add to each group that it adds anything to.
@@ -86,10 +93,11 @@ fn after(share: Share, rooms: [Credits]) -> List<Credits> {
   left
 }
 
-// The fewest credits that any placing of these passes leaves unfilled. Their order makes no
-// difference to that, so those with no choice are placed first, and stay out of the search.
-fn fewest_left(offers: [Offer], rooms: [Credits]) -> Credits {
-  claim result.units == least_left(offers, rooms)
+// The fewest credits that any placing of these passes leaves unfilled, or `limit` if that's less.
+// Their order makes no difference to that, so those with no choice are placed first, and stay out
+// of the search.
+fn fewest_left(offers: [Offer], rooms: [Credits], limit: Credits) -> Credits {
+  claim result.units == min(limit.units, least_left(offers, rooms))
 
   var left = copy rooms, shared = List<Offer>()
   for at, offer in offers {
@@ -107,114 +115,167 @@ fn fewest_left(offers: [Offer], rooms: [Credits]) -> Credits {
     }
   }
 
-  unfilled = left.sum()
-  var search = Search { offers: shared, fewest: unfilled }
-  proof least_is_in_range(shared, left)
-  search.explore(0, edit left, unfilled)
-  search.fewest
+  ordered = in_search_order(shared, left)
+  proof no_order_leaves_more(ordered, shared, left)
+  proof no_order_leaves_more(shared, ordered, left)
+  var search = Search { offers: ordered }
+  search.fewest_left(0, left, min(limit, left_if_hasty(ordered, left)))
 }
 
-// Tries every way to place the passes that might do better than the best so far.
+// What's unfilled if each pass in turn goes to the open group with the most room. Where there's
+// room to spare, that's already the least, and the search ends at once.
+fn left_if_hasty(offers: [Offer], rooms: [Credits]) -> Credits {
+  claim result.units >= least_left(offers, rooms)
+
+  var left = copy rooms
+  for at, offer in offers {
+    invariant least_left(offers[at..], left) >= least_left(offers, rooms)
+
+    proof an_open_group_is_best(offers[at..], left)
+    if open_shares(offer, left).max_by(share => left[share.group]) is some(roomiest) {
+      left = after(roomiest, left)
+    }
+  }
+
+  left.sum()
+}
+
+// Takes the passes group by group, each time those of the group that has the fewest still to come,
+// and the largest first. Placings that differ only in finished groups can then share a search.
+fn in_search_order(offers: [Offer], rooms: [Credits]) -> List<Offer> {
+  claim is_permutation(result, offers)
+
+  var ordered = List<Offer>(), rest = offers.sorted_by(offer => -most_added(offer, rooms).units)
+  while rarest_group(rest, rooms) is some(group) {
+    invariant is_permutation(ordered + rest, offers)
+
+    ordered.append(rest.filter(offer => offer[group] > 0))
+    rest = rest.filter(offer => not (offer[group] > 0))
+  }
+
+  ordered + rest
+}
+
+// Of the groups that any of these passes adds to, the one with the fewest such passes.
+fn rarest_group(offers: [Offer], rooms: [Credits]) -> Int? {
+  List
+    .filled_by(rooms.size, group => (offers.count(offer => offer[group] > 0), group))
+    .filter(((count, group)) => count > 0 and rooms[group] > 0)
+    .min()
+    .map(((_, group)) => group)
+}
+
+// Tries every way to place the passes that might leave less than a limit.
 type Search {
   offers: [Offer],
-  fewest: Credits,                            // What the best placing so far leaves unfilled.
-  tried: Set<(Size, List<Credits>)> = Set(),  // The positions and rooms that have been explored.
+  // No placing leaves less than this, from each position and rooms that have been explored.
+  floors: Map<(Size, List<Credits>), Credits> = Map(),
 }
-  claim every state in @tried {
-    state.0 <= @offers.size and @fewest.units <= least_left(@offers[state.0..], state.1)
+  claim every state, floor in @floors {
+    state.0 <= @offers.size and floor.units <= least_left(@offers[state.0..], state.1)
   }
 
-// With this many passes to go, or fewer, it's quicker to try every way than to rule some out.
-const few_passes = 3
-
-// Places the passes from `at` on. `unfilled` is the sum of the rooms, which are left as they were.
+// Places the passes from `at` on. Room that they can't fill is set aside, so that placings which
+// differ only in that are explored once.
 // allow(deep-input): it's one level for each pass with a choice, so time runs out before the stack.
-fn Search.explore(edit self, at: Size, edit rooms: List<Credits>, unfilled: Credits) {
-  proved require at <= @offers.size and unfilled.units == total(rooms)
-
-  claim @offers == old @offers and rooms == old rooms
-  claim @fewest.units == min((old @fewest).units, least_left(@offers[at..], rooms))
-  claim terminates
-  decreases @offers.size - at
-
-  offer = @offers.get(at) else {
-    @fewest = min(@fewest, unfilled)
-    return
-  }
-
-  is_early = @offers.size - at > few_passes
-  if is_early and @is_hopeless(at, rooms) { return }
-
-  proof an_open_group_is_best(@offers[at..], rooms)
-
-  var has_room = false
-  for group, credits in offer {
-    invariant has_room == any done in 0..group { added(offer, rooms, done) > 0 }
-    invariant @fewest <= old @fewest
-    invariant @fewest.units >= min((old @fewest).units, least_left(@offers[at..], rooms))
-    invariant every done in 0..group {
-      if added(offer, rooms, done) > 0 {
-        @fewest.units <= least_left(@offers[at + 1..], placed_in(done, offer, rooms))
-      }
-    }
-
-    taken = min(credits, rooms[group])
-    if taken == 0 { continue }
-    has_room = true
-    rooms[group] -= taken
-    @explore(at + 1, edit rooms, unfilled - taken)
-    rooms[group] += taken
-  }
-
-  if not has_room { @explore(at + 1, edit rooms, unfilled) }
-  if is_early { @tried.add((at, copy rooms)) }
-}
-
-fn Search.is_hopeless(self, at: Size, rooms: [Credits]) -> Bool {
+fn Search.fewest_left(edit self, at: Size, rooms: [Credits], limit: Credits) -> Credits {
   proved require at <= @offers.size
 
-  claim if result { @fewest.units <= least_left(@offers[at..], rooms) }
+  claim @offers == old @offers
+  claim result.units == min(limit.units, least_left(@offers[at..], rooms))
+  claim terminates
+  decreases (@offers.size - at, 1)
 
-  left_if_pooled(@offers[at..], rooms) >= @fewest
-    or left_if_reused(@offers[at..], rooms) >= @fewest
-    or @tried.has((at, copy rooms))
+  fillable = fillable_rooms(@offers[at..], rooms)
+  proof spare_room_is_left(@offers[at..], rooms, fillable)
+  proof least_is_in_range(@offers[at..], fillable)
+  lost: Credits = rooms.sum() - fillable.sum()
+  if lost >= limit { return limit }
+  lost + @explore(at, fillable, limit - lost)
 }
 
-// What would be unfilled if each pass gave all that it could to one pool of all the rooms.
-fn left_if_pooled(offers: [Offer], rooms: [Credits]) -> Credits {
-  claim result.units <= least_left(offers, rooms)
+fn Search.explore(edit self, at: Size, rooms: [Credits], limit: Credits) -> Credits {
+  proved require at <= @offers.size
 
-  var left: Credits = rooms.sum()
-  spec var given: List<Int> = []
-  for at, offer in offers {
-    invariant given.size == at and left.units == max(0, total(rooms) - given.sum())
+  claim @offers == old @offers
+  claim result.units == min(limit.units, least_left(@offers[at..], rooms))
+  claim terminates
+  decreases (@offers.size - at, 0)
 
-    var most: Credits = 0
-    for group, room in rooms {
-      invariant every done in 0..group { added(offer, rooms, done) <= most }
+  offer = @offers.get(at) else return min(limit, rooms.sum())
+  state = (at, copy rooms)
+  floor = @floors.get(state) else left_if_divided(@offers[at..], rooms)
+  if floor >= limit { return limit }
 
-      most = max(most, min(offer[group], room))
+  // A good placing is found soonest by trying first where the pass adds the most, and then where
+  // it's needed the most.
+  open = open_shares(offer, rooms)
+    .sorted_by(share => (-share.credits.units, times_filled(share.group, @offers[at..], rooms)))
+  proof an_open_group_is_best(@offers[at..], rooms)
+  var fewest = if open.is_empty() { @fewest_left(at + 1, rooms, limit) } else { limit }
+  for tried, share in open {
+    invariant @offers == old @offers
+    invariant min(limit.units, least_left(@offers[at..], rooms)) <= fewest.units and fewest <= limit
+    invariant every done in open[..tried] {
+      fewest.units <= least_left(@offers[at + 1..], placed_in(done.group, offer, rooms))
     }
 
+    fewest = @fewest_left(at + 1, after(share, rooms), fewest)
+    if fewest == floor { break }
+  }
+
+  @floors[state] = fewest
+  fewest
+}
+
+// How many times over these passes could fill an open group.
+fn times_filled(group: Size, offers: [Offer], rooms: [Credits]) -> F64 {
+  offers.sum(offer => F64(offer[group].units)) / F64(rooms[group].units)
+}
+
+// The part of each room that these passes could fill, if each counted in every group that it fits.
+fn fillable_rooms(offers: [Offer], rooms: [Credits]) -> List<Credits> {
+  claim result.size == rooms.size
+  claim every group, room in result { room.units == min(rooms[group].units, supply(offers, group)) }
+
+  var filled = List<Credits>.filled(rooms.size, 0)
+  for offer in offers {
+    for group, edit credits in filled { credits += min(offer[group], rooms[group] - credits) }
+  }
+
+  filled
+}
+
+// What would be unfilled even if a pass could be divided among groups. That's what the short groups
+// lack once each pass has given all that it can to one pool of their rooms.
+fn left_if_divided(offers: [Offer], rooms: [Credits]) -> Credits {
+  claim result.units <= least_left(offers, rooms)
+
+  is_short = bottleneck.short_groups(offers, rooms)
+  pool =
+    List<Credits>.filled_by(rooms.size, group => if is_short[group] { rooms[group] } else { 0 })
+  var left: Credits = pool.sum()
+  spec var given: List<Int> = []
+  for at, offer in offers {
+    invariant given.size == at and left.units == max(0, total(pool) - given.sum())
+
+    most = most_added(offer, pool)
     left -= min(most, left)
     spec given = given + [most.units]
   }
 
-  proof pooling_leaves_no_more(offers, rooms, given)
+  proof pooling_leaves_no_more(offers, pool, given)
+  proof less_room_leaves_no_more(offers, pool, rooms)
   left
 }
 
-// What would be unfilled if each pass could count in every group that it fits.
-fn left_if_reused(offers: [Offer], rooms: [Credits]) -> Credits {
-  claim result.units <= least_left(offers, rooms)
+// The most that the pass would add to any one group.
+pub fn most_added(offer: Offer, rooms: [Credits]) -> Credits {
+  claim every group in 0..rooms.size { added(offer, rooms, group) <= result }
 
-  var left = copy rooms
-  for offer in offers {
-    for group, edit room in left { room -= min(offer[group], room) }
-  }
-
-  proof reuse_leaves_no_more(offers, rooms, left)
-  left.sum()
+  var most: Credits = 0
+  for group, room in rooms { most = max(most, min(offer[group], room)) }
+  most
 }
 
 // The rules, for the claims. A total is in hundredths, and a group that doesn't exist takes

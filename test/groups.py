@@ -53,13 +53,17 @@ for shared_groups in [3, 3, 4, 5, 7, 10]:
     groups = [sum(worth for worth, fits in passes if fits[0] == group) for group in range(10)]
     assert quick_audit(passes, groups)["credits_left"] == 0
 
-# The slowest shape that we know of: nothing rules a placing out until the last two passes.
+# No two placings of the early passes come to the same, and only the last two leave a group short.
 early = [(rng.randrange(100_000, 700_000), [0, 1, 2]) for _ in range(13)]
 passes = early + [(30, [6 + n % 4]) for n in range(45)] + [(300, [3, 4, 5])] * 2
 groups = [4_000_000] * 3 + [300, 100, 100] + [900] * 4
 placed = sum(worth for worth, _ in early) + 45 * 30 + 400
-assert round(100 * audit(passes, groups)["credits_left"]) == sum(groups) - placed
+assert round(100 * quick_audit(passes, groups)["credits_left"]) == sum(groups) - placed
 
 # Passes that fit just one group need no search, however many there are.
 found = audit([(300, [n % 100]) for n in range(2000)], [6300] * 100)
 assert [group["credits_left"] for group in found["groups"]] == [3] * 100
+
+# Nor do hundreds that each fit several take long, if the groups have room to spare.
+found = quick_audit([(300, rng.sample(range(30), 3)) for _ in range(400)], [9000] * 30)
+assert found["credits_left"] == 30 * 90 - 400 * 3

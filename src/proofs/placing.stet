@@ -150,62 +150,94 @@ spec fn supply(offers: [Offer], group: Int) -> Int {
   offers.sum(offer => (offer.get(group) else 0).units)
 }
 
-proof fn reuse_leaves_no_more(offers: [Offer], rooms: [Credits], left: [Credits]) {
-  require left.size == rooms.size
-  require every group, room in left {
-    room.units <= max(0, rooms[group].units - supply(offers, group))
+// Room that the passes couldn't fill between them is left unfilled, and changes nothing else.
+proof fn spare_room_is_left(offers: [Offer], rooms: [Credits], less: [Credits]) {
+  require less.size == rooms.size
+  require every group, room in less {
+    room == rooms[group] or supply(offers, group) <= room.units and room <= rooms[group]
   }
 
-  claim total(left) <= least_left(offers, rooms)
+  claim least_left(offers, rooms) == least_left(offers, less) + total(rooms) - total(less)
   decreases offers.size
 
   if offers.size > 0 {
-    reuse_leaves_no_more(
+    prove every group in -1..rooms.size {
+      least_left(offers[1..], placed_in(group, offers[0], rooms))
+        == least_left(offers[1..], placed_in(group, offers[0], less)) + total(rooms) - total(less)
+    } by {
+      spare_room_is_left(
+        offers[1..],
+        placed_in(group, offers[0], rooms),
+        placed_in(group, offers[0], less),
+      )
+    }
+
+    least_is_least(offers, rooms, a_best_group(offers, less))
+    least_is_least(offers, less, a_best_group(offers, rooms))
+  }
+}
+
+// Any pass may as well be placed first.
+proof fn may_go_first(
+  earlier: [Offer],
+  offer: Offer,
+  later: [Offer],
+  rooms: [Credits],
+  group: Int,
+) {
+  spec all = earlier + [offer] + later
+  spec rest = earlier + later
+  spec left = placed_in(group, offer, rooms)
+
+  claim least_left(all, rooms) <= least_left(rest, left)
+
+  decreases earlier.size
+
+  if earlier.is_empty() {
+    least_is_least(all, rooms, group)
+  } else {
+    spec best = a_best_group(rest, left)
+    spec next = placed_in(best, earlier[0], rooms)
+    prove placed_in(group, offer, next) == placed_in(best, earlier[0], left)
+    may_go_first(earlier[1..], offer, later, next, group)
+    least_is_least(all, rooms, best)
+  }
+}
+
+proof fn no_order_leaves_more(offers: [Offer], shuffled: [Offer], rooms: [Credits]) {
+  require is_permutation(offers, shuffled)
+
+  claim least_left(shuffled, rooms) <= least_left(offers, rooms)
+  decreases offers.size
+
+  if offers.size > 0 {
+    prove shuffled.has(offers[0])
+    spec at = shuffled.find(offers[0]) else 0
+    spec best = a_best_group(offers, rooms)
+    prove shuffled == shuffled[..at] + [offers[0]] + shuffled[at + 1..]
+    may_go_first(shuffled[..at], offers[0], shuffled[at + 1..], rooms, best)
+    no_order_leaves_more(
       offers[1..],
-      placed_in(a_best_group(offers, rooms), offers[0], rooms),
-      left,
+      shuffled[..at] + shuffled[at + 1..],
+      placed_in(best, offers[0], rooms),
     )
   }
 }
 
-// Whether a group leaves less than another, or as little with fewer courses, or else isn't later.
-spec fn ranks_before(
-  group: Int,
-  other: Int,
-  offers: [Offer],
-  rooms: [Credits],
-  groups: [Group],
-) -> Bool {
-  require offers.size > 0, 0 <= group < groups.size, 0 <= other < groups.size
-
-  left = least_left(offers[1..], placed_in(group, offers[0], rooms))
-  other_left = least_left(offers[1..], placed_in(other, offers[0], rooms))
-  size = groups[group].courses.size
-  other_size = groups[other].courses.size
-  left < other_left
-    or left == other_left and (size < other_size or size == other_size and group <= other)
-}
-
-proof fn first_in_rank_is_chosen(best: Share?, offers: [Offer], rooms: [Credits], groups: [Group]) {
+// Of the groups that the first pass may go to, `best` lists the fewest courses, and is then first.
+proof fn first_in_rank_is_chosen(best: Share, offers: [Offer], rooms: [Credits], groups: [Group]) {
   require offers.size > 0, rooms.size == groups.size
-  require if best is some(it) {
-    it.credits == added(offers[0], rooms, it.group) and it.credits > 0
-  }
-
-  require every group in 0..groups.size {
-    if added(offers[0], rooms, group) > 0 {
-      best is some(it) and ranks_before(it.group, group, offers, rooms, groups)
+  require best.credits == added(offers[0], rooms, best.group), may_go_to(best.group, offers, rooms)
+  require every group, rival in groups {
+    if may_go_to(group, offers, rooms) {
+      (groups[best.group].courses.size, best.group) <= (rival.courses.size, group)
     }
   }
 
   claim is_share_of(best, offers, rooms, groups)
 
-  an_open_group_is_best(offers, rooms)
-  if best is some(it) {
-    prove may_go_to(it.group, offers, rooms)
-    prove is_preferred(it.group, offers, rooms, groups)
-    prove every earlier in 0..it.group { not is_preferred(earlier, offers, rooms, groups) }
-  }
+  prove is_preferred(best.group, offers, rooms, groups)
+  prove every earlier in 0..best.group { not is_preferred(earlier, offers, rooms, groups) }
 }
 
 pub proof fn no_placing_leaves_less(other: [Int], offers: [Offer], groups: [Group]) {
