@@ -173,6 +173,33 @@ test "advise refuses a petition that no dean could grant" with scenarios {
   })
 }
 
+test "advise refuses a petition for an edition that the student can't hold" with scenarios {
+  with_tool(() => {
+    write_ben(`"term": "2026-fall", "petition": "CS-2019"`)
+    expect run_command("advise university.json ben.json --term 2026-fall")
+      == refusal("CS-2019 can't be granted in 2026-fall: it has closed")
+    expect run_command("advise university.json ben.json --term 2026-spring").stdout
+      .starts_with("Ben, enrolling in CS for 2026-spring, is bound by CS-2025.")
+
+    write_ben(`"term": "2023-fall", "petition": "CS-2025"`)
+    expect run_command(advise_ben)
+      == refusal("CS-2025 can't be granted in 2023-fall: it hasn't opened")
+
+    write_file(
+      "ben.json",
+      """
+        \{"student": "Ben", "terms": [
+          \{"term": "2022-fall", "major": "CS"},
+          \{"term": "2023-spring", "petition": "CS-2019"}
+        ]}
+        """,
+    )
+    expect run_command("advise university.json ben.json --term 2023-spring") == refusal(
+      "CS-2019 can't be granted in 2023-spring: it was replaced before the student started"
+    )
+  })
+}
+
 test "a missing file or a wrong command line exits with 2" with scenarios {
   with_tool(() => {
     expect run_command("check x")
