@@ -56,6 +56,17 @@ pub fn advise(catalog: Catalog, record: Record, term: Str, other_major: Text? = 
     history.tells(result.history, recorded.entries, catalog.editions, catalog.rules)
   }
 
+  // If my history says that an edition was granted, I hold it in that term.
+  claim if succeeds {
+    every at, step in result.history {
+      every edition in catalog.editions {
+        if step.petition == edition.name {
+          is_open_to(edition, recorded.entries[..=at], catalog.rules)
+        }
+      }
+    }
+  }
+
   // No step of my history depends on a later term.
   claim if succeeds {
     every at, step in result.history {

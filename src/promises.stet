@@ -78,6 +78,15 @@ pub proof fn offers_are_not_outdated(
   }
 }
 
+// If my history says that an edition was granted in the term that I asked about, I'm offered it.
+pub proof fn grants_are_offered(catalog: Catalog, record: Record, term: Str, other_major: Text?) {
+  claim if advise(catalog, record, term, other_major) returns given {
+    every edition in catalog.editions {
+      if given.history.last()?.petition == edition.name { given.offers(edition) }
+    }
+  }
+}
+
 // Petitions never cost me an edition, in my own major or another, and never change my history
 // before their term. `plain` is my record with none from the calendar's term at `first` on.
 pub proof fn petitions_do_no_harm(
