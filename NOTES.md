@@ -1,11 +1,7 @@
 # Notes
 
 ## Open questions for the owner
-1. May a dean grant an edition that has closed, or that was replaced before the student first enrolled? The
-   ticket on petitions says that the student then holds it, but rule 3 below forbids that, and the ticket
-   doesn't lift it. So the record is accepted and the history shows the petition, but it gives only the
-   editions that rule 3 allows, in any major. Should such a record be refused, or rule 3 make an exception?
-2. Under `keep_start`, should a petition for an edition that's already held still move the rights back to its
+1. Under `keep_start`, should a petition for an edition that's already held still move the rights back to its
    opening? The ticket says that they stay as they are, and so they do. But then a petition in one major can
    leave a later one in another major with no effect, where that one alone would have reached further back.
    So rule 14 holds from a petition's term up to the student's next petition, and not always beyond it.
@@ -30,6 +26,7 @@
 13. No credit counts twice. A pass counts in one group at most, in none if it's converted or already
     earned, and as an elective never for more than it's worth.
 14. A petition never costs me an edition, and never changes my history before its term.
+15. If my history says that an edition was granted, I hold it in that term.
 
 ## Other rules
 - Advice is as of the term asked about. The student is taken to enroll in it, whatever status the record
@@ -48,7 +45,9 @@
   one. They have no edition until the next one opens.
 - A record that switches to an edition which the student didn't hold in that term is refused.
 - A petition moves the rights back to the day that its edition opened, but never to before the student's
-  first enrollment, and never forward. So one for an edition that hasn't opened changes no rights.
+  first enrollment, and never forward.
+- If a petition's edition has closed, and was also replaced before the student started, the reason given
+  is the closing.
 - A petition is spent in its term. A later break, switch, or change of major under `restart` takes away what
   it gave, and returning to that major doesn't bring it back.
 - A petition in a term that isn't enrolled, or beside `switch_to`, is refused even after the term asked about.

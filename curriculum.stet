@@ -71,4 +71,5 @@ pub type CalendarError = calendar.CalendarError
 pub type CatalogError = catalog.CatalogError
 pub type GroupFault = catalog.GroupFault
 pub type RecordError = record.RecordError
+pub type Obstacle = record.Obstacle
 pub type ForbiddenSwitch = history.ForbiddenSwitch

@@ -57,15 +57,7 @@ pub fn advise(catalog: Catalog, record: Record, term: Str, other_major: Text? = 
   }
 
   // If my history says that an edition was granted, I hold it in that term.
-  claim if succeeds {
-    every at, step in result.history {
-      every edition in catalog.editions {
-        if step.petition == edition.name {
-          is_open_to(edition, recorded.entries[..=at], catalog.rules)
-        }
-      }
-    }
-  }
+  claim if succeeds { holds_each_grant(result.history, recorded.entries, catalog) }
 
   // No step of my history depends on a later term.
   claim if succeeds {
@@ -106,6 +98,7 @@ pub fn advise(catalog: Catalog, record: Record, term: Str, other_major: Text? = 
   // The claims on a replay are about orderly terms, and a transcript's always are.
   proof is_in_order(record, transcript.entries, catalog, term)
   proof history.holds_what_is_open(standing, transcript.entries, catalog.rules)
+  proof grants_are_held(replayed.steps, record, transcript.entries, catalog, term)
 
   work = Coursework(transcript.passes, catalog.equivalences)
   binding = standing.binding(catalog.editions).map(edition => assess(edition, work))
@@ -210,6 +203,16 @@ fn without(courses: [Course], others: [Course]) -> List<Course> {
 
   codes = Set.of(others.map(course => course.code))
   courses.filter(course => not codes.has(course.code))
+}
+
+spec fn holds_each_grant(steps: [Step], entries: [Entry], catalog: Catalog) -> Bool {
+  opaque
+
+  steps.size == entries.size and every at, step in steps {
+    every edition in catalog.editions {
+      if step.petition == edition.name { is_open_to(edition, entries[..=at], catalog.rules) }
+    }
+  }
 }
 
 spec fn Advice.assessments(self) -> [Assessment] {

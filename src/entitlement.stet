@@ -86,6 +86,16 @@ pub spec fn has_no_forbidden_switch(entries: [Entry], rules: Rules) -> Bool {
   if entries.last()?.switch_to is some(chosen) { is_open_to(chosen, entries, rules) }
 }
 
+// Whether each petition is for an edition that's running in its term, and outlasted the first term.
+pub spec fn can_all_be_granted(entries: [Entry]) -> Bool {
+  every entry in entries {
+    if entry.petition is some(granted) {
+      is_running(granted, entry.term.starts)
+        and not was_replaced_by(entries[0].term.starts, granted)
+    }
+  }
+}
+
 // Whether the edition is of another major, and would be open if the last term named that major, in
 // place of any major, switch or petition that it has.
 pub spec fn is_opened_by_change(edition: Edition, entries: [Entry], rules: Rules) -> Bool {

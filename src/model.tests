@@ -11,7 +11,7 @@ import ./equivalence { Row }
 import ./groups { Placement, Progress }
 import ./helpers { codes, date, student }
 import ./history { ForbiddenSwitch, Loss, Step }
-import ./record { Pass, RecordedTerm }
+import ./record { Obstacle, Pass, RecordedTerm }
 import ./rights { Reason }
 
 // Rights. There's one term a year, from year 0, and every fourth one is optional.
@@ -80,6 +80,13 @@ fn outdated_in(year: Int) -> List<Text> {
 }
 
 fn Model.bar_outdated(edit self, year: Int) { @barred.extend(outdated_in(year)) }
+
+// Says why no dean could grant this to a student who first enrolled in `first_year`.
+fn Issue.obstacle(self, year: Int, first_year: Int) -> Obstacle? {
+  if @closes < year { return :closed }
+  if year < @opens { return :not_opened }
+  if outdated_in(first_year).has(@name) { :replaced } else { none }
+}
 
 // Lifts the bar on all that was current when the edition opened, or came later, except for what was
 // replaced before the student started.
@@ -224,15 +231,17 @@ test "the editions held and lost, and the reasons, match a model" (
     if action is :petition(index) | :change_and_petition(index) {
       granted = issues[index]
       petition = RecordedTerm { ..line, petition: granted.name }
-      if granted.major == model.major {
-        model.grant(granted, year)
-        line = petition
+      asked = student(lines + [petition])
+      if granted.major != model.major {
+        expect advise(catalog, asked, line.term) fails :petition_outside_major(_, _)
+      } else if granted.obstacle(year, model.first_year else year) is some(obstacle) {
+        expect advise(catalog, asked, line.term) fails :cannot_be_granted(
+          line.term, granted.name, obstacle,
+        )
       } else {
-        expect advise(
-          catalog,
-          student(lines + [petition]),
-          line.term,
-        ) fails :petition_outside_major(_, _)
+        model.grant(granted, year)
+        expect model.open(year).has(granted.name)
+        line = petition
       }
     }
 
@@ -288,11 +297,14 @@ test "a petition changes no earlier step, and costs no edition before the next p
 ) {
   catalog = catalog_with(Rules { max_missed_in_a_row: 0, on_major_change })
   var rng = random.new(seed), lines = List<RecordedTerm>()
-  for year in rng.below(4)..10 {
+  first_year = rng.below(4)
+  for year in first_year..10 {
     if not lines.is_empty() and rng.below(3) == 0 { continue }
     issue = issues[rng.below(issues.size)]
     lines.push(RecordedTerm { term: "{year}", major: issue.major })
-    if rng.below(3) == 0 { lines[lines.size - 1].petition = issue.name }
+    if rng.below(3) > 0 and issue.obstacle(year, first_year) is none {
+      lines[lines.size - 1].petition = issue.name
+    }
   }
 
   for at, granted in lines {

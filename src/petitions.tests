@@ -116,11 +116,51 @@ test "a petition for an edition that is already held only adds to its term's lin
   expect render(given).contains("  2024-spring  enrolled   CS-2019  granted CS-2022 by petition\n")
 }
 
-test "a petition can't offer an edition that has closed, hasn't opened or predates the student" {
-  expect offered(advise_ben([freshman, RecordedTerm { ..granted, term: "2026-fall" }]))
-    == ["CS-2022", "CS-2025"]
-  expect offered(advise_ben([freshman, RecordedTerm { ..granted, petition: "CS-2025" }]))
-    == ["CS-2022"]
-  expect offered(advise_ben([RecordedTerm { ..freshman, term: "2022-fall" }, granted]))
-    == ["CS-2022"]
+// The example, with other dates for one of its editions.
+fn with_dates(edition: Str, opens: Str? = none, closes: Str? = none) -> Catalog {
+  var draft = json.decode_strict<Draft>(university_json)
+  for edit listed in draft.editions {
+    if listed.name != edition { continue }
+    if opens is some(day) { listed.opens = date(day) }
+    if closes is some(day) { listed.closes = date(day) }
+  }
+
+  Catalog(draft)
+}
+
+test "an edition can be granted through its closing day" {
+  terms = [freshman, RecordedTerm { ..granted, term: "2026-fall" }]
+  expect advise_ben(terms) fails :cannot_be_granted("2026-fall", "CS-2019", :closed)
+  expect advise_ben(terms, with_dates("CS-2019", closes: "2026-09-01")).binding?.edition
+    == "CS-2019"
+}
+
+test "an edition can be granted from its opening day" {
+  terms = [freshman, RecordedTerm { ..granted, petition: "CS-2025" }]
+  expect advise_ben(terms) fails :cannot_be_granted("2023-fall", "CS-2025", :not_opened)
+  expect advise_ben(terms, with_dates("CS-2025", opens: "2023-09-02")) fails :cannot_be_granted(
+    _, _, :not_opened,
+  )
+  expect advise_ben(terms, with_dates("CS-2025", opens: "2023-09-01")).binding?.edition == "CS-2025"
+}
+
+test "an edition can be granted only if it was replaced after the student's first day" {
+  terms = [
+    RecordedTerm { ..freshman, term: "2022-fall" },
+    RecordedTerm { ..granted, term: "2023-spring" },
+  ]
+
+  expect advise_ben(terms) fails :cannot_be_granted("2023-spring", "CS-2019", :replaced)
+  expect advise_ben(terms, with_dates("CS-2022", opens: "2022-09-01")) fails :cannot_be_granted(
+    _, _, :replaced,
+  )
+  expect advise_ben(terms, with_dates("CS-2022", opens: "2022-09-02")).binding?.edition == "CS-2019"
+}
+
+test "a petition that can't be granted spoils later advice, and advice on another major" {
+  terms = [freshman, RecordedTerm { ..granted, term: "2026-fall" }]
+  expect advise_ben(terms + [RecordedTerm { term: "2027-spring" }]) fails :cannot_be_granted(
+    _, _, _,
+  )
+  expect advise_ben(terms, other_major: "Math") fails :cannot_be_granted(_, _, _)
 }

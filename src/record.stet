@@ -1,9 +1,10 @@
 // A student's record, and how it's checked against the catalog and laid out term by term.
 import json { Json }
+import time { Date }
 import ./calendar { Term }
 import ./catalog { Catalog }
 import ./continuity { Attendance }
-import ./editions { Course }
+import ./editions { Course, Edition }
 import ./entitlement
 import ./rights { Entry }
 
@@ -45,6 +46,10 @@ pub type RecordError =
   | unknown_edition(Text)
   | no_major(term: Text)
   | petition_outside_major(term: Text, edition: Text)
+  | cannot_be_granted(term: Text, edition: Text, obstacle: Obstacle)
+
+// Why a student couldn't hold the edition that their petition names.
+pub type Obstacle = closed | not_opened | replaced
 
 RecordError is Shown {
   fn text(self) -> Text {
@@ -56,6 +61,17 @@ RecordError is Shown {
       :unknown_edition(name) => "the catalog has no edition {name}"
       :no_major(term) => "the record gives no major for the enrollment in {term}"
       :petition_outside_major(term, name) => "{name}, granted in {term}, isn't of that term's major"
+      :cannot_be_granted(term, name, obstacle) => "{name} can't be granted in {term}: {obstacle}"
+    }
+  }
+}
+
+Obstacle is Shown {
+  fn text(self) -> Text {
+    match self {
+      :closed => "it has closed"
+      :not_opened => "it hasn't opened"
+      :replaced => "it was replaced before the student started"
     }
   }
 }
@@ -64,6 +80,7 @@ RecordError is Shown {
 internal fn Record.transcript(self, catalog: Catalog, last_term: Str) -> Transcript {
   claim if succeeds { @is_laid_out_as(result.entries, catalog, last_term) }
   claim if succeeds { @has_passes(result.passes, catalog, last_term) }
+  claim if succeeds { entitlement.can_all_be_granted(result.entries) }
 
   // Each course that was passed by then is there as often as it was passed.
   claim if succeeds {
@@ -124,7 +141,26 @@ internal fn Record.transcript(self, catalog: Catalog, last_term: Str) -> Transcr
     passes.append(line.passes(catalog))
   }
 
+  check_petitions(entries)
   Transcript { entries, passes }
+}
+
+// The terms begin with the student's first enrollment.
+fn check_petitions(entries: [Entry]) {
+  claim succeeds == entitlement.can_all_be_granted(entries)
+
+  for entry in entries {
+    granted = entry.petition else continue
+    if obstacle_to(granted, entry.term.starts, started: entries[0].term.starts) is some(obstacle) {
+      fail RecordError.cannot_be_granted(entry.term.name, granted.name, obstacle)
+    }
+  }
+}
+
+fn obstacle_to(granted: Edition, today: Date, started: Date) -> Obstacle? {
+  if granted.is_closed(today) { return :closed }
+  if today < granted.opens { return :not_opened }
+  if granted.replaced is some(day) and day <= started { :replaced } else { none }
 }
 
 fn Record.by_position(self, catalog: Catalog) -> Map<Int, RecordedTerm> {

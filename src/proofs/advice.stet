@@ -22,6 +22,39 @@ proof fn quiet_term_does_no_harm(
   claim every loss in steps[at].lost { loss.reason is :closed }
 }
 
+proof fn grants_are_held(
+  steps: [Step],
+  record: Record,
+  entries: [Entry],
+  catalog: Catalog,
+  term: Str,
+) {
+  require record.is_laid_out_as(entries, catalog, term), entitlement.can_all_be_granted(entries)
+  require is_orderly(entries), history.tells(steps, entries, catalog.editions, catalog.rules)
+
+  claim holds_each_grant(steps, entries, catalog)
+
+  prove every at, step in steps {
+    every edition in catalog.editions {
+      if step.petition == edition.name { is_open_to(edition, entries[..=at], catalog.rules) }
+    }
+  } by {
+    prove entries[at].petition?.name == step.petition
+    prove entries[at].petition == edition
+    grant_is_held(edition, entries[..=at], catalog.rules)
+  }
+}
+
+proof fn grant_is_held(granted: Edition, entries: [Entry], rules: Rules) {
+  require entries.last() is some(now)
+    and now.petition == granted
+    and now.attendance is :enrolled
+    and now.major == granted.major
+  require entitlement.can_all_be_granted(entries)
+
+  claim is_open_to(granted, entries, rules)
+}
+
 proof fn starts_by_enrolling(record: Record, entries: [Entry], catalog: Catalog, term: Str) {
   require record.is_laid_out_as(entries, catalog, term)
 
