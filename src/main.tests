@@ -200,6 +200,78 @@ test "advise refuses a petition for an edition that the student can't hold" with
   })
 }
 
+// Math-2019 closes on 2026-08-31, and Ben starts Math in the term before that.
+fn write_closed_math(passed: Str) {
+  math = `"major": "Math",`
+  write_file(
+    "closed.json",
+    university_json.utf8_lossy().replace(math, math + ` "closes": "2026-08-31",`),
+  )
+
+  start = `{"student": "Ben", "terms": [{"term": "2026-spring", "major": "Math", "passed": [`
+  write_file("ben.json", start + passed + "]}]}")
+}
+
+const advise_stranded = "advise closed.json ben.json --term 2026-fall"
+
+const stranded_history = """
+  Ben, enrolling in Math for 2026-fall, has no edition open in that major.
+
+  History
+    2026-spring  enrolled   Math-2019
+    2026-fall    enrolling  -          lost Math-2019 (it closed)
+
+  """
+
+test "with no edition open, the passes are listed after the history" with scenarios {
+  with_tool(() => {
+    write_closed_math(`"MA101", "HU100"`)
+    text = run_command(advise_stranded).stdout
+    expect text == stranded_history + """
+
+      With no edition
+        HU100  World History  2026-spring  unused: no edition is open
+        MA101  Calculus       2026-spring  unused: no edition is open
+
+      """
+    expect run_command("{advise_stranded} --json").stdout.ends_with(
+      `"alternatives":[],"unused":[`
+        + `{"course":{"code":"HU100","title":"World History","credits":3.00},"term":"2026-spring"},`
+        + `{"course":{"code":"MA101","title":"Calculus","credits":3.00},"term":"2026-spring"}]}`
+        + "\n"
+    )
+
+    wider = run_command("{advise_stranded} --major CS").stdout
+    expect wider.starts_with("{text}\nSwitching to CS-2025\n")
+    expect wider.contains("Still to earn: 27 credits")
+    expect run_command("{advise_stranded} --major Math").stdout == text
+  })
+}
+
+test "with no edition open and no passes, only the JSON lists none" with scenarios {
+  with_tool(() => {
+    write_closed_math("")
+    expect run_command(advise_stranded).stdout == stranded_history
+    expect run_command("{advise_stranded} --json").stdout.contains(`"unused":[]`)
+  })
+}
+
+test "asking about a major with no open edition says so, and other advice doesn't" with scenarios {
+  with_tool(() => {
+    write_closed_math("")
+    options = "ada.json --term 2027-spring --major Math"
+    expect run_command("advise closed.json {options}").stdout
+      == "{ada_report.utf8_lossy()}\nNo edition of Math is open.\n"
+
+    printed = run_command("advise closed.json {options} --json").stdout
+    expect printed.contains(`"no_edition_in":"Math"`) and not printed.contains(`"unused":`)
+
+    expect not run_command("advise university.json {options}").stdout.contains("No edition of")
+    usual = run_command("advise university.json {options} --json").stdout
+    expect not usual.contains("no_edition_in") and not usual.contains(`"unused":`)
+  })
+}
+
 test "a missing file or a wrong command line exits with 2" with scenarios {
   with_tool(() => {
     expect run_command("check x")
