@@ -8,7 +8,7 @@ import ./editions { Amount, Course, Edition }
 import ./entitlement { began, is_open_to, is_opened_by_change, is_orderly, names_oldest_open }
 import ./equivalence { Table }
 import ./history { Step }
-import ./record { Pass, Record, RecordError }
+import ./record { Pass, Record, RecordError, times_passed }
 import ./rights { Entry, Standing }
 
 part promises, proofs/advice
@@ -20,6 +20,8 @@ pub data Advice {
   history: List<Step>,
   binding: Assessment?,             // None if the major has no edition open to the student.
   alternatives: List<Alternative>,  // The other open editions, oldest first within each major.
+  unused: List<Pass>? = none,       // All the passes, if no edition binds.
+  no_edition_in: Text? = none,      // The other major that was asked about, if it adds no edition.
 }
 
 pub data Assessment { edition: Text, major: Text, closes: Date?, audit: Audit }
@@ -84,6 +86,21 @@ pub fn advise(catalog: Catalog, record: Record, term: Str, other_major: Text? = 
   // Each is an edition of the catalog, with a right audit of all my passes.
   claim if succeeds {
     every assessment in result.assessments() { assessment.is_right(recorded.passes, catalog) }
+  }
+
+  // My passes are listed as unused just when no edition binds me.
+  claim if succeeds {
+    if result.binding is none { result.unused == recorded.passes } else { result.unused is none }
+  }
+
+  // I'm told that a major has no edition just when I asked about it, and changing would open none.
+  claim if succeeds {
+    adds_nothing = other_major != result.major and every edition in catalog.editions {
+      other_major != edition.major
+        or not is_opened_by_change(edition, recorded.entries, catalog.rules)
+    }
+
+    result.no_edition_in == if adds_nothing { other_major } else { none }
   }
 
   // A switch has a cost whenever an edition binds me, and that compares it with the binding one.
@@ -218,6 +235,12 @@ spec fn holds_each_grant(steps: [Step], entries: [Entry], catalog: Catalog) -> B
 spec fn Advice.assessments(self) -> [Assessment] {
   others = @alternatives.map(alternative => alternative.assessment)
   if @binding is some(binding) { [binding] + others } else { others }
+}
+
+// The passes that are shown under the binding edition, or else with no edition.
+spec fn Advice.own_passes(self) -> [Pass] {
+  binding = @binding else return @unused else []
+  binding.audit.outcomes.map(outcome => outcome.pass)
 }
 
 spec fn Advice.offers(self, edition: Edition) -> Bool {

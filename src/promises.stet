@@ -162,3 +162,24 @@ pub proof fn no_pass_is_lost(catalog: Catalog, record: Record, term: Str, other_
     }
   }
 }
+
+// Each also appears as often in my own part of the advice, even when no edition binds me.
+pub proof fn passes_always_appear(catalog: Catalog, record: Record, term: Str, other_major: Text?) {
+  claim if advise(catalog, record, term, other_major) returns given {
+    every line in record.terms {
+      if catalog.calendar.position(line.term) is some(at)
+          and catalog.calendar.position(term) is some(last)
+          and at <= last {
+        every code in line.passed {
+          times_passed(given.own_passes(), line.term, code) == line.passed.count_of(code)
+        }
+      }
+    }
+  }
+
+  if advise(catalog, record, term, other_major) returns given {
+    spec passes = record.transcript(catalog, term).passes
+    prove if given.binding is some(binding) { binding.audit.has_every_pass(passes) }
+    prove given.own_passes() == passes
+  }
+}
