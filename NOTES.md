@@ -13,7 +13,8 @@
 3. I am never offered an edition that has closed, hasn't opened or was replaced before I started.
 4. A course that replaced two others is credited only if I passed both, unless the table says that
    one is enough.
-5. Every course that I passed appears once: converted, kept as an elective or unused.
+5. Every course that I passed appears once: converted, kept as an elective or unused. That holds even when
+   no edition binds me.
 6. No pass counts both toward a required course and as an elective.
 7. The cost of switching is exactly the difference in what I still have to earn.
 8. A course that my earlier passes already gave me, under any code, never earns me elective credit.

@@ -95,11 +95,9 @@ pub fn advise(catalog: Catalog, record: Record, term: Str, other_major: Text? = 
 
   // I'm told that a major has no edition just when I asked about it, and changing would open none.
   claim if succeeds {
-    adds_nothing = other_major != result.major and every edition in catalog.editions {
-      other_major != edition.major
-        or not is_opened_by_change(edition, recorded.entries, catalog.rules)
-    }
-
+    adds_nothing = other_major is some(major)
+      and major != result.major
+      and opens_no_edition(major, recorded.entries, catalog)
     result.no_edition_in == if adds_nothing { other_major } else { none }
   }
 
@@ -119,9 +117,11 @@ pub fn advise(catalog: Catalog, record: Record, term: Str, other_major: Text? = 
 
   work = Coursework(transcript.passes, catalog.equivalences)
   binding = standing.binding(catalog.editions).map(edition => assess(edition, work))
-  var open = standing.held(catalog.editions)
+  var open = standing.held(catalog.editions), no_edition_in: Text? = none
   if other_major is some(major) and major != standing.major {
-    open.append(held_by_enrolling_in(major, transcript.entries, catalog))
+    opened = held_by_enrolling_in(major, transcript.entries, catalog)
+    if opened.is_empty() { no_edition_in = major }
+    open.append(opened)
   }
 
   prove every edition: Edition {
@@ -159,6 +159,8 @@ pub fn advise(catalog: Catalog, record: Record, term: Str, other_major: Text? = 
     history: replayed.steps,
     binding,
     alternatives,
+    unused: if binding is none { transcript.passes } else { none },
+    no_edition_in,
   }
 }
 
@@ -173,6 +175,10 @@ fn held_by_enrolling_in(major: Str, entries: [Entry], catalog: Catalog) -> List<
           and edition.major == major
           and is_opened_by_change(edition, entries, catalog.rules))
     }
+  }
+
+  claim if succeeds and is_orderly(entries) {
+    result.is_empty() == opens_no_edition(major, entries, catalog)
   }
 
   if not catalog.has_major(major) { fail RecordError.unknown_major(major) }
@@ -229,6 +235,14 @@ spec fn holds_each_grant(steps: [Step], entries: [Entry], catalog: Catalog) -> B
     every edition in catalog.editions {
       if step.petition == edition.name { is_open_to(edition, entries[..=at], catalog.rules) }
     }
+  }
+}
+
+spec fn opens_no_edition(major: Str, entries: [Entry], catalog: Catalog) -> Bool {
+  opaque
+
+  every edition in catalog.editions {
+    if edition.major == major { not is_opened_by_change(edition, entries, catalog.rules) }
   }
 }
 

@@ -186,6 +186,7 @@ fn expect_advice(
   given = advise(catalog, student(lines.reversed()), "{year}")
   expect given.major == model.major and given.history == history
   expect open_editions(given) == model.open(year)
+  expect (given.unused is not none) == model.open(year).is_empty()
   expect advise(catalog, student(lines), "{year}", model.major) == given
 
   // The other major takes the place of whatever the student did this year.
@@ -197,7 +198,8 @@ fn expect_advice(
   )
   wider = advise(catalog, student(lines), "{year}", changed.major)
   expect open_editions(wider) == model.open(year) + changed.open(year)
-  expect Advice { ..wider, alternatives: given.alternatives } == given
+  expect Advice { ..wider, alternatives: given.alternatives, no_edition_in: none } == given
+  expect wider.no_edition_in == if changed.open(year).is_empty() { changed.major } else { none }
 
   // It offers just what the student would get by really enrolling in it.
   enrolled = lines[..year] + [RecordedTerm { term: "{year}", major: changed.major }]

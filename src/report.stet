@@ -2,19 +2,26 @@
 import printf
 import unicode
 import ./advice { Advice, Alternative, Assessment, Cost }
-import ./audit { Fate, Outcome }
+import ./audit { Fate }
 import ./editions { Amount }
 import ./groups { Progress }
 import ./history { Step }
+import ./record { Pass }
 import ./rights { Reason }
 
 pub fn render(given: Advice) -> Text {
   var sections: List<Text> = [headline(given), history_section(given.history)]
   if given.binding is some(binding) { sections.push(binding_section(binding)) }
+  if given.unused is some(passes) and not passes.is_empty() {
+    sections.push(unused_section(passes))
+  }
+
   for alternative in given.alternatives { sections.push(alternative_section(alternative)) }
   if given.alternatives.is_empty() and given.binding is not none {
     sections.push(line("No other edition is open."))
   }
+
+  if given.no_edition_in is some(major) { sections.push(line("No edition of {major} is open.")) }
 
   sections.join("\n")
 }
@@ -50,6 +57,11 @@ fn binding_section(binding: Assessment) -> Text {
   line("Under {title(binding)}") + audit_lines(binding)
 }
 
+fn unused_section(passes: [Pass]) -> Text {
+  line("With no edition")
+    + indented_table(passes.map(pass => pass_row(pass, "unused: no edition is open")))
+}
+
 fn alternative_section(alternative: Alternative) -> Text {
   var text =
     line("Switching to {title(alternative.assessment)}") + audit_lines(alternative.assessment)
@@ -79,7 +91,7 @@ fn audit_lines(assessment: Assessment) -> Text {
     "{credits(found.credits_left)} ({needs.join(", ")})"
   }
 
-  indented_table(found.outcomes.map(outcome_row))
+  indented_table(found.outcomes.map(outcome => pass_row(outcome.pass, describe(outcome.fate))))
     + found.groups.map(group_line).join("")
     + line("  Still to earn: {left}")
 }
@@ -92,9 +104,8 @@ fn group_line(group: Progress) -> Text {
   line("{filled} (choose from {group.choices.join(", ")})")
 }
 
-fn outcome_row(outcome: Outcome) -> List<Text> {
-  course = outcome.pass.course
-  [course.code, course.title, outcome.pass.term, describe(outcome.fate)]
+fn pass_row(pass: Pass, fate: Str) -> List<Text> {
+  [pass.course.code, pass.course.title, pass.term, fate]
 }
 
 fn describe(fate: Fate) -> Text {

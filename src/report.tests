@@ -64,6 +64,13 @@ test "a student whose major has no open edition is told so" {
     .starts_with("Ada, enrolling in CS for 2022-spring, has no edition open in that major.\n")
 }
 
+test "a major with no edition is named last, even if there's no other edition either" {
+  math = `"major": "Math",`
+  catalog = Catalog.from_json(university_json.replace(math, math + ` "closes": "2021-08-31",`))
+  expect render(advice.advise(catalog, student([freshman]), "2022-spring", "Math"))
+    .ends_with("\n\nNo other edition is open.\n\nNo edition of Math is open.\n")
+}
+
 test "a name can't add lines or terminal codes to the report" {
   record = Record { student: "A\nB\u{1b}", terms: [freshman] }
   expect render(advice.advise(university(), record, "2022-spring"))
