@@ -51,6 +51,23 @@ fn main() {
   granted = Record { student: "Ed", terms: [RecordedTerm { ..line, petition: "Art-1" }] }
   Console.print(curriculum.advise(catalog, granted, "fall").history[0].petition else "no petition")
 
+  // One student's impossible term doesn't stop the portal, even if it's after the term asked about.
+  freshman = RecordedTerm { term: "2021-fall", major: "CS" }
+  impossible = [
+    RecordedTerm { term: "2022-spring", status: :leave, petition: "CS-2019" },
+    RecordedTerm { term: "2022-spring", status: :leave, passed: ["MA101"] },
+    RecordedTerm { term: "2022-spring", petition: "CS-2019", switch_to: "CS-2019" },
+  ]
+
+  for bad in impossible {
+    ben = Record { student: "Ben", terms: [freshman, bad] }
+    for term in ["2021-fall", "2022-fall"] {
+      _ = curriculum.advise(university, ben, term) catch e { Console.print("{e}") }
+    }
+  }
+
+  Console.print(curriculum.advise(university, ada, "2027-spring").binding?.edition else "none")
+
   // Each kind of failure has its message here too.
   switcher = Record { student: "Cy", terms: [RecordedTerm { ..line, switch_to: "Law-1" }] }
   _ = curriculum.advise(catalog, switcher, "fall") catch e { Console.print("{e}") }
@@ -67,6 +84,13 @@ cat "$library/examples/ada.txt" - <<'END' | diff - out
 2.00
 {"kind":"elective","credits":3.00,"group":{"name":"Core","credits":2.00}} Core 0.00
 Art-1
+2022-spring: only an enrolled term can have a petition
+2022-spring: only an enrolled term can have a petition
+2022-spring: only an enrolled term can have major, switch_to or passed
+2022-spring: only an enrolled term can have major, switch_to or passed
+2022-spring: a term can't have both switch_to and a petition
+2022-spring: a term can't have both switch_to and a petition
+CS-2022
 the student had no right to switch to Law-1 in fall
 the catalog has no term 2021-fall
 Art-1 requires NEW, which isn't among the courses
