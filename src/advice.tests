@@ -1,4 +1,5 @@
 import ./catalog { Draft, DraftEdition }
+import ./continuity { Attendance }
 import ./helpers { ada_json, codes, date, student, university, university_json }
 import ./record { RecordedTerm }
 
@@ -89,4 +90,37 @@ test "a replaced edition isn't offered to a newcomer, even if its replacement ha
   catalog = Catalog.from_json(university_json.replace("2029-08-31", "2023-06-30"))
   advice = advise(catalog, student([RecordedTerm { term: "2023-fall", major: "CS" }]), "2023-fall")
   expect advice.binding is none and advice.alternatives.is_empty()
+}
+
+// The term is built from plain values, since a generated one would meet any rule on its type. It
+// comes before the first enrollment, or before, in or after the term asked about.
+test "any term can be built, and is refused with an error just if it's impossible, as in JSON" {
+  line = RecordedTerm {
+    term: each("2021-spring", "2022-spring", "2022-fall", "2023-spring"),
+    status: each(Attendance.all),
+    major: each(none, some("CS")),
+    switch_to: each(none, some("CS-2019")),
+    petition: each(none, some("CS-2019")),
+    passed: each(List<Text>(), ["MA101"]),
+  }
+
+  is_possible = if line.status is :enrolled {
+    line.switch_to is none or line.petition is none
+  } else {
+    line == RecordedTerm { term: line.term, status: line.status }
+  }
+
+  record = student([RecordedTerm { term: "2021-fall", major: "CS" }, line])
+  if is_possible {
+    expect Record.from_json(json.encode(record)) == record
+    if line.term == "2021-spring" and line.status is :enrolled and line.major is none {
+      expect advise(university(), record, "2022-fall") fails :no_major(_)
+    } else {
+      expect advise(university(), record, "2022-fall").binding?.edition == "CS-2019"
+    }
+  } else {
+    expect Record.from_json(json.encode(record)) fails json.Error { path: "terms[1]", .. }
+    expect json.try_decode<Record>(json.encode(record)) is none
+    expect advise(university(), record, "2022-fall") fails RecordError
+  }
 }
