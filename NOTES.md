@@ -28,6 +28,7 @@
     earned, and as an elective never for more than it's worth.
 14. A petition never costs me an edition, and never changes my history before its term.
 15. If my history says that an edition was granted, I hold it in that term.
+16. A bad record is refused with an error that the caller can catch, and never stops their program.
 
 ## Other rules
 - Advice is as of the term asked about. The student is taken to enroll in it, whatever status the record
@@ -51,7 +52,6 @@
   is the closing.
 - A petition is spent in its term. A later break, switch, or change of major under `restart` takes away what
   it gave, and returning to that major doesn't bring it back.
-- A petition in a term that isn't enrolled, or beside `switch_to`, is refused even after the term asked about.
 - An edition is a list of required courses, any groups, and a number of free elective credits on top of
   those. A group asks for credits, and never for a number of courses.
 - A group that asks for negative credits is refused, like one that asks for none.

@@ -71,5 +71,6 @@ pub type CalendarError = calendar.CalendarError
 pub type CatalogError = catalog.CatalogError
 pub type GroupFault = catalog.GroupFault
 pub type RecordError = record.RecordError
+pub type Clash = record.Clash
 pub type Obstacle = record.Obstacle
 pub type ForbiddenSwitch = history.ForbiddenSwitch

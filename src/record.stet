@@ -1,4 +1,5 @@
 // A student's record, and how it's checked against the catalog and laid out term by term.
+import format
 import json { Json }
 import time { Date }
 import ./calendar { Term }
@@ -13,6 +14,8 @@ part proofs/record
 // The terms may come in any order. The student was absent in any term that's left out.
 pub data Record { student: Text, terms: List<RecordedTerm> }
 
+// This has no `where`, since breaking one would stop the program that builds it. A term whose
+// fields clash is refused when it's read, or when advice is asked for.
 pub data RecordedTerm {
   term: Text,
   status: Attendance = :enrolled,
@@ -21,12 +24,52 @@ pub data RecordedTerm {
   petition: Text? = none,  // An edition of this term's major that a dean has granted.
   passed: List<Text> = [],
 }
-  where status is :enrolled or major is none and switch_to is none and passed.is_empty(),
-    "only an enrolled term can have major, switch_to or passed",
-    status is :enrolled or petition is none, "only an enrolled term can have a petition",
-    switch_to is none or petition is none, "a term can't have both switch_to and a petition"
 
-pub Record is Json
+pub type Clash = activity_while_away | petition_while_away | petition_and_switch
+
+Clash is Shown {
+  fn text(self) -> Text {
+    match self {
+      :activity_while_away => "only an enrolled term can have major, switch_to or passed"
+      :petition_while_away => "only an enrolled term can have a petition"
+      :petition_and_switch => "a term can't have both switch_to and a petition"
+    }
+  }
+}
+
+fn RecordedTerm.clash(self) -> Clash? {
+  if @status is :enrolled {
+    return if @switch_to is none or @petition is none { none } else { :petition_and_switch }
+  }
+
+  if @major is not none or @switch_to is not none or not @passed.is_empty() {
+    return :activity_while_away
+  }
+
+  if @petition is none { none } else { :petition_while_away }
+}
+
+// Any record can be written, but only one whose terms have no clash can be read.
+pub Record is Json {
+  fn put_to(self, edit out: json.Out, levels: format.Levels) {
+    WrittenRecord { student: @student, terms: @terms }.put_to(edit out, levels)
+  }
+
+  fn get_from<I: format.Reader of json.In>(edit input: I, levels: format.Levels) -> Record? {
+    found = try ReadRecord.get_from(edit input, levels)
+    Record { student: found.student, terms: found.terms.map(line => line) }
+  }
+}
+
+data WrittenRecord is Json { student: Text, terms: List<RecordedTerm> }
+data ReadRecord is Json { student: Text, terms: List<ReadTerm> }
+
+// Only the JSON reader builds one of these, and it turns a broken rule into an error.
+type ReadTerm = RecordedTerm
+  where it.clash() != :activity_while_away,
+    "only an enrolled term can have major, switch_to or passed",
+    it.clash() != :petition_while_away, "only an enrolled term can have a petition",
+    it.clash() != :petition_and_switch, "a term can't have both switch_to and a petition"
 
 // Reads a record. An unknown field is refused, since a misspelled one could hide a leave or a pass.
 pub fn Record.from_json(source: [u8]) -> Record fails json.Error {
@@ -41,6 +84,7 @@ pub data Transcript { entries: List<Entry>, passes: List<Pass> }
 pub type RecordError =
   | unknown_term(Text)
   | repeated_term(Text)
+  | impossible_term(term: Text, clash: Clash)
   | unknown_course(Text)
   | unknown_major(Text)
   | unknown_edition(Text)
@@ -56,6 +100,7 @@ RecordError is Shown {
     match self {
       :unknown_term(name) => "the catalog has no term {name}"
       :repeated_term(name) => "the record lists the term {name} twice"
+      :impossible_term(name, clash) => "{name}: {clash}"
       :unknown_course(code) => "the catalog has no course {code}"
       :unknown_major(name) => "the catalog has no edition for the major {name}"
       :unknown_edition(name) => "the catalog has no edition {name}"
@@ -165,6 +210,10 @@ fn obstacle_to(granted: Edition, today: Date, started: Date) -> Obstacle? {
 
 fn Record.by_position(self, catalog: Catalog) -> Map<Int, RecordedTerm> {
   claim if succeeds {
+    every line in @terms { line.is_possible() }
+  }
+
+  claim if succeeds {
     every line in @terms {
       catalog.calendar.position(line.term) is some(position) and result.get(position) == line
     }
@@ -180,6 +229,7 @@ fn Record.by_position(self, catalog: Catalog) -> Map<Int, RecordedTerm> {
   for line in @terms {
     position = catalog.calendar.position(line.term) else fail RecordError.unknown_term(line.term)
     if recorded.has(position) { fail RecordError.repeated_term(line.term) }
+    if line.clash() is some(clash) { fail RecordError.impossible_term(line.term, clash) }
     recorded[position] = line
   }
 
@@ -236,7 +286,8 @@ fn make_entry(
   entry
 }
 
-// Whether `entries` has each term from the first enrollment through `last_term`, as recorded.
+// Whether `entries` has each term from the first enrollment through `last_term`, as recorded,
+// and no term of the record is impossible, even a later one.
 internal spec fn Record.is_laid_out_as(
   self,
   entries: [Entry],
@@ -247,6 +298,7 @@ internal spec fn Record.is_laid_out_as(
   last = catalog.calendar.position(last_term) else return false
   first = last + 1 - entries.size
   0 <= first <= last < terms.size
+    and (every line in @terms { line.is_possible() })
     and (every at, entry in entries { entry.term == terms[first + at] })
     and (every skipped in terms[..first] { @status_in(skipped.name) is not :enrolled })
     and entries[0].attendance is :enrolled
@@ -286,6 +338,12 @@ internal spec fn Record.has_more_petitions_than(
 spec fn RecordedTerm.less_petition_from(self, first: Int, catalog: Catalog) -> RecordedTerm {
   is_earlier = catalog.calendar.position(@term) is some(position) and position < first
   if is_earlier { self } else { RecordedTerm { ..self, petition: none } }
+}
+
+// Only an enrolled term has anything in it, and it doesn't have both a switch and a petition.
+spec fn RecordedTerm.is_possible(self) -> Bool {
+  if @status is :enrolled { return @switch_to is none or @petition is none }
+  @major is none and @switch_to is none and @petition is none and @passed.is_empty()
 }
 
 spec fn Record.status_in(self, term: Str) -> Attendance { @line_for(term)?.status else :absent }

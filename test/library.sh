@@ -20,7 +20,7 @@ const ada_json: [u8] = embed "ada.json"
 
 fn main() {
   university = Catalog.from_json(university_json)
-  ada = Record.from_json(ada_json)
+  ada = json.decode<Record>(json.encode(Record.from_json(ada_json)))
   Console.print(curriculum.render(curriculum.advise(university, ada, "2027-spring")))
 
   day = Date.read("2030-09-01") else panic("that's a date")
