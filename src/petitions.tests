@@ -164,3 +164,31 @@ test "a petition that can't be granted spoils later advice, and advice on anothe
   )
   expect advise_ben(terms, other_major: "Math") fails :cannot_be_granted(_, _, _)
 }
+
+test "a petition for an edition that is held still reaches back, whatever petition came before it" {
+  var draft = json.decode_strict<Draft>(university_json)
+  draft.rules.on_major_change = :keep_start
+  for year in [2021, 2023] {
+    draft.editions.push(DraftEdition {
+      ..draft.editions[3],
+      name: "Math-{year}",
+      opens: date("{year}-08-01"),
+    })
+  }
+
+  expect binding_after(Catalog(draft), "Math-2021", "CS-2019") == "Math-2019"
+  expect binding_after(Catalog(draft), none, "CS-2019") == "Math-2019"
+  expect binding_after(Catalog(draft), "Math-2021", none) == "Math-2021"
+}
+
+// The edition that binds Ben once he has returned to Math, changed to CS and gone back.
+fn binding_after(catalog: Catalog, in_math: Text?, in_cs: Text?) -> Text? {
+  terms = [
+    RecordedTerm { term: "2019-fall", major: "Math" },
+    RecordedTerm { term: "2023-fall", petition: in_math },
+    RecordedTerm { term: "2024-spring", major: "CS", petition: in_cs },
+    RecordedTerm { term: "2024-fall", major: "Math" },
+  ]
+
+  advise_ben(terms, catalog).binding?.edition
+}
