@@ -150,10 +150,11 @@ pub spec fn names_oldest_open(
   }
 }
 
-// Whether the terms are the same, except that `plain` has no petition after the first `shared`.
+// Whether the terms are the same, except that `plain` may lack any petition after the first
+// `shared`.
 pub spec fn adds_petitions(entries: [Entry], plain: [Entry], shared: Int) -> Bool {
   entries.size == plain.size and every at, entry in entries {
-    plain[at] == if at < shared { entry } else { Entry { ..entry, petition: none } }
+    plain[at] == entry or at >= shared and plain[at] == Entry { ..entry, petition: none }
   }
 }
 

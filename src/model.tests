@@ -293,7 +293,7 @@ test "taking leave in place of a missed term never costs an edition" (
 }
 
 // Any missed term is a break here, so that a petition often has something to give back.
-test "a petition changes no earlier step, and costs no edition before the next petition" (
+test "a petition changes no earlier step, and costs no edition, whatever other petitions there are" (
   seed: u64,
   on_major_change: MajorChange,
 ) {
@@ -313,8 +313,7 @@ test "a petition changes no earlier step, and costs no edition before the next p
     if granted.petition is none { continue }
     var without = copy lines
     without[at].petition = none
-    for later, line in lines[at..] {
-      if later > 0 and line.petition is not none { break }
+    for line in lines[at..] {
       other_major = if line.major == "a" { "b" } else { "a" }
       plain = advise(catalog, student(without), line.term, other_major)
       given = advise(catalog, student(lines), line.term, other_major)

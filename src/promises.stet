@@ -87,8 +87,9 @@ pub proof fn grants_are_offered(catalog: Catalog, record: Record, term: Str, oth
   }
 }
 
-// Petitions never cost me an edition, in my own major or another, and never change my history
-// before their term. `plain` is my record with none from the calendar's term at `first` on.
+// No petition costs me an edition, in any major and whatever other petitions I have, or changes my
+// history before its term. `plain` is my record less any petitions, none before the term at
+// `first`.
 pub proof fn petitions_do_no_harm(
   catalog: Catalog,
   record: Record,

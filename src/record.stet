@@ -325,19 +325,20 @@ spec fn Record.agrees_with(
     }
 }
 
-// Whether `plain` is this record, less its petitions from the calendar's term at `first` on.
+// Whether `plain` is this record, less any of its petitions from the calendar's term at `first` on.
 internal spec fn Record.has_more_petitions_than(
   self,
   plain: Record,
   first: Int,
   catalog: Catalog,
 ) -> Bool {
-  plain.terms == @terms.map(line => line.less_petition_from(first, catalog))
+  plain.terms.size == @terms.size
+    and every at, line in @terms { line.may_become(plain.terms[at], first, catalog) }
 }
 
-spec fn RecordedTerm.less_petition_from(self, first: Int, catalog: Catalog) -> RecordedTerm {
+spec fn RecordedTerm.may_become(self, plain: RecordedTerm, first: Int, catalog: Catalog) -> Bool {
   is_earlier = catalog.calendar.position(@term) is some(position) and position < first
-  if is_earlier { self } else { RecordedTerm { ..self, petition: none } }
+  plain == self or not is_earlier and plain == RecordedTerm { ..self, petition: none }
 }
 
 // Only an enrolled term has anything in it, and it doesn't have both a switch and a petition.

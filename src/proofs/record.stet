@@ -17,17 +17,20 @@ internal proof fn Record.is_laid_out_alike(
 
   claim entitlement.adds_petitions(entries, others, shared)
 
-  prove every name: Text { @status_in(name) == plain.status_in(name) }
+  prove every name: Text { @status_in(name) == plain.status_in(name) } by {
+    @has_lines_alike(plain, first, catalog, name)
+  }
+
   prove entries.size == others.size
   prove every at, entry in entries {
-    others[at] == if at < shared { entry } else { Entry { ..entry, petition: none } }
+    others[at] == entry or at >= shared and others[at] == Entry { ..entry, petition: none }
   } by {
     prove entry.term == others[at].term
     prove catalog.calendar.position(entry.term.name) == first - shared + at
     @has_lines_alike(plain, first, catalog, entry.term.name)
     @has_majors_alike(plain, first, entries, others, catalog, term, at)
     prove entry.switch_to == others[at].switch_to
-    prove others[at].petition == if at < shared { entry.petition } else { none }
+    prove others[at].petition == entry.petition or at >= shared and others[at].petition is none
   }
 }
 
@@ -56,5 +59,12 @@ proof fn Record.has_majors_alike(
 proof fn Record.has_lines_alike(self, plain: Record, first: Int, catalog: Catalog, term: Text) {
   require @has_more_petitions_than(plain, first, catalog)
 
-  claim plain.line_for(term) == @line_for(term).map(line => line.less_petition_from(first, catalog))
+  claim if @line_for(term) is some(line) {
+    plain.line_for(term) is some(other) and line.may_become(other, first, catalog)
+  } else {
+    plain.line_for(term) is none
+  }
+
+  prove @terms.find_where(line => line.term == term)
+    == plain.terms.find_where(line => line.term == term)
 }
