@@ -1,10 +1,7 @@
 # Notes
 
 ## Open questions for the owner
-1. Under `keep_start`, should a petition for an edition that's already held still move the rights back to its
-   opening? The ticket says that they stay as they are, and so they do. But then a petition in one major can
-   leave a later one in another major with no effect, where that one alone would have reached further back.
-   So rule 14 holds from a petition's term up to the student's next petition, and not always beyond it.
+None.
 
 ## Rules that must always hold
 1. Approved leave never breaks my continuous enrollment.
@@ -26,7 +23,8 @@
 12. No other placing of my passes in the groups would leave me fewer credits to earn.
 13. No credit counts twice. A pass counts in one group at most, in none if it's converted or already
     earned, and as an elective never for more than it's worth.
-14. A petition never costs me an edition, and never changes my history before its term.
+14. No petition costs me an edition, in any major, whatever other petitions I have, and none changes my
+    history before its term.
 15. If my history says that an edition was granted, I hold it in that term.
 16. A bad record is refused with an error that the caller can catch, and never stops their program.
 
@@ -46,8 +44,6 @@
 - If an edition closes while the one that it replaced still runs, a newcomer never falls back on the older
   one. They have no edition until the next one opens.
 - A record that switches to an edition which the student didn't hold in that term is refused.
-- A petition moves the rights back to the day that its edition opened, but never to before the student's
-  first enrollment, and never forward.
 - If a petition's edition has closed, and was also replaced before the student started, the reason given
   is the closing.
 - A petition is spent in its term. A later break, switch, or change of major under `restart` takes away what

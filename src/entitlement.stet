@@ -56,8 +56,8 @@ pub spec fn renewal(at: Int, start: Int, entries: [Entry], rules: Rules) -> Date
 }
 
 // Returns the day from which the rights run in the last of these terms, if the student has any.
-// A renewal moves it forward. Then a petition for an edition that isn't held moves it back to that
-// edition's opening, though not to before the first term.
+// A renewal moves it forward. Then a petition moves it back to its edition's opening, though not to
+// before the first term.
 pub spec fn rights_from(entries: [Entry], rules: Rules) -> Date? {
   claim (result is none) == (began(entries, rules) is none)
 
@@ -67,10 +67,7 @@ pub spec fn rights_from(entries: [Entry], rules: Rules) -> Date? {
   earlier = rights_from(entries[..at], rules) else now.term.starts
   day = max(earlier, renewal(at, start, entries, rules) else earlier)
   granted = now.petition else return day
-  is_held = granted.major == now.major
-    and is_running(granted, now.term.starts)
-    and not was_replaced_by(day, granted)
-  if is_held { day } else { min(day, max(granted.opens, entries[0].term.starts)) }
+  min(day, max(granted.opens, entries[0].term.starts))
 }
 
 // Whether the student may use the edition in the last of these terms.

@@ -90,8 +90,7 @@ fn Issue.obstacle(self, year: Int, first_year: Int) -> Obstacle? {
 
 // Lifts the bar on all that was current when the edition opened, or came later, except for what was
 // replaced before the student started.
-fn Model.grant(edit self, granted: Issue, year: Int) {
-  if @open(year).has(granted.name) { return }
+fn Model.grant(edit self, granted: Issue) {
   too_old = outdated_in(granted.opens) + outdated_in(@first_year else panic("they've enrolled"))
   @barred.retain(name => too_old.has(name))
 }
@@ -241,7 +240,7 @@ test "the editions held and lost, and the reasons, match a model" (
           line.term, granted.name, obstacle,
         )
       } else {
-        model.grant(granted, year)
+        model.grant(granted)
         expect model.open(year).has(granted.name)
         line = petition
       }

@@ -106,7 +106,7 @@ test "under keep_start a petition reaches other majors, unless it's in the term 
     == ["CS-2019", "CS-2022", "Math-2022"]
 }
 
-test "a petition for an edition that is already held only adds to its term's line" {
+test "a petition for an edition that opened after the rights began only adds to its term's line" {
   var ada = Record.from_json(ada_json), expected = advise(university(), ada, "2027-spring")
   ada.terms[5].petition = "CS-2022"
   expected.history[5].petition = "CS-2022"

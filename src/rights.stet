@@ -93,9 +93,7 @@ pub fn advance(standing: Standing?, entry: Entry, started: Date, rules: Rules) -
   if entry.switch_to is some(chosen) and next.since < chosen.opens { next.since = chosen.opens }
 
   // A petition only moves the rights back, and not to editions replaced before the student started.
-  if entry.petition is some(granted) and not next.holds(granted) {
-    next.since = min(next.since, max(granted.opens, started))
-  }
+  if entry.petition is some(granted) { next.since = min(next.since, max(granted.opens, started)) }
 
   next
 }

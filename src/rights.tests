@@ -82,13 +82,15 @@ test "a petition gives its edition and the later ones, after a break, a change o
     == ["CS-2019", "CS-2022"]
 }
 
-test "a petition for an edition that is held, or that hasn't opened, leaves the rights alone" {
+test "a petition never moves the rights forward" {
   expect held_after([freshman, petition("2022-09-01", listed[1])]) == ["CS-2019", "CS-2022"]
   expect held_after([freshman, petition("2020-09-01", listed[1])]) == ["CS-2019"]
+}
 
-  // Rights from the opening of CS-2019 would reach Art-2019.
+test "a petition for an edition that is held moves the rights back to its opening" {
   back = [freshman, entry("2020-09-01", :absent), petition("2021-09-01", listed[0])]
-  expect held_after(back + [entry("2022-09-01", major: "Art")], keep_start) == ["Art-2021"]
+  expect held_after(back + [entry("2022-09-01", major: "Art")], keep_start)
+    == ["Art-2019", "Art-2021"]
 }
 
 test "a petition gives no edition that has closed" {
