@@ -75,8 +75,6 @@ fn Flow.draw(edit self, group: Size, wanted: Credits) -> Credits {
 
     if @headroom(pass, group) == 0 { continue }
     for other in 0..@rooms.size {
-      invariant @unasked() < (old self).unasked()
-
       if @sent[@slot(pass, other)] == 0 or @is_asked[other] { continue }
       moved = @draw(other, min(min(lack, @sent[@slot(pass, other)]), @headroom(pass, group)))
       @sent[@slot(pass, other)] -= moved

@@ -105,6 +105,7 @@ fn fewest_left(offers: [Offer], rooms: [Credits], limit: Credits) -> Credits {
 
     match open_shares(offer, left) {
       [] => {
+        // It adds to no group now, and the rooms only get smaller.
         proof no_choice_goes_first(shared, offer, offers[at + 1..], left, -1)
       }
       [only] => {
@@ -214,7 +215,6 @@ fn Search.explore(edit self, at: Size, rooms: [Credits], limit: Credits) -> Cred
   proof an_open_group_is_best(@offers[at..], rooms)
   var fewest = if open.is_empty() { @fewest_left(at + 1, rooms, limit) } else { limit }
   for tried, share in open {
-    invariant @offers == old @offers
     invariant min(limit.units, least_left(@offers[at..], rooms)) <= fewest.units and fewest <= limit
     invariant every done in open[..tried] {
       fewest.units <= least_left(@offers[at + 1..], placed_in(done.group, offer, rooms))

@@ -39,8 +39,6 @@ proof fn grants_are_held(
       if step.petition == edition.name { is_open_to(edition, entries[..=at], catalog.rules) }
     }
   } by {
-    prove entries[at].petition?.name == step.petition
-    prove entries[at].petition == edition
     grant_is_held(edition, entries[..=at], catalog.rules)
   }
 }

@@ -211,10 +211,8 @@ proof fn no_order_leaves_more(offers: [Offer], shuffled: [Offer], rooms: [Credit
   decreases offers.size
 
   if offers.size > 0 {
-    prove shuffled.has(offers[0])
     spec at = shuffled.find(offers[0]) else 0
     spec best = a_best_group(offers, rooms)
-    prove shuffled == shuffled[..at] + [offers[0]] + shuffled[at + 1..]
     may_go_first(shuffled[..at], offers[0], shuffled[at + 1..], rooms, best)
     no_order_leaves_more(
       offers[1..],

@@ -64,7 +64,4 @@ proof fn Record.has_lines_alike(self, plain: Record, first: Int, catalog: Catalo
   } else {
     plain.line_for(term) is none
   }
-
-  prove @terms.find_where(line => line.term == term)
-    == plain.terms.find_where(line => line.term == term)
 }
