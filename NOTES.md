@@ -1,7 +1,9 @@
 # Notes
 
 ## Open questions for the owner
-None.
+1. Should a draft that's built without JSON be as safe as a record? Negative credits or limits, or a row with an
+   empty list, stop the program that builds them. Refusing those with an error would change public types, which
+   the ticket on bad terms didn't ask for. So they stay, and README.md says how to test such values first.
 
 ## Rules that must always hold
 1. Approved leave never breaks my continuous enrollment.
