@@ -1,60 +1,46 @@
 # Notes
 
-## Open questions for the owner
-1. Should a draft that's built without JSON be as safe as a record? Negative credits or limits, or a row with an
-   empty list, stop the program that builds them. Refusing those with an error would change public types, which
-   the ticket on bad terms didn't ask for. So they stay, and README.md says how to test such values first.
-
 ## Rules that must always hold
 1. Approved leave never breaks my continuous enrollment.
 2. I lose an edition only when it closes, I miss more terms than the rules allow, I change my major
    or I choose a newer edition.
 3. I am never offered an edition that has closed, hasn't opened or was replaced before I started.
-4. A course that replaced two others is credited only if I passed both, unless the table says that
-   one is enough.
-5. Every course that I passed appears once: converted, kept as an elective or unused. That holds even when
+4. Asking about another major offers exactly the editions that I'd hold by enrolling in it this term.
+5. No petition costs me an edition, in any major, whatever other petitions I have, and none changes my
+   history before its term.
+6. If my history says that an edition was granted, I hold it in that term.
+7. Every course that I passed appears once: converted, kept as an elective or unused. That holds even when
    no edition binds me.
-6. No pass counts both toward a required course and as an elective.
-7. The cost of switching is exactly the difference in what I still have to earn.
-8. A course that my earlier passes already gave me, under any code, never earns me elective credit.
-9. I never earn elective credit for a course that my other passes, retakes aside, give me, and a pass is
-   called already earned only if they do give it.
-10. No pass is spent on a course that the other passes spent on it would earn alone, and the order of the
+8. A course that replaced two others is credited only if I passed both, unless the table says that
+   one is enough.
+9. No credit counts twice. A pass that's converted to a required course, or already earned, is never an
+   elective too. Any other counts in one group at most, and never for more than it's worth.
+10. I never earn elective credit for a course that my earlier passes give me, under any code, or that my
+    other passes give me, retakes aside. A pass is called already earned only if those other passes do give it.
+11. No pass is spent on a course that the other passes spent on it would earn alone, and the order of the
     table's rows never changes my advice.
-11. Asking about another major offers exactly the editions that I'd hold by enrolling in it this term.
 12. No other placing of my passes in the groups would leave me fewer credits to earn.
-13. No credit counts twice. A pass counts in one group at most, in none if it's converted or already
-    earned, and as an elective never for more than it's worth.
-14. No petition costs me an edition, in any major, whatever other petitions I have, and none changes my
-    history before its term.
-15. If my history says that an edition was granted, I hold it in that term.
-16. A bad record is refused with an error that the caller can catch, and never stops their program.
+13. The cost of switching is exactly the difference in what I still have to earn.
+14. A bad record is refused with an error that the caller can catch, and never stops their program.
 
 ## Other rules
 - Advice is as of the term asked about. The student is taken to enroll in it, whatever status the record
   gives it. Its passes count, and later terms are left out.
-- Leave and absence before the first enrollment mean nothing. Leave after a break doesn't undo it.
-- Approved leave wipes the count of terms missed in a row, as an enrollment does.
-- Leave doesn't put off a closing date. An edition closes for everyone, and the loss is reported as a
-  closing, never as a break.
-- Enrolling in an optional term ends a run of missed terms.
+- Leave and absence before the first enrollment mean nothing. Leave after a break doesn't undo it, and leave
+  doesn't put off a closing date.
+- Approved leave or an enrollment, even in an optional term, ends a run of missed terms.
 - A break loses every edition, and the total of missed terms starts again at the return. A change of
   major doesn't reset that total. Passes never expire.
 - Under `restart`, going back to an earlier major doesn't bring back its old editions. Under
   `keep_start` it does, but a switch moves the start up to the chosen edition's opening, for every major.
-- If an edition closes in the term of a break or a change of major, the reason given is the closing.
 - If an edition closes while the one that it replaced still runs, a newcomer never falls back on the older
   one. They have no edition until the next one opens.
-- A record that switches to an edition which the student didn't hold in that term is refused.
 - If a petition's edition has closed, and was also replaced before the student started, the reason given
   is the closing.
 - A petition is spent in its term. A later break, switch, or change of major under `restart` takes away what
   it gave, and returning to that major doesn't bring it back.
-- An edition is a list of required courses, any groups, and a number of free elective credits on top of
-  those. A group asks for credits, and never for a number of courses.
 - A group that asks for negative credits is refused, like one that asks for none.
 - The parts of a merge are placed one by one, so they may go to different groups.
-- A pass that would bring a group no credits isn't placed in it.
 - In the JSON, an audit of an edition without groups has an empty `groups`.
 - A student can't decline a conversion. So if two courses merged into one that is worth less than the
   first of them, passing the second can leave more credits to earn than before, though never more
@@ -63,8 +49,6 @@
   edition that lists both an old course and its replacement needs both.
 - A pass that several rows name counts toward each, as a split does.
 - A converted pass is spent whole, even if the edition requires just one part of its split.
-- A pass that's neither converted nor already earned is spare. What it doesn't put in a group is a free
-  elective while there's room, and the last may count in part.
 - A row may not name a course twice, so a course that is split or absorbs another needs a new code.
 - Names and codes are compared exactly. Unknown fields and names are refused, except that the courses,
   majors and editions in terms after the one asked about aren't looked up.
