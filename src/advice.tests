@@ -1,6 +1,5 @@
-import ./catalog { Draft, DraftEdition }
 import ./continuity { Attendance }
-import ./helpers { ada_json, codes, date, student, university, university_json }
+import ./helpers { ada_json, codes, student, university, with_closing, with_newer_math }
 import ./record { RecordedTerm }
 
 fn advise_ada(term: Str, other_major: Text? = none) -> Advice {
@@ -50,9 +49,9 @@ test "another major's editions are offered on request, and the binding one stays
 }
 
 test "if the major has closed, nothing binds, and another major has no cost to compare" {
-  source = university_json.replace(`"major": "Math",`, `"major": "Math", "closes": "2020-08-31",`)
+  catalog = Catalog(with_closing("Math-2019", "2020-08-31"))
   record = student([RecordedTerm { term: "2020-spring", major: "Math" }])
-  advice = advise(Catalog.from_json(source), record, "2020-fall", "CS")
+  advice = advise(catalog, record, "2020-fall", "CS")
   expect advice.binding is none and alternative_names(advice) == ["CS-2019"]
   expect advice.alternatives[0].cost is none
 }
@@ -68,14 +67,8 @@ test "asking about the old major offers what staying in it would keep" {
 }
 
 test "asking about another major leaves out a switch that the same term records" {
-  var draft = json.decode_strict<Draft>(university_json), ada = Record.from_json(ada_json)
-  draft.rules.on_major_change = :keep_start
-  draft.editions.push(DraftEdition {
-    ..draft.editions[3],
-    name: "Math-2024",
-    opens: date("2024-08-01"),
-  })
-
+  draft = with_newer_math([2024], :keep_start)
+  var ada = Record.from_json(ada_json)
   ada.terms.push(RecordedTerm { term: "2027-spring", switch_to: "CS-2025" })
   advice = advise(Catalog(draft), ada, "2027-spring", "Math")
   expect advice.binding?.edition == "CS-2025" and advice.binding?.audit.credits_left == 12
@@ -87,7 +80,7 @@ test "asking about another major leaves out a switch that the same term records"
 }
 
 test "a replaced edition isn't offered to a newcomer, even if its replacement has closed" {
-  catalog = Catalog.from_json(university_json.replace("2029-08-31", "2023-06-30"))
+  catalog = Catalog(with_closing("CS-2022", "2023-06-30"))
   advice = advise(catalog, student([RecordedTerm { term: "2023-fall", major: "CS" }]), "2023-fall")
   expect advice.binding is none and advice.alternatives.is_empty()
 }

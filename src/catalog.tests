@@ -1,4 +1,4 @@
-import ./helpers { codes, date, group, with_groups }
+import ./helpers { codes, date, edition_of, group, with_groups }
 
 const logic = Course { code: "LOGIC", credits: 7.5 }
 
@@ -101,7 +101,7 @@ test "a bad group is refused, with its edition and its name" {
 
 test "a group may ask for all its courses, share them, and have a namesake in another edition" {
   var draft = with_groups("CS-2022", [group("Applied", 6, "CS360 MA210"), group("AI", 3, "CS360")])
-  draft.editions[2].groups = [group("Applied", 3, "HU100")]
+  edition_of(edit draft, "CS-2025").groups = [group("Applied", 3, "HU100")]
   catalog = Catalog(draft)
   applied = catalog.edition("CS-2022")?.groups[0] else panic("the example has that edition")
   expect applied.name == "Applied" and applied.credits == 6

@@ -4,7 +4,7 @@ import ./advice { Advice }
 import ./audit { Audit }
 import ./catalog { Catalog, Draft, DraftGroup }
 import ./groups { Progress }
-import ./helpers { ada_json, codes, fates, group, student, with_groups }
+import ./helpers { ada_json, codes, edition_of, fates, group, student, with_groups }
 import ./record { Record, RecordedTerm }
 
 // Ada's advice for 2027-spring, if she passes these courses in it.
@@ -81,7 +81,7 @@ test "a split course gives a group its part, unless another part is required" {
   expect rooms(converted) == ["Computing 6.00"]
     and converted.groups[0].choices == ["CS310", "CS360"]
 
-  draft.editions[3].required.retain(code => code != "CS111")
+  edition_of(edit draft, "Math-2019").required.retain(code => code != "CS111")
   spare = binding(advise_math(draft, ["CS101"]))
   expect fates(spare) == ["elective 6.00, 3.00 in Computing"]
   expect rooms(spare) == ["Computing 3.00"] and spare.groups[0].choices == ["CS310", "CS360"]
@@ -111,7 +111,7 @@ test "a pass counts in one group, the one with the fewest courses, and the rest 
   expect fates(found) == ["elective 6.00, 3.00 in Systems"] and found.credits_left == 33
   expect rooms(found) == ["Upper 3.00", "Systems 0.00"]
 
-  draft.editions[3].elective_credits = 0
+  edition_of(edit draft, "Math-2019").elective_credits = 0
   tight = binding(advise_math(draft, ["CS350"]))
   expect fates(tight) == ["elective 3.00, 3.00 in Systems"] and tight.credits_left == 18
 }

@@ -1,19 +1,60 @@
+// What the tests share: the examples, ways to alter them, and short forms of advice.
 import json
 import time { Date }
 import ./audit { Audit }
-import ./catalog { Catalog, Draft, DraftGroup }
-import ./editions { Amount, Course }
+import ./catalog { Catalog, Draft, DraftEdition, DraftGroup }
+import ./continuity { MajorChange }
+import ./editions { Amount, Course, Credits }
+import ./equivalence { Row }
 import ./record { Record, RecordedTerm }
 
 pub const university_json: [u8] = embed "../examples/university.json"
 
 pub fn university() -> Catalog { Catalog.from_json(university_json) }
 
-// The example's draft, with these groups in one of its editions.
+// The example catalog, for a test to alter.
+pub fn example() -> Draft { json.decode_strict<Draft>(university_json) }
+
+pub fn edition_of(draft: Draft, name: Str) -> edit DraftEdition {
+  draft.editions.first_where(listed => listed.name == name) else panic("the draft has that edition")
+}
+
 pub fn with_groups(edition: Str, groups: [DraftGroup]) -> Draft {
-  var draft = json.decode_strict<Draft>(university_json)
-  for edit listed in draft.editions {
-    if listed.name == edition { listed.groups = groups }
+  var draft = example()
+  edition_of(edit draft, edition).groups = groups
+  draft
+}
+
+pub fn with_opening(edition: Str, day: Str) -> Draft {
+  var draft = example()
+  edition_of(edit draft, edition).opens = date(day)
+  draft
+}
+
+pub fn with_closing(edition: Str, day: Str) -> Draft {
+  var draft = example()
+  edition_of(edit draft, edition).closes = date(day)
+  draft
+}
+
+// Adds a course, and a row that leads to it from an older one.
+pub fn with_successor(older: Text, code: Text, credits: Credits = 3) -> Draft {
+  var draft = example()
+  draft.courses.push(Course { code, credits })
+  draft.equivalences.push(Row { from: [older], to: [code] })
+  draft
+}
+
+// Adds a copy of Math-2019 that opens on August 1 of each of these years.
+pub fn with_newer_math(years: [Int], on_major_change: MajorChange) -> Draft {
+  var draft = example()
+  draft.rules.on_major_change = on_major_change
+  for year in years {
+    draft.editions.push(DraftEdition {
+      ..edition_of(draft, "Math-2019"),
+      name: "Math-{year}",
+      opens: date("{year}-08-01"),
+    })
   }
 
   draft

@@ -1,6 +1,9 @@
 // These tests run the real main on a simulated machine.
 import server/scenarios { CommandResult, run_command, write_file }
-import ./helpers { ada_json, university_json }
+import ./catalog { Draft }
+import ./helpers {
+  ada_json, edition_of, example, group, university_json, with_closing, with_groups,
+}
 
 const ada_report: [u8] = embed "../examples/ada.txt"
 
@@ -8,6 +11,8 @@ fn with_tool(scene: fn()) {
   files = [("university.json", university_json), ("ada.json", ada_json)]
   scenarios.run(main, autostart: false, files: files, scene)
 }
+
+fn write_catalog(name: Str, draft: Draft) { write_file(name, json.encode(draft)) }
 
 fn refusal(message: Str) -> CommandResult {
   CommandResult { exit_code: 1, stderr: "curriculum: {message}\n" }
@@ -18,26 +23,19 @@ test "check accepts the example, and says what is wrong with another catalog" wi
     expect run_command("check university.json")
       == CommandResult { stdout: "The catalog is valid: 17 terms, 16 courses and 4 editions.\n" }
 
-    write_file("bad.json", university_json.utf8_lossy().replace("CS-2022", "CS-2019"))
+    var draft = example()
+    edition_of(edit draft, "CS-2022").name = "CS-2019"
+    write_catalog("bad.json", draft)
     expect run_command("check bad.json") == refusal("bad.json: the edition CS-2019 is listed twice")
   })
 }
 
-// The example, with one group in CS-2022.
-fn write_grouped(group: Str) {
-  name = `"name": "CS-2022",`
-  write_file(
-    "grouped.json",
-    university_json.utf8_lossy().replace(name, "{name} \"groups\": [{group}],"),
-  )
-}
-
 test "check reads an edition's groups, and names one that it refuses" with scenarios {
   with_tool(() => {
-    write_grouped(`{"name": "Applied", "credits": 6, "courses": ["CS360", "MA210"]}`)
+    write_catalog("grouped.json", with_groups("CS-2022", [group("Applied", 6, "CS360 MA210")]))
     expect run_command("check grouped.json").exit_code == 0
 
-    write_grouped(`{"name": "Applied", "credits": 0, "courses": ["CS360"]}`)
+    write_catalog("grouped.json", with_groups("CS-2022", [group("Applied", 0, "CS360")]))
     expect run_command("check grouped.json")
       == refusal("grouped.json: the group Applied of CS-2022 asks for no credits")
   })
@@ -45,7 +43,9 @@ test "check reads an edition's groups, and names one that it refuses" with scena
 
 test "the JSON has an audit's groups, and a group only on a pass that's placed" with scenarios {
   with_tool(() => {
-    write_grouped(`{"name": "Applied", "credits": 7, "courses": ["CS360", "MA130", "MA210"]}`)
+    write_catalog("grouped.json", with_groups("CS-2022", [
+      group("Applied", 7, "CS360 MA130 MA210"),
+    ]))
     printed = run_command("advise grouped.json ada.json --term 2027-spring --json").stdout
     expect printed.contains(
       `{"kind":"elective","credits":3.00,"group":{"name":"Applied","credits":3.00}}`
@@ -202,12 +202,7 @@ test "advise refuses a petition for an edition that the student can't hold" with
 
 // Math-2019 closes on 2026-08-31, and Ben starts Math in the term before that.
 fn write_closed_math(passed: Str) {
-  math = `"major": "Math",`
-  write_file(
-    "closed.json",
-    university_json.utf8_lossy().replace(math, math + ` "closes": "2026-08-31",`),
-  )
-
+  write_catalog("closed.json", with_closing("Math-2019", "2026-08-31"))
   start = `{"student": "Ben", "terms": [{"term": "2026-spring", "major": "Math", "passed": [`
   write_file("ben.json", start + passed + "]}]}")
 }

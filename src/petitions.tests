@@ -1,9 +1,7 @@
 // Advice for students who were granted an edition, under the example's catalog.
-import json
 import ./advice { Advice, advise }
-import ./catalog { Catalog, Draft, DraftEdition }
-import ./continuity { MajorChange }
-import ./helpers { ada_json, date, university, university_json }
+import ./catalog { Catalog }
+import ./helpers { ada_json, university, with_closing, with_newer_math, with_opening }
 import ./record { Record, RecordedTerm }
 import ./report { render }
 
@@ -83,26 +81,15 @@ test "a petition takes effect after its term's change of major, and is shown aft
   )
 }
 
-fn with_math_2022(on_major_change: MajorChange) -> Catalog {
-  var draft = json.decode_strict<Draft>(university_json)
-  draft.rules.on_major_change = on_major_change
-  draft.editions.push(DraftEdition {
-    ..draft.editions[3],
-    name: "Math-2022",
-    opens: date("2022-08-01"),
-  })
-
-  Catalog(draft)
-}
-
 test "under keep_start a petition reaches other majors, unless it's in the term asked about" {
-  expect offered(advise_ben([freshman, granted], with_math_2022(:keep_start), "Math"))
-    == ["CS-2019", "CS-2022", "Math-2022"]
+  expect offered(
+    advise_ben([freshman, granted], Catalog(with_newer_math([2022], :keep_start)), "Math")
+  ) == ["CS-2019", "CS-2022", "Math-2022"]
 
   later = [freshman, granted, RecordedTerm { term: "2024-spring" }]
-  expect offered(advise_ben(later, with_math_2022(:keep_start), "Math"))
+  expect offered(advise_ben(later, Catalog(with_newer_math([2022], :keep_start)), "Math"))
     == ["CS-2019", "CS-2022", "Math-2019", "Math-2022"]
-  expect offered(advise_ben(later, with_math_2022(:restart), "Math"))
+  expect offered(advise_ben(later, Catalog(with_newer_math([2022], :restart)), "Math"))
     == ["CS-2019", "CS-2022", "Math-2022"]
 }
 
@@ -116,32 +103,21 @@ test "a petition for an edition that opened after the rights began only adds to 
   expect render(given).contains("  2024-spring  enrolled   CS-2019  granted CS-2022 by petition\n")
 }
 
-// The example, with other dates for one of its editions.
-fn with_dates(edition: Str, opens: Str? = none, closes: Str? = none) -> Catalog {
-  var draft = json.decode_strict<Draft>(university_json)
-  for edit listed in draft.editions {
-    if listed.name != edition { continue }
-    if opens is some(day) { listed.opens = date(day) }
-    if closes is some(day) { listed.closes = date(day) }
-  }
-
-  Catalog(draft)
-}
-
 test "an edition can be granted through its closing day" {
   terms = [freshman, RecordedTerm { ..granted, term: "2026-fall" }]
   expect advise_ben(terms) fails :cannot_be_granted("2026-fall", "CS-2019", :closed)
-  expect advise_ben(terms, with_dates("CS-2019", closes: "2026-09-01")).binding?.edition
+  expect advise_ben(terms, Catalog(with_closing("CS-2019", "2026-09-01"))).binding?.edition
     == "CS-2019"
 }
 
 test "an edition can be granted from its opening day" {
   terms = [freshman, RecordedTerm { ..granted, petition: "CS-2025" }]
   expect advise_ben(terms) fails :cannot_be_granted("2023-fall", "CS-2025", :not_opened)
-  expect advise_ben(terms, with_dates("CS-2025", opens: "2023-09-02")) fails :cannot_be_granted(
+  expect advise_ben(terms, Catalog(with_opening("CS-2025", "2023-09-02"))) fails :cannot_be_granted(
     _, _, :not_opened,
   )
-  expect advise_ben(terms, with_dates("CS-2025", opens: "2023-09-01")).binding?.edition == "CS-2025"
+  expect advise_ben(terms, Catalog(with_opening("CS-2025", "2023-09-01"))).binding?.edition
+    == "CS-2025"
 }
 
 test "an edition can be granted only if it was replaced after the student's first day" {
@@ -151,10 +127,11 @@ test "an edition can be granted only if it was replaced after the student's firs
   ]
 
   expect advise_ben(terms) fails :cannot_be_granted("2023-spring", "CS-2019", :replaced)
-  expect advise_ben(terms, with_dates("CS-2022", opens: "2022-09-01")) fails :cannot_be_granted(
+  expect advise_ben(terms, Catalog(with_opening("CS-2022", "2022-09-01"))) fails :cannot_be_granted(
     _, _, :replaced,
   )
-  expect advise_ben(terms, with_dates("CS-2022", opens: "2022-09-02")).binding?.edition == "CS-2019"
+  expect advise_ben(terms, Catalog(with_opening("CS-2022", "2022-09-02"))).binding?.edition
+    == "CS-2019"
 }
 
 test "a petition that can't be granted spoils later advice, and advice on another major" {
@@ -166,16 +143,7 @@ test "a petition that can't be granted spoils later advice, and advice on anothe
 }
 
 test "a petition for an edition that is held still reaches back, whatever petition came before it" {
-  var draft = json.decode_strict<Draft>(university_json)
-  draft.rules.on_major_change = :keep_start
-  for year in [2021, 2023] {
-    draft.editions.push(DraftEdition {
-      ..draft.editions[3],
-      name: "Math-{year}",
-      opens: date("{year}-08-01"),
-    })
-  }
-
+  draft = with_newer_math([2021, 2023], :keep_start)
   expect binding_after(Catalog(draft), "Math-2021", "CS-2019") == "Math-2019"
   expect binding_after(Catalog(draft), none, "CS-2019") == "Math-2019"
   expect binding_after(Catalog(draft), "Math-2021", none) == "Math-2021"

@@ -1,5 +1,5 @@
 import ./catalog { Catalog, DraftGroup }
-import ./helpers { ada_json, group, student, university, university_json, with_groups }
+import ./helpers { ada_json, group, student, university, with_closing, with_groups }
 import ./record { Record, RecordedTerm }
 
 const freshman = RecordedTerm { term: "2022-spring", major: "CS" }
@@ -50,7 +50,7 @@ test "a finished degree has nothing to earn, and each pass is shown under each e
 }
 
 test "with nothing to switch from, another major's edition is shown without a cost" {
-  catalog = Catalog.from_json(university_json.replace("2026-08-31", "2021-08-31"))
+  catalog = Catalog(with_closing("CS-2019", "2021-08-31"))
   expect render(advice.advise(catalog, student([freshman]), "2022-spring", "Math")).ends_with("""
     Switching to Math-2019
       Still to earn: 33 credits (MA101, MA120, MA130, MA210, CS111, 18 credits of electives)
@@ -59,14 +59,13 @@ test "with nothing to switch from, another major's edition is shown without a co
 }
 
 test "a student whose major has no open edition is told so" {
-  catalog = Catalog.from_json(university_json.replace("2026-08-31", "2021-08-31"))
+  catalog = Catalog(with_closing("CS-2019", "2021-08-31"))
   expect render(advice.advise(catalog, student([freshman]), "2022-spring"))
     .starts_with("Ada, enrolling in CS for 2022-spring, has no edition open in that major.\n")
 }
 
 test "a major with no edition is named last, even if there's no other edition either" {
-  math = `"major": "Math",`
-  catalog = Catalog.from_json(university_json.replace(math, math + ` "closes": "2021-08-31",`))
+  catalog = Catalog(with_closing("Math-2019", "2021-08-31"))
   expect render(advice.advise(catalog, student([freshman]), "2022-spring", "Math"))
     .ends_with("\n\nNo other edition is open.\n\nNo edition of Math is open.\n")
 }

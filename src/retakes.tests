@@ -1,11 +1,8 @@
 // Advice for students who pass a course that they already have under another code.
-import json
 import ./advice { Advice }
 import ./audit { Audit }
-import ./catalog { Catalog, Draft }
-import ./editions { Course }
-import ./equivalence { Row }
-import ./helpers { fates, student, university, university_json }
+import ./catalog { Catalog }
+import ./helpers { edition_of, example, fates, student, university, with_successor }
 import ./record { RecordedTerm }
 
 // Each line is a term and its passes. The major is CS, and the advice is for the last term.
@@ -75,16 +72,14 @@ test "a retake takes no room among the electives, and is a repeat even when they
 }
 
 test "a course is already earned through a chain of rows" {
-  var draft = json.decode_strict<Draft>(university_json)
-  draft.courses.push(Course { code: "CS113", credits: 3 })
-  draft.equivalences.push(Row { from: ["CS111"], to: ["CS113"] })
+  draft = with_successor("CS111", "CS113")
   found = under("CS-2019", advise(["2021-fall CS101", "2022-spring CS113"], Catalog(draft)))
   expect fates(found) == ["CS101", "repeat"] and found.credits_left == 27
 }
 
 test "an edition that lists an old course and its replacement needs both" {
-  var draft = json.decode_strict<Draft>(university_json)
-  draft.editions[0].required.push("CS111")
+  var draft = example()
+  edition_of(edit draft, "CS-2019").required.push("CS111")
   found = under("CS-2019", advise(["2021-fall CS101", "2022-spring CS111 CS112"], Catalog(draft)))
   expect fates(found) == ["CS101", "CS111", "repeat"] and found.credits_left == 27
 }
@@ -109,14 +104,12 @@ test "half of a merge and the merged course both count, under the old edition an
 
 test "within one term, a replacement is already earned however its code is spelled" {
   (code, at) = each(("HU050", 0), ("HU200", 1))
-  var draft = json.decode_strict<Draft>(university_json)
-  draft.courses.push(Course { code, credits: 3 })
-  draft.equivalences.push(Row { from: ["HU100"], to: [code] })
+  var draft = with_successor("HU100", code)
   found = under("CS-2019", advise(["2021-fall HU100 {code}"], Catalog(draft)))
   expect found.outcomes[at].pass.course.code == code and found.credits_left == 30
   expect fates(found)[at] == "repeat" and fates(found)[1 - at] == "elective 3.00"
 
-  draft.editions[0].required.push(code)
+  edition_of(edit draft, "CS-2019").required.push(code)
   stricter = under("CS-2019", advise(["2021-fall HU100 {code}"], Catalog(draft)))
   expect fates(stricter)[at] == "repeat" and fates(stricter)[1 - at] == code
   expect stricter.credits_left == 33
