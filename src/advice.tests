@@ -1,30 +1,24 @@
 import ./continuity { Attendance }
-import ./helpers { ada_json, codes, student, university, with_closing, with_newer_math }
+import ./helpers {
+  ada, ada_json, advise_on, codes, offered, student, university, with_closing, with_newer_math,
+}
 import ./record { RecordedTerm }
-
-fn advise_ada(term: Str, other_major: Text? = none) -> Advice {
-  advise(university(), Record.from_json(ada_json), term, other_major)
-}
-
-fn alternative_names(advice: Advice) -> List<Text> {
-  advice.alternatives.map(alternative => alternative.assessment.edition)
-}
 
 fn extra_credits(advice: Advice) -> List<Amount> {
   advice.alternatives.map(alternative => alternative.cost?.extra_credits else panic("one binds"))
 }
 
 test "the oldest open edition binds, until it closes" {
-  before = advise_ada("2026-spring")
+  before = advise(university(), Record.from_json(ada_json), "2026-spring")
   expect before.binding?.edition == "CS-2019"
-    and alternative_names(before) == ["CS-2022", "CS-2025"]
+    and offered(before) == ["CS-2019", "CS-2022", "CS-2025"]
 
-  after = advise_ada("2027-spring")
-  expect after.binding?.edition == "CS-2022" and alternative_names(after) == ["CS-2025"]
+  after = advise_on(ada())
+  expect after.binding?.edition == "CS-2022" and offered(after) == ["CS-2022", "CS-2025"]
 }
 
 test "a switch costs the difference in credits, and names the courses that make it" {
-  cost = advise_ada("2027-spring").alternatives[0].cost else panic("CS-2022 binds")
+  cost = advise_on(ada()).alternatives[0].cost else panic("CS-2022 binds")
   expect cost.extra_credits == 6
   expect codes(cost.added) == ["CS350", "CS360", "MA210"] and codes(cost.dropped) == ["CS320"]
   expect cost.newly_unused.map(pass => pass.course.code) == ["CS310", "MA130"]
@@ -41,42 +35,40 @@ test "a switch can save credits" {
 }
 
 test "another major's editions are offered on request, and the binding one stays" {
-  advice = advise_ada("2027-spring", "Math")
+  advice = advise_on(ada(), other_major: "Math")
   expect advice.binding?.edition == "CS-2022"
-  expect alternative_names(advice) == ["CS-2025", "Math-2019"]
-  expect advise_ada("2027-spring", "CS") == advise_ada("2027-spring")
-  expect advise_ada("2027-spring", "Art") fails :unknown_major("Art")
+  expect offered(advice) == ["CS-2022", "CS-2025", "Math-2019"]
+  expect advise_on(ada(), other_major: "CS") == advise_on(ada())
+  expect advise_on(ada(), other_major: "Art") fails :unknown_major("Art")
 }
 
 test "if the major has closed, nothing binds, and another major has no cost to compare" {
   catalog = Catalog(with_closing("Math-2019", "2020-08-31"))
   record = student([RecordedTerm { term: "2020-spring", major: "Math" }])
   advice = advise(catalog, record, "2020-fall", "CS")
-  expect advice.binding is none and alternative_names(advice) == ["CS-2019"]
+  expect advice.binding is none and offered(advice) == ["CS-2019"]
   expect advice.alternatives[0].cost is none
 }
 
 test "asking about the old major offers what staying in it would keep" {
-  var ada = Record.from_json(ada_json)
-  ada.terms.push(RecordedTerm { term: "2027-spring", major: "Math" })
-  advice = advise(university(), ada, "2027-spring", "CS")
+  terms = ada(RecordedTerm { term: "2027-spring", major: "Math" })
+  advice = advise_on(terms, other_major: "CS")
   expect advice.binding?.edition == "Math-2019" and advice.binding?.audit.credits_left == 9
-  expect alternative_names(advice) == ["CS-2022", "CS-2025"]
+  expect offered(advice) == ["Math-2019", "CS-2022", "CS-2025"]
   expect extra_credits(advice) == [-3, 3]
-  expect Advice { ..advice, alternatives: [] } == advise(university(), ada, "2027-spring")
+  expect Advice { ..advice, alternatives: [] } == advise_on(terms)
 }
 
 test "asking about another major leaves out a switch that the same term records" {
   draft = with_newer_math([2024], :keep_start)
-  var ada = Record.from_json(ada_json)
-  ada.terms.push(RecordedTerm { term: "2027-spring", switch_to: "CS-2025" })
-  advice = advise(Catalog(draft), ada, "2027-spring", "Math")
+  terms = ada(RecordedTerm { term: "2027-spring", switch_to: "CS-2025" })
+  advice = advise_on(terms, draft, "Math")
   expect advice.binding?.edition == "CS-2025" and advice.binding?.audit.credits_left == 12
-  expect alternative_names(advice) == ["Math-2019", "Math-2024"]
+  expect offered(advice) == ["CS-2025", "Math-2019", "Math-2024"]
   expect extra_credits(advice) == [-3, -3]
 
   // Asking about her own major doesn't undo the switch.
-  expect advise(Catalog(draft), ada, "2027-spring", "CS").alternatives.is_empty()
+  expect advise_on(terms, draft, "CS").alternatives.is_empty()
 }
 
 test "a replaced edition isn't offered to a newcomer, even if its replacement has closed" {

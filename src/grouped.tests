@@ -1,40 +1,24 @@
 // Advice under editions that have groups.
 import json
-import ./advice { Advice }
 import ./audit { Audit }
-import ./catalog { Catalog, Draft, DraftGroup }
+import ./catalog { Draft, DraftGroup }
 import ./groups { Progress }
-import ./helpers { ada_json, codes, edition_of, fates, group, student, with_groups }
-import ./record { Record, RecordedTerm }
-
-// Ada's advice for 2027-spring, if she passes these courses in it.
-fn advise_ada(draft: Draft, passed: [Text] = []) -> Advice {
-  var ada = Record.from_json(ada_json)
-  ada.terms.push(RecordedTerm { term: "2027-spring", passed })
-  advice.advise(Catalog(draft), ada, "2027-spring")
+import ./helpers {
+  ada, advise_on, binding_audit, codes, edition_of, enrolled_in, fates, group, with_groups,
 }
+import ./record { RecordedTerm }
 
 fn math_with(listed: [DraftGroup]) -> Draft { with_groups("Math-2019", listed) }
 
-// Advises a student of Math, who passed these courses in each term from 2021-fall on.
-fn advise_math(draft: Draft, passed: [Text]) -> Advice {
-  names = ["2021-fall", "2022-spring", "2022-fall"]
-  terms = List.filled_by(passed.size, at => RecordedTerm {
-    term: names[at],
-    major: "Math",
-    passed: passed[at].words().map(code => copy code),
-  })
-
-  advice.advise(Catalog(draft), student(terms), names[passed.size - 1])
+fn math_audit(lines: [Text], draft: Draft) -> Audit {
+  binding_audit(advise_on(enrolled_in("Math", lines), draft))
 }
-
-fn binding(given: Advice) -> Audit { given.binding?.audit else panic("an edition binds") }
 
 fn rooms(found: Audit) -> List<Text> { found.groups.map(it => "{it.name} {it.credits_left}") }
 
 test "a group's unfilled credits are left to earn, and count in the cost of switching" {
-  given = advise_ada(with_groups("CS-2022", [group("Applied", 6, "CS360 MA130 MA210")]))
-  found = binding(given)
+  given = advise_on(ada(), with_groups("CS-2022", [group("Applied", 6, "CS360 MA130 MA210")]))
+  found = binding_audit(given)
   expect fates(found)[1] == "elective 3.00" and fates(found)[7] == "elective 3.00, 3.00 in Applied"
   expect found.groups
     == [Progress { name: "Applied", credits: 6, credits_left: 3, choices: ["CS360", "MA210"] }]
@@ -47,14 +31,15 @@ test "a group's unfilled credits are left to earn, and count in the cost of swit
 
 test "a pass in a group counts though the free electives are full, but not once it's converted" {
   draft = with_groups("CS-2025", [group("Systems", 3, "CS310 CS320")])
-  switch = advise_ada(draft).alternatives[0]
+  switch = advise_on(ada(), draft).alternatives[0]
   found = switch.assessment.audit
   expect fates(found)[6..] == ["elective 3.00, 3.00 in Systems", "electives_full"]
   expect found.groups == [Progress { name: "Systems", credits: 3, credits_left: 0, choices: [] }]
   expect found.credits_left == 12
   expect switch.cost?.newly_unused.map(pass => pass.course.code) == ["MA130"]
 
-  merged = advise_ada(draft, ["CS320"]).alternatives[0].assessment.audit
+  networks = RecordedTerm { term: "2027-spring", passed: ["CS320"] }
+  merged = advise_on(ada(networks), draft).alternatives[0].assessment.audit
   expect fates(merged)[6..] == ["CS350", "electives_full", "CS350"]
   expect merged.groups == [Progress { name: "Systems", credits: 3, credits_left: 3, choices: [] }]
   expect merged.credits_left == 9
@@ -62,32 +47,32 @@ test "a pass in a group counts though the free electives are full, but not once 
 
 test "a merge counts in a group once it has all its parts, and only once" {
   draft = math_with([group("Computing", 6, "CS250 CS360")])
-  half = binding(advise_math(draft, ["CS210"]))
+  half = math_audit(["2021-fall CS210"], draft)
   expect fates(half) == ["elective 3.00"] and half.credits_left == 36
   expect half.groups[0].choices == ["CS250", "CS360"]
 
   part: Text = "elective 3.00, 3.00 in Computing"
-  whole = binding(advise_math(draft, ["CS210", "CS220"]))
+  whole = math_audit(["2021-fall CS210", "2022-spring CS220"], draft)
   expect fates(whole) == [part, part] and whole.credits_left == 33
 
-  again = binding(advise_math(draft, ["CS210", "CS220", "CS250"]))
+  again = math_audit(["2021-fall CS210", "2022-spring CS220", "2022-fall CS250"], draft)
   expect fates(again) == [part, part, "repeat"] and again.credits_left == 33
 }
 
 test "a split course gives a group its part, unless another part is required" {
   var draft = math_with([group("Computing", 6, "CS112 CS310 CS360")])
-  converted = binding(advise_math(draft, ["CS101"]))
+  converted = math_audit(["2021-fall CS101"], draft)
   expect fates(converted) == ["CS111"] and converted.credits_left == 36
   expect rooms(converted) == ["Computing 6.00"]
     and converted.groups[0].choices == ["CS310", "CS360"]
 
   edition_of(edit draft, "Math-2019").required.retain(code => code != "CS111")
-  spare = binding(advise_math(draft, ["CS101"]))
+  spare = math_audit(["2021-fall CS101"], draft)
   expect fates(spare) == ["elective 6.00, 3.00 in Computing"]
   expect rooms(spare) == ["Computing 3.00"] and spare.groups[0].choices == ["CS310", "CS360"]
   expect spare.elective_credits_left == 15 and spare.credits_left == 30
 
-  encoded = json.encode(advise_math(draft, ["CS101"]))
+  encoded = json.encode(advise_on(enrolled_in("Math", ["2021-fall CS101"]), draft))
   expect encoded.contains(`"credits":6.00,"group":{"name":"Computing","credits":3.00}}`)
   expect encoded.contains(
     `"credits":6.00,"credits_left":3.00,"choices":["CS310","CS360"]}],"elective_credits_left":15.00`
@@ -96,10 +81,10 @@ test "a split course gives a group its part, unless another part is required" {
 
 test "a later pass moves an earlier one to another group" {
   draft = math_with([group("Systems", 3, "CS310 CS360"), group("Breadth", 3, "CS360 HU100")])
-  alone = binding(advise_math(draft, ["CS360"]))
+  alone = math_audit(["2021-fall CS360"], draft)
   expect fates(alone) == ["elective 3.00, 3.00 in Systems"] and alone.credits_left == 36
 
-  both = binding(advise_math(draft, ["CS360", "CS310"]))
+  both = math_audit(["2021-fall CS360", "2022-spring CS310"], draft)
   expect fates(both) == ["elective 3.00, 3.00 in Breadth", "elective 3.00, 3.00 in Systems"]
   expect both.credits_left == 33
 }
@@ -107,18 +92,18 @@ test "a later pass moves an earlier one to another group" {
 test "a pass counts in one group, the one with the fewest courses, and the rest of it is free" {
   var draft =
     math_with([group("Upper", 3, "CS310 CS350 CS360"), group("Systems", 3, "CS310 CS350")])
-  found = binding(advise_math(draft, ["CS350"]))
+  found = math_audit(["2021-fall CS350"], draft)
   expect fates(found) == ["elective 6.00, 3.00 in Systems"] and found.credits_left == 33
   expect rooms(found) == ["Upper 3.00", "Systems 0.00"]
 
   edition_of(edit draft, "Math-2019").elective_credits = 0
-  tight = binding(advise_math(draft, ["CS350"]))
+  tight = math_audit(["2021-fall CS350"], draft)
   expect fates(tight) == ["elective 3.00, 3.00 in Systems"] and tight.credits_left == 18
 }
 
 test "a pass goes to a group with more courses if that places more credits" {
   draft = math_with([group("Upper", 6, "CS250 CS350 CS360"), group("Systems", 3, "CS310 CS350")])
-  found = binding(advise_math(draft, ["CS350", "CS310 CS360"]))
+  found = math_audit(["2021-fall CS350", "2022-spring CS310 CS360"], draft)
   expect fates(found)
     == ["elective 6.00, 6.00 in Upper", "elective 3.00, 3.00 in Systems", "elective 3.00"]
   expect found.credits_left == 30

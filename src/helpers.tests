@@ -1,11 +1,13 @@
 // What the tests share: the examples, ways to alter them, and short forms of advice.
 import json
 import time { Date }
+import ./advice { Advice, advise }
 import ./audit { Audit }
 import ./catalog { Catalog, Draft, DraftEdition, DraftGroup }
 import ./continuity { MajorChange }
 import ./editions { Amount, Course, Credits }
 import ./equivalence { Row }
+import ./history { Step }
 import ./record { Record, RecordedTerm }
 
 pub const university_json: [u8] = embed "../examples/university.json"
@@ -67,6 +69,47 @@ pub fn group(name: Str, credits: Amount, courses: Str) -> DraftGroup {
 pub const ada_json: [u8] = embed "../examples/ada.json"
 
 pub fn student(terms: [RecordedTerm]) -> Record { Record { student: "Ada", terms } }
+
+// Ada's terms in the example, and then the one that she's enrolling in.
+pub fn ada(last: RecordedTerm = RecordedTerm { term: "2027-spring" }) -> List<RecordedTerm> {
+  Record.from_json(ada_json).terms + [last]
+}
+
+// Enrolls in a major for each line's term, with that line's passes, as in "2021-fall CS101 MA101".
+pub fn enrolled_in(major: Text, lines: [Text]) -> List<RecordedTerm> {
+  lines.map(line => {
+    words: List<Text> = line.words().map(word => copy word)
+    RecordedTerm { term: words[0], major, passed: words[1..] }
+  })
+}
+
+// The advice is for the last of these terms.
+pub fn advise_on(
+  terms: [RecordedTerm],
+  draft: Draft = example(),
+  other_major: Text? = none,
+) -> Advice {
+  advise(Catalog(draft), student(terms), terms[terms.size - 1].term, other_major)
+}
+
+// Names the editions that are offered. Any of the student's own major start with the binding one.
+pub fn offered(given: Advice) -> List<Text> {
+  others = given.alternatives.map(alternative => alternative.assessment)
+  expect given.binding is not none or others.all(other => other.major != given.major)
+
+  var names = others.map(other => other.edition)
+  if given.binding is some(binding) { names.insert(0, binding.edition) }
+  names
+}
+
+pub fn binding_audit(given: Advice) -> Audit { given.binding?.audit else panic("an edition binds") }
+
+pub fn bindings(steps: [Step]) -> List<Text> { steps.map(step => step.binding else "-") }
+
+// Lists each loss, as in "2026-fall CS-2019 closed".
+pub fn story(steps: [Step]) -> List<Text> {
+  steps.flat_map(step => step.lost.map(loss => "{step.term} {loss.edition} {loss.reason.name}"))
+}
 
 pub fn date(text: Str) -> Date { Date.read(text) else panic("a test's date is valid") }
 

@@ -1,15 +1,10 @@
-import ./helpers { student, university }
+import ./helpers { bindings, story, student, university }
 import ./record { RecordedTerm }
 
-fn history_of(terms: [RecordedTerm], last_term: Str) -> History {
+fn history_of(terms: [RecordedTerm], last_term: Str) -> List<Step> {
   catalog = university()
-  replay(student(terms).transcript(catalog, last_term).entries, catalog.editions, catalog.rules)
-}
-
-fn story(terms: [RecordedTerm], last_term: Str) -> List<Text> {
-  history_of(terms, last_term).steps.flat_map(step => {
-    step.lost.map(loss => "{step.term} {loss.edition} {loss.reason.name}")
-  })
+  entries = student(terms).transcript(catalog, last_term).entries
+  replay(entries, catalog.editions, catalog.rules).steps
 }
 
 // A student who starts under CS-2019, and is then on leave until `term`.
@@ -22,27 +17,28 @@ fn on_leave_until(term: Str) -> List<RecordedTerm> {
 
 test "an edition is lost in the term that is one too many, and a return starts afresh" {
   terms = [RecordedTerm { term: "2020-fall", major: "CS" }]
-  expect story(terms, "2021-fall") == []
-  expect story(terms, "2022-fall") == ["2021-fall CS-2019 missed_terms"]
-  expect history_of(terms, "2022-fall").steps.map(step => step.binding else "-")
+  expect story(history_of(terms, "2021-fall")) == []
+  expect story(history_of(terms, "2022-fall")) == ["2021-fall CS-2019 missed_terms"]
+  expect bindings(history_of(terms, "2022-fall"))
     == ["CS-2019", "CS-2019", "CS-2019", "-", "-", "CS-2022"]
 }
 
 test "years of leave lose nothing until the edition closes" {
-  expect story(on_leave_until("2026-spring"), "2026-spring") == []
-  expect story(on_leave_until("2027-spring"), "2027-spring") == ["2026-fall CS-2019 closed"]
+  expect story(history_of(on_leave_until("2026-spring"), "2026-spring")) == []
+  expect story(history_of(on_leave_until("2027-spring"), "2027-spring"))
+    == ["2026-fall CS-2019 closed"]
 }
 
 test "a change of major loses every edition of the old one" {
   terms = on_leave_until("2022-fall") + [RecordedTerm { term: "2023-spring", major: "Math" }]
-  expect story(terms, "2023-spring")
+  expect story(history_of(terms, "2023-spring"))
     == ["2023-spring CS-2019 changed_major", "2023-spring CS-2022 changed_major"]
 }
 
 test "a switch loses the older editions, and can't be undone" {
   terms = on_leave_until("2022-fall") + [RecordedTerm { term: "2022-fall", switch_to: "CS-2022" }]
-  expect story(terms, "2023-spring") == ["2022-fall CS-2019 switched"]
-  expect story(
+  expect story(history_of(terms, "2023-spring")) == ["2022-fall CS-2019 switched"]
+  expect history_of(
     terms + [RecordedTerm { term: "2023-spring", switch_to: "CS-2019" }],
     "2023-spring",
   ) fails ForbiddenSwitch { term: "2023-spring", edition: "CS-2019" }
@@ -50,7 +46,7 @@ test "a switch loses the older editions, and can't be undone" {
 
 test "nobody can switch to a future edition, or to another major's" {
   name = each("CS-2022", "Math-2019")
-  expect story(
+  expect history_of(
     [RecordedTerm { term: "2020-fall", major: "CS", switch_to: name }],
     "2020-fall",
   ) fails ForbiddenSwitch { .. }

@@ -9,7 +9,7 @@ import ./continuity { Attendance, MajorChange, Rules }
 import ./editions { Amount, Course }
 import ./equivalence { Row }
 import ./groups { Placement, Progress }
-import ./helpers { codes, date, student }
+import ./helpers { binding_audit, codes, date, offered, student }
 import ./history { ForbiddenSwitch, Loss, Step }
 import ./record { Obstacle, Pass, RecordedTerm }
 import ./rights { Reason }
@@ -167,12 +167,6 @@ fn Model.step(self, earlier: Model, year: Int, attendance: Attendance) -> Step {
   }
 }
 
-fn open_editions(given: Advice) -> List<Text> {
-  var names = given.alternatives.map(alternative => alternative.assessment.edition)
-  if given.binding is some(binding) { names.insert(0, binding.edition) }
-  names
-}
-
 // Asks for advice about the student's own major, and then about the other one too.
 fn expect_advice(
   catalog: Catalog,
@@ -184,7 +178,7 @@ fn expect_advice(
 ) {
   given = advise(catalog, student(lines.reversed()), "{year}")
   expect given.major == model.major and given.history == history
-  expect open_editions(given) == model.open(year)
+  expect offered(given) == model.open(year)
   expect (given.unused is not none) == model.open(year).is_empty()
   expect advise(catalog, student(lines), "{year}", model.major) == given
 
@@ -196,14 +190,13 @@ fn expect_advice(
     catalog.rules,
   )
   wider = advise(catalog, student(lines), "{year}", changed.major)
-  expect open_editions(wider) == model.open(year) + changed.open(year)
+  expect offered(wider) == model.open(year) + changed.open(year)
   expect Advice { ..wider, alternatives: given.alternatives, no_edition_in: none } == given
   expect wider.no_edition_in == if changed.open(year).is_empty() { changed.major } else { none }
 
   // It offers just what the student would get by really enrolling in it.
   enrolled = lines[..year] + [RecordedTerm { term: "{year}", major: changed.major }]
-  expect open_editions(wider)
-    == open_editions(given) + open_editions(advise(catalog, student(enrolled), "{year}"))
+  expect offered(wider) == offered(given) + offered(advise(catalog, student(enrolled), "{year}"))
 }
 
 test "the editions held and lost, and the reasons, match a model" (
@@ -287,8 +280,8 @@ test "taking leave in place of a missed term never costs an edition" (
     }
   }
 
-  with_leave = open_editions(advise(catalog, student(plain + leave), "12"))
-  expect open_editions(advise(catalog, student(plain), "12")).all(name => with_leave.has(name))
+  with_leave = offered(advise(catalog, student(plain + leave), "12"))
+  expect offered(advise(catalog, student(plain), "12")).all(name => with_leave.has(name))
 }
 
 // Any missed term is a break here, so that a petition often has something to give back.
@@ -316,7 +309,7 @@ test "a petition changes no earlier step, and costs no edition, whatever other p
       other_major = if line.major == "a" { "b" } else { "a" }
       plain = advise(catalog, student(without), line.term, other_major)
       given = advise(catalog, student(lines), line.term, other_major)
-      expect open_editions(plain).all(name => open_editions(given).has(name))
+      expect offered(plain).all(name => offered(given).has(name))
 
       end = given.history.find_where(step => step.term == granted.term) else panic("it's enrolled")
       expect given.history[..end] == plain.history[..end]
@@ -622,7 +615,7 @@ test "what passes count as matches a model" (changes: Changes, passes: Numbers, 
   rows = changes.filter_map(change => change.row())
   passed = passes.map(number => "{number}")
   given = advise_after(passed, rows, [demands.edition("e", "a", 0)])
-  _ = expect_audit(given.binding?.audit else panic("the edition is open"), passed, rows, demands)
+  _ = expect_audit(binding_audit(given), passed, rows, demands)
 }
 
 // With many merges into the one required course, there are often several ways to it.
@@ -641,7 +634,7 @@ test "which passes are spent matches a model, whatever the order of the rows" (s
   demands = Demands { wanted: [0; 3], room: 12 }
   editions = [demands.edition("e", "a", 0)]
   given = advise_after(passed, rows, editions)
-  _ = expect_audit(given.binding?.audit else panic("the edition is open"), passed, rows, demands)
+  _ = expect_audit(binding_audit(given), passed, rows, demands)
 
   rng.shuffle(edit rows)
   expect advise_after(passed, rows, editions) == given
@@ -662,7 +655,7 @@ test "how the groups are filled matches a model, whatever the order of the rows"
   passed = List.filled_by(7, _ => "{rng.below(6)}")
   editions = [demands.edition("e", "a", 0)]
   given = advise_after(passed, rows, editions)
-  _ = expect_audit(given.binding?.audit else panic("the edition is open"), passed, rows, demands)
+  _ = expect_audit(binding_audit(given), passed, rows, demands)
 
   rng.shuffle(edit rows)
   expect advise_after(passed, rows, editions) == given
@@ -682,8 +675,8 @@ test "a switch to a newer edition or another major costs what a model says" (
   ]
 
   given = advise_after(passed, rows, editions, "b")
-  expect open_editions(given) == ["own", "newer", "other"]
-  now = given.binding?.audit else panic("the edition is open")
+  expect offered(given) == ["own", "newer", "other"]
+  now = binding_audit(given)
   left_now = expect_audit(now, passed, rows, demands[0])
 
   for at, alternative in given.alternatives {

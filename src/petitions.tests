@@ -1,75 +1,55 @@
 // Advice for students who were granted an edition, under the example's catalog.
-import ./advice { Advice, advise }
-import ./catalog { Catalog }
-import ./helpers { ada_json, university, with_closing, with_newer_math, with_opening }
+import ./advice { advise }
+import ./catalog { Draft }
+import ./helpers {
+  ada_json, advise_on, bindings, offered, story, university, with_closing, with_newer_math,
+  with_opening,
+}
 import ./record { Record, RecordedTerm }
 import ./report { render }
 
 const freshman = RecordedTerm { term: "2021-fall", major: "CS", passed: ["CS101", "MA101"] }
 const granted = RecordedTerm { term: "2023-fall", petition: "CS-2019" }
 
-// The advice is for the last of these terms.
-fn advise_ben(
-  terms: [RecordedTerm],
-  catalog: Catalog = university(),
-  other_major: Text? = none,
-) -> Advice {
-  advise(catalog, Record { student: "Ben", terms }, terms[terms.size - 1].term, other_major)
-}
-
-// The binding edition comes first.
-fn offered(given: Advice) -> List<Text> {
-  var names = given.alternatives.map(alternative => alternative.assessment.edition)
-  names.insert(0, given.binding?.edition else "-")
-  names
-}
-
-fn bindings(given: Advice) -> List<Text> { given.history.map(step => step.binding else "-") }
-
-fn losses(given: Advice) -> List<Text> {
-  given.history.flat_map(step => {
-    step.lost.map(loss => "{step.term} {loss.edition} {loss.reason.name}")
-  })
-}
-
 test "a petition at a return gives back the edition that the break lost" {
-  given = advise_ben([freshman, granted])
+  given = advise_on([freshman, granted])
   expect offered(given) == ["CS-2019", "CS-2022"]
   expect given.binding?.audit.credits_left == 24 and given.alternatives[0].cost?.extra_credits == 0
-  expect bindings(given) == ["CS-2019", "CS-2019", "-", "-", "CS-2019"]
-  expect losses(given) == ["2022-fall CS-2019 missed_terms"]
+  expect bindings(given.history) == ["CS-2019", "CS-2019", "-", "-", "CS-2019"]
+  expect story(given.history) == ["2022-fall CS-2019 missed_terms"]
   expect given.history.map(step => step.petition else "-") == ["-", "-", "-", "-", "CS-2019"]
 
-  expect offered(advise_ben([freshman, RecordedTerm { ..granted, petition: none }])) == ["CS-2022"]
+  expect offered(advise_on([freshman, RecordedTerm { ..granted, petition: none }])) == ["CS-2022"]
 }
 
 test "a petition after a return binds from its own term, and loses nothing" {
-  given = advise_ben([freshman, RecordedTerm { term: "2023-spring" }, granted])
-  expect bindings(given) == ["CS-2019", "CS-2019", "-", "CS-2022", "CS-2019"]
-  expect losses(given) == ["2022-fall CS-2019 missed_terms"]
+  given = advise_on([freshman, RecordedTerm { term: "2023-spring" }, granted])
+  expect bindings(given.history) == ["CS-2019", "CS-2019", "-", "CS-2022", "CS-2019"]
+  expect story(given.history) == ["2022-fall CS-2019 missed_terms"]
 }
 
 test "another break loses what a petition gave" {
-  given = advise_ben([freshman, granted, RecordedTerm { term: "2025-spring" }])
-  expect bindings(given)[4..] == ["CS-2019", "CS-2019", "-", "CS-2022"]
-  expect losses(given)[1..] == ["2024-fall CS-2019 missed_terms", "2024-fall CS-2022 missed_terms"]
+  given = advise_on([freshman, granted, RecordedTerm { term: "2025-spring" }])
+  expect bindings(given.history)[4..] == ["CS-2019", "CS-2019", "-", "CS-2022"]
+  expect story(given.history)[1..]
+    == ["2024-fall CS-2019 missed_terms", "2024-fall CS-2022 missed_terms"]
   expect offered(given) == ["CS-2022"]
 }
 
 test "a petition undoes a switch" {
-  given = advise_ben([
+  given = advise_on([
     freshman,
     RecordedTerm { term: "2022-spring" },
     RecordedTerm { term: "2022-fall", switch_to: "CS-2022" },
     RecordedTerm { ..granted, term: "2023-spring" },
   ])
 
-  expect bindings(given) == ["CS-2019", "CS-2019", "CS-2022", "CS-2019"]
-  expect losses(given) == ["2022-fall CS-2019 switched"]
+  expect bindings(given.history) == ["CS-2019", "CS-2019", "CS-2022", "CS-2019"]
+  expect story(given.history) == ["2022-fall CS-2019 switched"]
 }
 
 test "a petition takes effect after its term's change of major, and is shown after the losses" {
-  given = advise_ben([
+  given = advise_on([
     RecordedTerm { ..freshman, major: "Math" },
     RecordedTerm { term: "2022-spring" },
     RecordedTerm { ..granted, term: "2022-fall", major: "CS" },
@@ -82,14 +62,13 @@ test "a petition takes effect after its term's change of major, and is shown aft
 }
 
 test "under keep_start a petition reaches other majors, unless it's in the term asked about" {
-  expect offered(
-    advise_ben([freshman, granted], Catalog(with_newer_math([2022], :keep_start)), "Math")
-  ) == ["CS-2019", "CS-2022", "Math-2022"]
+  expect offered(advise_on([freshman, granted], with_newer_math([2022], :keep_start), "Math"))
+    == ["CS-2019", "CS-2022", "Math-2022"]
 
   later = [freshman, granted, RecordedTerm { term: "2024-spring" }]
-  expect offered(advise_ben(later, Catalog(with_newer_math([2022], :keep_start)), "Math"))
+  expect offered(advise_on(later, with_newer_math([2022], :keep_start), "Math"))
     == ["CS-2019", "CS-2022", "Math-2019", "Math-2022"]
-  expect offered(advise_ben(later, Catalog(with_newer_math([2022], :restart)), "Math"))
+  expect offered(advise_on(later, with_newer_math([2022], :restart), "Math"))
     == ["CS-2019", "CS-2022", "Math-2022"]
 }
 
@@ -105,19 +84,17 @@ test "a petition for an edition that opened after the rights began only adds to 
 
 test "an edition can be granted through its closing day" {
   terms = [freshman, RecordedTerm { ..granted, term: "2026-fall" }]
-  expect advise_ben(terms) fails :cannot_be_granted("2026-fall", "CS-2019", :closed)
-  expect advise_ben(terms, Catalog(with_closing("CS-2019", "2026-09-01"))).binding?.edition
-    == "CS-2019"
+  expect advise_on(terms) fails :cannot_be_granted("2026-fall", "CS-2019", :closed)
+  expect advise_on(terms, with_closing("CS-2019", "2026-09-01")).binding?.edition == "CS-2019"
 }
 
 test "an edition can be granted from its opening day" {
   terms = [freshman, RecordedTerm { ..granted, petition: "CS-2025" }]
-  expect advise_ben(terms) fails :cannot_be_granted("2023-fall", "CS-2025", :not_opened)
-  expect advise_ben(terms, Catalog(with_opening("CS-2025", "2023-09-02"))) fails :cannot_be_granted(
+  expect advise_on(terms) fails :cannot_be_granted("2023-fall", "CS-2025", :not_opened)
+  expect advise_on(terms, with_opening("CS-2025", "2023-09-02")) fails :cannot_be_granted(
     _, _, :not_opened,
   )
-  expect advise_ben(terms, Catalog(with_opening("CS-2025", "2023-09-01"))).binding?.edition
-    == "CS-2025"
+  expect advise_on(terms, with_opening("CS-2025", "2023-09-01")).binding?.edition == "CS-2025"
 }
 
 test "an edition can be granted only if it was replaced after the student's first day" {
@@ -126,31 +103,28 @@ test "an edition can be granted only if it was replaced after the student's firs
     RecordedTerm { ..granted, term: "2023-spring" },
   ]
 
-  expect advise_ben(terms) fails :cannot_be_granted("2023-spring", "CS-2019", :replaced)
-  expect advise_ben(terms, Catalog(with_opening("CS-2022", "2022-09-01"))) fails :cannot_be_granted(
+  expect advise_on(terms) fails :cannot_be_granted("2023-spring", "CS-2019", :replaced)
+  expect advise_on(terms, with_opening("CS-2022", "2022-09-01")) fails :cannot_be_granted(
     _, _, :replaced,
   )
-  expect advise_ben(terms, Catalog(with_opening("CS-2022", "2022-09-02"))).binding?.edition
-    == "CS-2019"
+  expect advise_on(terms, with_opening("CS-2022", "2022-09-02")).binding?.edition == "CS-2019"
 }
 
 test "a petition that can't be granted spoils later advice, and advice on another major" {
   terms = [freshman, RecordedTerm { ..granted, term: "2026-fall" }]
-  expect advise_ben(terms + [RecordedTerm { term: "2027-spring" }]) fails :cannot_be_granted(
-    _, _, _,
-  )
-  expect advise_ben(terms, other_major: "Math") fails :cannot_be_granted(_, _, _)
+  expect advise_on(terms + [RecordedTerm { term: "2027-spring" }]) fails :cannot_be_granted(_, _, _)
+  expect advise_on(terms, other_major: "Math") fails :cannot_be_granted(_, _, _)
 }
 
 test "a petition for an edition that is held still reaches back, whatever petition came before it" {
   draft = with_newer_math([2021, 2023], :keep_start)
-  expect binding_after(Catalog(draft), "Math-2021", "CS-2019") == "Math-2019"
-  expect binding_after(Catalog(draft), none, "CS-2019") == "Math-2019"
-  expect binding_after(Catalog(draft), "Math-2021", none) == "Math-2021"
+  expect binding_after(draft, "Math-2021", "CS-2019") == "Math-2019"
+  expect binding_after(draft, none, "CS-2019") == "Math-2019"
+  expect binding_after(draft, "Math-2021", none) == "Math-2021"
 }
 
 // The edition that binds Ben once he has returned to Math, changed to CS and gone back.
-fn binding_after(catalog: Catalog, in_math: Text?, in_cs: Text?) -> Text? {
+fn binding_after(draft: Draft, in_math: Text?, in_cs: Text?) -> Text? {
   terms = [
     RecordedTerm { term: "2019-fall", major: "Math" },
     RecordedTerm { term: "2023-fall", petition: in_math },
@@ -158,5 +132,5 @@ fn binding_after(catalog: Catalog, in_math: Text?, in_cs: Text?) -> Text? {
     RecordedTerm { term: "2024-fall", major: "Math" },
   ]
 
-  advise_ben(terms, catalog).binding?.edition
+  advise_on(terms, draft).binding?.edition
 }

@@ -1,5 +1,5 @@
-import ./catalog { Catalog, DraftGroup }
-import ./helpers { ada_json, group, student, university, with_closing, with_groups }
+import ./catalog { DraftGroup }
+import ./helpers { ada, advise_on, group, student, university, with_closing, with_groups }
 import ./record { Record, RecordedTerm }
 
 const freshman = RecordedTerm { term: "2022-spring", major: "CS" }
@@ -50,8 +50,8 @@ test "a finished degree has nothing to earn, and each pass is shown under each e
 }
 
 test "with nothing to switch from, another major's edition is shown without a cost" {
-  catalog = Catalog(with_closing("CS-2019", "2021-08-31"))
-  expect render(advice.advise(catalog, student([freshman]), "2022-spring", "Math")).ends_with("""
+  draft = with_closing("CS-2019", "2021-08-31")
+  expect render(advise_on([freshman], draft, "Math")).ends_with("""
     Switching to Math-2019
       Still to earn: 33 credits (MA101, MA120, MA130, MA210, CS111, 18 credits of electives)
 
@@ -59,14 +59,14 @@ test "with nothing to switch from, another major's edition is shown without a co
 }
 
 test "a student whose major has no open edition is told so" {
-  catalog = Catalog(with_closing("CS-2019", "2021-08-31"))
-  expect render(advice.advise(catalog, student([freshman]), "2022-spring"))
+  draft = with_closing("CS-2019", "2021-08-31")
+  expect render(advise_on([freshman], draft))
     .starts_with("Ada, enrolling in CS for 2022-spring, has no edition open in that major.\n")
 }
 
 test "a major with no edition is named last, even if there's no other edition either" {
-  catalog = Catalog(with_closing("Math-2019", "2021-08-31"))
-  expect render(advice.advise(catalog, student([freshman]), "2022-spring", "Math"))
+  draft = with_closing("Math-2019", "2021-08-31")
+  expect render(advise_on([freshman], draft, "Math"))
     .ends_with("\n\nNo other edition is open.\n\nNo edition of Math is open.\n")
 }
 
@@ -77,8 +77,8 @@ test "a name can't add lines or terminal codes to the report" {
 }
 
 test "a placed pass names its group, and the group has a line above what is still to earn" {
-  catalog = Catalog(with_groups("CS-2022", [group("Applied", 6, "CS360 MA130 MA210")]))
-  text = render(advice.advise(catalog, Record.from_json(ada_json), "2027-spring"))
+  draft = with_groups("CS-2022", [group("Applied", 6, "CS360 MA130 MA210")])
+  text = render(advise_on(ada(), draft))
   expect text.contains("  HU100  World History      2021-fall    elective: 3 credits\n")
   expect text.contains("""
       MA130  Combinatorics      2025-spring  elective: 3 credits in Applied
@@ -90,8 +90,8 @@ test "a placed pass names its group, and the group has a line above what is stil
 }
 
 fn math_lines(listed: [DraftGroup], passed: [Text]) -> Text {
-  record = student([RecordedTerm { term: "2021-fall", major: "Math", passed }])
-  given = advice.advise(Catalog(with_groups("Math-2019", listed)), record, "2021-fall")
+  terms = [RecordedTerm { term: "2021-fall", major: "Math", passed }]
+  given = advise_on(terms, with_groups("Math-2019", listed))
   audit_lines(given.binding else panic("Math-2019 is open"))
 }
 

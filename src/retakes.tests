@@ -1,23 +1,13 @@
 // Advice for students who pass a course that they already have under another code.
 import ./advice { Advice }
 import ./audit { Audit }
-import ./catalog { Catalog }
-import ./helpers { edition_of, example, fates, student, university, with_successor }
-import ./record { RecordedTerm }
-
-// Each line is a term and its passes. The major is CS, and the advice is for the last term.
-fn advise(lines: [Text], catalog: Catalog = university()) -> Advice {
-  terms = lines.map(line => {
-    words: List<Text> = line.words().map(word => copy word)
-    RecordedTerm { term: words[0], major: "CS", passed: words[1..] }
-  })
-
-  advice.advise(catalog, student(terms), terms[terms.size - 1].term)
+import ./helpers {
+  advise_on, binding_audit, edition_of, enrolled_in, example, fates, with_successor,
 }
 
 fn under(edition: Str, given: Advice) -> Audit {
   expect given.binding?.edition == edition
-  given.binding?.audit else panic("an edition binds")
+  binding_audit(given)
 }
 
 fn alternative(edition: Str, given: Advice) -> Audit {
@@ -26,13 +16,13 @@ fn alternative(edition: Str, given: Advice) -> Audit {
 }
 
 test "a student who retook a split course as its parts is still short, and can switch for free" {
-  given = advise([
+  given = advise_on(enrolled_in("CS", [
     "2021-fall CS101 MA101 MA120 MA130",
     "2022-spring CS210 CS220 CS310 CS320",
     "2022-fall CS111",
     "2023-spring CS112",
     "2023-fall",
-  ])
+  ]))
 
   found = under("CS-2019", given)
   expect fates(found)[8..] == ["repeat", "repeat"]
@@ -44,28 +34,36 @@ test "a student who retook a split course as its parts is still short, and can s
 }
 
 test "an old course is already earned if a row leads back to it from required ones" {
-  found = under("CS-2025", advise(["2025-fall CS111", "2026-spring CS112", "2026-fall CS101"]))
+  terms = enrolled_in("CS", ["2025-fall CS111", "2026-spring CS112", "2026-fall CS101"])
+  found = under("CS-2025", advise_on(terms))
   expect fates(found) == ["CS111", "CS112", "repeat"]
   expect found.credits_left == 27 and found.elective_credits_left == 6
 }
 
 test "a merged course is already earned after both of its halves" {
-  found = under("CS-2019", advise(["2021-fall CS210 CS220", "2022-spring CS250"]))
+  terms = enrolled_in("CS", ["2021-fall CS210 CS220", "2022-spring CS250"])
+  found = under("CS-2019", advise_on(terms))
   expect fates(found) == ["CS210", "CS220", "repeat"] and found.credits_left == 27
 }
 
 test "a merged course that only overlaps an earlier pass is an elective" {
-  found = under("CS-2019", advise(["2021-fall CS210", "2022-spring CS250"]))
+  terms = enrolled_in("CS", ["2021-fall CS210", "2022-spring CS250"])
+  found = under("CS-2019", advise_on(terms))
   expect fates(found) == ["CS210", "elective 6.00"] and found.credits_left == 24
 }
 
 test "a merged course is already earned after one half, if that is enough" {
-  found = under("CS-2019", advise(["2021-fall MA120", "2022-spring MA150"]))
+  terms = enrolled_in("CS", ["2021-fall MA120", "2022-spring MA150"])
+  found = under("CS-2019", advise_on(terms))
   expect fates(found) == ["MA120", "repeat"] and found.credits_left == 30
 }
 
 test "a retake takes no room among the electives, and is a repeat even when they're full" {
-  given = advise(["2021-fall CS101", "2022-spring CS111 HU100 MA210", "2022-fall CS112"])
+  given = advise_on(enrolled_in("CS", [
+    "2021-fall CS101",
+    "2022-spring CS111 HU100 MA210",
+    "2022-fall CS112",
+  ]))
   found = under("CS-2019", given)
   expect fates(found) == ["CS101", "repeat", "elective 3.00", "elective 3.00", "repeat"]
   expect found.credits_left == 21
@@ -73,19 +71,21 @@ test "a retake takes no room among the electives, and is a repeat even when they
 
 test "a course is already earned through a chain of rows" {
   draft = with_successor("CS111", "CS113")
-  found = under("CS-2019", advise(["2021-fall CS101", "2022-spring CS113"], Catalog(draft)))
+  terms = enrolled_in("CS", ["2021-fall CS101", "2022-spring CS113"])
+  found = under("CS-2019", advise_on(terms, draft))
   expect fates(found) == ["CS101", "repeat"] and found.credits_left == 27
 }
 
 test "an edition that lists an old course and its replacement needs both" {
   var draft = example()
   edition_of(edit draft, "CS-2019").required.push("CS111")
-  found = under("CS-2019", advise(["2021-fall CS101", "2022-spring CS111 CS112"], Catalog(draft)))
+  terms = enrolled_in("CS", ["2021-fall CS101", "2022-spring CS111 CS112"])
+  found = under("CS-2019", advise_on(terms, draft))
   expect fates(found) == ["CS101", "CS111", "repeat"] and found.credits_left == 27
 }
 
 test "a merged course is already earned before both of its halves too" {
-  given = advise(["2021-fall CS250", "2022-spring CS210 CS220", "2022-fall"])
+  given = advise_on(enrolled_in("CS", ["2021-fall CS250", "2022-spring CS210 CS220", "2022-fall"]))
   found = under("CS-2019", given)
   expect fates(found) == ["repeat", "CS210", "CS220"] and found.credits_left == 27
 
@@ -94,7 +94,7 @@ test "a merged course is already earned before both of its halves too" {
 }
 
 test "half of a merge and the merged course both count, under the old edition and the new" {
-  given = advise(["2021-fall CS210", "2022-spring CS250", "2022-fall"])
+  given = advise_on(enrolled_in("CS", ["2021-fall CS210", "2022-spring CS250", "2022-fall"]))
   found = under("CS-2019", given)
   expect fates(found) == ["CS210", "elective 6.00"] and found.credits_left == 24
 
@@ -105,18 +105,19 @@ test "half of a merge and the merged course both count, under the old edition an
 test "within one term, a replacement is already earned however its code is spelled" {
   (code, at) = each(("HU050", 0), ("HU200", 1))
   var draft = with_successor("HU100", code)
-  found = under("CS-2019", advise(["2021-fall HU100 {code}"], Catalog(draft)))
+  terms = enrolled_in("CS", ["2021-fall HU100 {code}"])
+  found = under("CS-2019", advise_on(terms, draft))
   expect found.outcomes[at].pass.course.code == code and found.credits_left == 30
   expect fates(found)[at] == "repeat" and fates(found)[1 - at] == "elective 3.00"
 
   edition_of(edit draft, "CS-2019").required.push(code)
-  stricter = under("CS-2019", advise(["2021-fall HU100 {code}"], Catalog(draft)))
+  stricter = under("CS-2019", advise_on(terms, draft))
   expect fates(stricter)[at] == "repeat" and fates(stricter)[1 - at] == code
   expect stricter.credits_left == 33
 }
 
 test "both parts of a split are already earned, even one that was passed before the whole" {
-  given = advise(["2021-fall CS111", "2022-spring CS101", "2022-fall CS112"])
+  given = advise_on(enrolled_in("CS", ["2021-fall CS111", "2022-spring CS101", "2022-fall CS112"]))
   found = under("CS-2019", given)
   expect fates(found) == ["repeat", "CS101", "repeat"] and found.credits_left == 27
   expect fates(alternative("CS-2022", given)) == ["repeat", "CS111+CS112", "repeat"]
