@@ -113,6 +113,9 @@ pub fn story(steps: [Step]) -> List<Text> {
 
 pub fn date(text: Str) -> Date { Date.read(text) else panic("a test's date is valid") }
 
+// The models count years from 0, and all that happens in one is on this day.
+pub fn day_in(year: Int) -> Date { date("{2000 + year}-09-01") }
+
 pub fn codes(courses: [Course]) -> List<Text> { courses.map(course => course.code) }
 
 pub fn fates(found: Audit) -> List<Text> {

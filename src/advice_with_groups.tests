@@ -1,4 +1,4 @@
-// Advice under editions that have groups.
+// Advice under editions that have groups. groups.tests has which passes fit a group.
 import json
 import ./audit { Audit }
 import ./catalog { Draft, DraftGroup }

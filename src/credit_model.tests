@@ -1,323 +1,16 @@
-// Compares `advise` with slow, plain models that share none of its code.
+// Compares what `advise` makes of passes with a slow, plain model that shares none of its code. The
+// courses are 0 to 5, and each is worth its own number of credits.
 import random
-import time { Date }
 import ./advice { Advice, Cost, advise }
 import ./audit { Audit, Elective, Unused }
 import ./calendar { Term }
 import ./catalog { Catalog, Draft, DraftEdition, DraftGroup }
-import ./continuity { Attendance, MajorChange, Rules }
+import ./continuity { Rules }
 import ./editions { Amount, Course }
 import ./equivalence { Row }
 import ./groups { Placement, Progress }
-import ./helpers { binding_audit, codes, date, offered, student }
-import ./history { ForbiddenSwitch, Loss, Step }
-import ./record { Obstacle, Pass, RecordedTerm }
-import ./rights { Reason }
-
-// Rights. There's one term a year, from year 0, and every fourth one is optional.
-
-data Issue { name: Text, major: Text, opens: Int, closes: Int }
-
-const issues: List<Issue> = [
-  Issue { name: "a0", major: "a", opens: 0, closes: 7 },
-  Issue { name: "b1", major: "b", opens: 1, closes: 99 },
-  Issue { name: "a2", major: "a", opens: 2, closes: 4 },
-  Issue { name: "b3", major: "b", opens: 3, closes: 9 },
-  Issue { name: "a6", major: "a", opens: 6, closes: 99 },
-]
-
-type Few = Int where 0 <= it <= 3
-type IssueIndex = Int where 0 <= it <= 4
-
-type Action =
-  | enroll
-  | take_leave
-  | vanish
-  | change_major
-  | choose(IssueIndex)
-  | change_and_choose(IssueIndex)
-  | petition(IssueIndex)
-  | change_and_petition(IssueIndex)
-
-type Actions = List<Action> where it.size <= 14
-
-fn day(year: Int) -> Date { date("{2000 + year}-09-01") }
-
-fn is_summer(year: Int) -> Bool { year % 4 == 3 }
-
-fn catalog_with(rules: Rules) -> Catalog {
-  terms = List.filled_by(16, year => Term {
-    name: "{year}",
-    starts: day(year),
-    optional: is_summer(year),
-  })
-
-  listed = issues.map(issue => DraftEdition {
-    name: issue.name,
-    major: issue.major,
-    opens: day(issue.opens),
-    closes: day(issue.closes),
-  })
-
-  Catalog(Draft { terms, rules, courses: [], editions: listed.reversed() })
-}
-
-// `attendance` has a letter for each term since continuous enrollment began, with A for a missed
-// one.
-data Model {
-  major: Text = "a",
-  attendance: Text = "",
-  barred: Set<Text> = Set(),
-  first_year: Int? = none,
-}
-
-fn outdated_in(year: Int) -> List<Text> {
-  issues
-    .filter(older => {
-      issues.any(newer => newer.major == older.major and older.opens < newer.opens <= year)
-    })
-    .map(older => older.name)
-}
-
-fn Model.bar_outdated(edit self, year: Int) { @barred.extend(outdated_in(year)) }
-
-// Says why no dean could grant this to a student who first enrolled in `first_year`.
-fn Issue.obstacle(self, year: Int, first_year: Int) -> Obstacle? {
-  if @closes < year { return :closed }
-  if year < @opens { return :not_opened }
-  if outdated_in(first_year).has(@name) { :replaced } else { none }
-}
-
-// Lifts the bar on all that was current when the edition opened, or came later, except for what was
-// replaced before the student started.
-fn Model.grant(edit self, granted: Issue) {
-  too_old = outdated_in(granted.opens) + outdated_in(@first_year else panic("they've enrolled"))
-  @barred.retain(name => too_old.has(name))
-}
-
-fn Model.open(self, year: Int) -> List<Text> {
-  if @attendance.is_empty() { return [] }
-  issues
-    .filter(issue => issue.major == @major and issue.opens <= year <= issue.closes)
-    .map(issue => issue.name)
-    .filter(name => not @barred.has(name))
-}
-
-// Takes one term's action, and returns the record's line for it.
-fn Model.act(edit self, action: Action, year: Int, rules: Rules) -> RecordedTerm {
-  term = "{year}"
-  if action is :take_leave {
-    if not @attendance.is_empty() { @attendance.add("L") }
-    return RecordedTerm { term, status: :leave }
-  }
-
-  if action is :vanish {
-    if not @attendance.is_empty() and not is_summer(year) { @attendance.add("A") }
-    is_too_many = @attendance.count("A") > (rules.max_missed_in_total else 99)
-    if is_too_many or @attendance.contains("A".repeat(rules.max_missed_in_a_row + 1)) {
-      @attendance = ""
-    }
-
-    return RecordedTerm { term, status: :absent }
-  }
-
-  is_change = action is :change_major | :change_and_choose(_) | :change_and_petition(_)
-  if is_change {
-    @major = if @major == "a" { "b" } else { "a" }
-  }
-
-  if @attendance.is_empty() or is_change and rules.on_major_change is :restart {
-    @bar_outdated(year)
-  }
-
-  @attendance.add("E")
-  if @first_year is none { @first_year = year }
-  RecordedTerm { term, major: @major }
-}
-
-// Lists what was open in the year before, under `earlier`, and no longer is.
-fn Model.losses(self, earlier: Model, year: Int) -> List<Loss> {
-  lost = issues.filter(issue => {
-    earlier.open(year - 1).has(issue.name) and not @open(year).has(issue.name)
-  })
-
-  lost.map(issue => {
-    reason: Reason = if issue.closes < year {
-      :closed
-    } else if @attendance.is_empty() {
-      :missed_terms
-    } else if issue.major != @major {
-      :changed_major
-    } else {
-      :switched
-    }
-
-    Loss { edition: issue.name, reason }
-  })
-}
-
-fn Model.step(self, earlier: Model, year: Int, attendance: Attendance) -> Step {
-  Step {
-    term: "{year}",
-    attendance,
-    major: @major,
-    is_continuous: not @attendance.is_empty(),
-    binding: @open(year).first(),
-    lost: @losses(earlier, year),
-  }
-}
-
-// Asks for advice about the student's own major, and then about the other one too.
-fn expect_advice(
-  catalog: Catalog,
-  lines: [RecordedTerm],
-  year: Int,
-  earlier: Model,
-  model: Model,
-  history: [Step],
-) {
-  given = advise(catalog, student(lines.reversed()), "{year}")
-  expect given.major == model.major and given.history == history
-  expect offered(given) == model.open(year)
-  expect (given.unused is not none) == model.open(year).is_empty()
-  expect advise(catalog, student(lines), "{year}", model.major) == given
-
-  // The other major takes the place of whatever the student did this year.
-  var changed = copy earlier
-  _ = changed.act(
-    if earlier.major == model.major { :change_major } else { :enroll },
-    year,
-    catalog.rules,
-  )
-  wider = advise(catalog, student(lines), "{year}", changed.major)
-  expect offered(wider) == model.open(year) + changed.open(year)
-  expect Advice { ..wider, alternatives: given.alternatives, no_edition_in: none } == given
-  expect wider.no_edition_in == if changed.open(year).is_empty() { changed.major } else { none }
-
-  // It offers just what the student would get by really enrolling in it.
-  enrolled = lines[..year] + [RecordedTerm { term: "{year}", major: changed.major }]
-  expect offered(wider) == offered(given) + offered(advise(catalog, student(enrolled), "{year}"))
-}
-
-test "the editions held and lost, and the reasons, match a model" (
-  actions: Actions,
-  in_a_row: Few,
-  in_total: Few?,
-  on_major_change: MajorChange,
-) {
-  rules = Rules { max_missed_in_a_row: in_a_row, max_missed_in_total: in_total, on_major_change }
-  catalog = catalog_with(rules)
-  var model = Model {}, lines = List<RecordedTerm>(), history = List<Step>()
-  for year, action in actions + [Action.enroll] {
-    earlier = copy model
-    var line = model.act(action, year, rules)
-    if action is :choose(index) | :change_and_choose(index) {
-      chosen = issues[index]
-      switch = RecordedTerm { ..line, switch_to: chosen.name }
-      if model.open(year).has(chosen.name) {
-        model.bar_outdated(chosen.opens)
-        line = switch
-      } else {
-        expect advise(catalog, student(lines + [switch]), line.term) fails ForbiddenSwitch { .. }
-      }
-    }
-
-    if action is :petition(index) | :change_and_petition(index) {
-      granted = issues[index]
-      petition = RecordedTerm { ..line, petition: granted.name }
-      asked = student(lines + [petition])
-      if granted.major != model.major {
-        expect advise(catalog, asked, line.term) fails :petition_outside_major(_, _)
-      } else if granted.obstacle(year, model.first_year else year) is some(obstacle) {
-        expect advise(catalog, asked, line.term) fails :cannot_be_granted(
-          line.term, granted.name, obstacle,
-        )
-      } else {
-        model.grant(granted)
-        expect model.open(year).has(granted.name)
-        line = petition
-      }
-    }
-
-    lines.push(line)
-    if history.is_empty() and line.status is not :enrolled { continue }
-    step = Step { ..model.step(earlier, year, line.status), petition: line.petition }
-    if line.status is :enrolled {
-      expect_advice(catalog, lines, year, earlier, model, history + [step])
-    } else {
-      // Whoever asks about a term is taken to enroll in it.
-      var back = copy earlier
-      _ = back.act(:enroll, year, rules)
-      expect_advice(
-        catalog,
-        lines,
-        year,
-        earlier,
-        back,
-        history + [back.step(earlier, year, :enrolled)],
-      )
-    }
-
-    history.push(step)
-  }
-}
-
-test "taking leave in place of a missed term never costs an edition" (
-  is_enrolled: [Bool; 10],
-  is_excused: [Bool; 10],
-  in_a_row: Few,
-  in_total: Few?,
-) {
-  catalog = catalog_with(Rules { max_missed_in_a_row: in_a_row, max_missed_in_total: in_total })
-  var plain: List<RecordedTerm> = [RecordedTerm { term: "1", major: "b" }]
-  var leave = List<RecordedTerm>()
-  for at in 0..10 {
-    term = "{at + 2}"
-    if is_enrolled[at] {
-      plain.push(RecordedTerm { term })
-    } else if is_excused[at] {
-      leave.push(RecordedTerm { term, status: :leave })
-    }
-  }
-
-  with_leave = offered(advise(catalog, student(plain + leave), "12"))
-  expect offered(advise(catalog, student(plain), "12")).all(name => with_leave.has(name))
-}
-
-// Any missed term is a break here, so that a petition often has something to give back.
-test "a petition changes no earlier step, and costs no edition, whatever other petitions there are" (
-  seed: u64,
-  on_major_change: MajorChange,
-) {
-  catalog = catalog_with(Rules { max_missed_in_a_row: 0, on_major_change })
-  var rng = random.new(seed), lines = List<RecordedTerm>()
-  first_year = rng.below(4)
-  for year in first_year..10 {
-    if not lines.is_empty() and rng.below(3) == 0 { continue }
-    issue = issues[rng.below(issues.size)]
-    lines.push(RecordedTerm { term: "{year}", major: issue.major })
-    if rng.below(3) > 0 and issue.obstacle(year, first_year) is none {
-      lines[lines.size - 1].petition = issue.name
-    }
-  }
-
-  for at, granted in lines {
-    if granted.petition is none { continue }
-    var without = copy lines
-    without[at].petition = none
-    for line in lines[at..] {
-      other_major = if line.major == "a" { "b" } else { "a" }
-      plain = advise(catalog, student(without), line.term, other_major)
-      given = advise(catalog, student(lines), line.term, other_major)
-      expect offered(plain).all(name => offered(given).has(name))
-
-      end = given.history.find_where(step => step.term == granted.term) else panic("it's enrolled")
-      expect given.history[..end] == plain.history[..end]
-    }
-  }
-}
-
-// Credit. The courses are 0 to 5, and each is worth its own number of credits.
+import ./helpers { binding_audit, codes, day_in, offered, student }
+import ./record { Pass, RecordedTerm }
 
 type Number = Int where 0 <= it <= 5
 type Numbers = List<Number> where it.size <= 8
@@ -381,7 +74,7 @@ fn Demands.edition(self, name: Str, major: Str, year: Int) -> DraftEdition {
   DraftEdition {
     name,
     major,
-    opens: day(year),
+    opens: day_in(year),
     required: @required(),
     groups: @groups(),
     elective_credits: Amount(@room),
@@ -396,7 +89,7 @@ fn advise_after(
   other_major: Text? = none,
 ) -> Advice {
   catalog = Catalog(Draft {
-    terms: List.filled_by(9, year => Term { name: "{year}", starts: day(year) }),
+    terms: List.filled_by(9, year => Term { name: "{year}", starts: day_in(year) }),
     rules: Rules { max_missed_in_a_row: 9 },
     courses: List.filled_by(6, n => Course { code: "{n}", credits: Amount(n) }),
     editions,
