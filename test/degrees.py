@@ -1,45 +1,20 @@
 #!/usr/bin/env python3
 """Times the built program on whole degrees, in which nearly every pass fits several groups."""
-import json
-import os
 import random
 import re
-import resource
 import subprocess
 
+from harness import Run, advise, enrolled, make_catalog, make_edition
 
-def advise(courses, groups, terms, editions=1):
-    """Takes each course's credits, the groups as (name, credits, courses), and each term's passes.
 
-    Returns the text and the processor time, so that a busy machine makes little difference.
-    """
+def run_degree(courses, groups, terms, editions=1):
+    """Takes each course's credits, the groups as (name, credits, courses), and each term's passes."""
     listed = [{"name": name, "credits": asked, "courses": codes} for name, asked, codes in groups]
-    catalog = {
-        "terms": [{"name": f"T{n}", "starts": f"{2000 + n}-09-01"} for n in range(len(terms))],
-        "rules": {"max_missed_in_a_row": 0},
-        "courses": [{"code": code, "credits": worth} for code, worth in courses.items()],
-        "editions": [
-            {"name": f"E{n}", "major": "M", "opens": f"{2000 + n}-01-01", "groups": listed}
-            for n in range(editions)
-        ],
-    }
-    lines = [{"term": f"T{n}", "major": "M", "passed": passed} for n, passed in enumerate(terms)]
-    for name, value in [("catalog.json", catalog), ("record.json", {"student": "Ben", "terms": lines})]:
-        with open(name, "w") as file:
-            json.dump(value, file)
-
-    command = [os.environ["PROGRAM"], "advise", "catalog.json", "record.json", "--term", lines[-1]["term"]]
-    before = processor_time()
+    catalog = make_catalog(courses, [make_edition(n, groups=listed) for n in range(editions)], len(terms))
     try:
-        text = subprocess.check_output(command, timeout=30, text=True)
+        return advise(catalog, enrolled(*terms), timeout=30)
     except subprocess.TimeoutExpired:
-        return "", float("inf")
-    return text, processor_time() - before
-
-
-def processor_time():
-    usage = resource.getrusage(resource.RUSAGE_CHILDREN)
-    return usage.ru_utime + usage.ru_stime
+        return Run("", float("inf"))
 
 
 def placements(text):
@@ -81,7 +56,7 @@ def test_a_senior_with_three_editions():
         diversity="CS101 HIS208 PSY205 BIO309 PSY209 CS302 ECO302 PSY306".split(),
         worldwide="CS209 ECO105 CHM401 PHI302 CS306".split(),
     )
-    text, seconds = advise(courses, groups, [[code] for code in passes], editions=3)
+    text, seconds = run_degree(courses, groups, [[code] for code in passes], editions=3)
     assert seconds < 2, seconds
     assert text.count("Still to earn: 4 credits (3 credits of Major, 1 credit of Advanced)\n") == 3
     assert placements(text) == 3 * """
@@ -95,7 +70,7 @@ def test_a_ring_of_groups_and_a_late_pass_that_two_others_need():
     codes = [f"C{n:02}" for n in range(39)]
     groups = [(f"G{g}", 9, [code for n, code in enumerate(codes) if (g - n) % 12 < 3]) for g in range(12)]
     groups += [(name, 3, ["Z", name]) for name in ["Ethics", "Writing"]]
-    text, seconds = advise(dict.fromkeys(codes + ["Z", "Ethics", "Writing"], 3), groups, [codes + ["Z"]])
+    text, seconds = run_degree(dict.fromkeys(codes + ["Z", "Ethics", "Writing"], 3), groups, [codes + ["Z"]])
     assert seconds < 2, seconds
     assert "Still to earn: 3 credits (3 credits of Writing)\n" in text
     assert placements(text) == """
@@ -122,7 +97,7 @@ def draw_degree(rng, worths, scale):
 def test_drawn_degrees(worths, scale):
     rng, slow = random.Random(1), []
     for _ in range(100):
-        _, seconds = advise(*draw_degree(rng, worths, scale))
+        _, seconds = run_degree(*draw_degree(rng, worths, scale))
         if seconds >= 1:
             slow.append(seconds)
         assert len(slow) <= 5 and sum(seconds >= 10 for seconds in slow) <= 1, (worths, slow)

@@ -1,8 +1,6 @@
 #!/usr/bin/env python3
 """Runs the built program on a catalog and a record far larger than any real ones."""
-import json
-import os
-import subprocess
+from harness import advise, make_catalog
 
 MAJORS, EDITIONS, REQUIRED, TERMS = 200, 20, 50, 200
 
@@ -31,13 +29,13 @@ def rows(major, number):
 
 
 editions = [edition(major, number) for major in range(MAJORS) for number in range(EDITIONS)]
-catalog = {
-    "terms": [{"name": f"T{n}", "starts": f"{1900 + n}-09-01"} for n in range(TERMS)],
-    "rules": {"max_missed_in_a_row": 0},
-    "courses": [{"code": c, "credits": 3} for e in editions for c in e["required"]],
-    "editions": editions,
-    "equivalences": [r for m in range(MAJORS) for n in range(1, EDITIONS) for r in rows(m, n)],
-}
+catalog = make_catalog(
+    {c: 3 for e in editions for c in e["required"]},
+    editions,
+    TERMS,
+    first_year=1900,
+    equivalences=[r for m in range(MAJORS) for n in range(1, EDITIONS) for r in rows(m, n)],
+)
 
 # The student passes all but the last of their own courses, and ten of each other major's.
 terms = [{"term": "T0", "major": "M0", "passed": editions[0]["required"][:-1]}]
@@ -46,19 +44,14 @@ terms += [{"term": f"T{n}", "passed": [code(n, 0, s) for s in range(10)]} for n 
 # At last they retake one of their first courses, under the code that the newest edition gives it.
 terms[-1]["passed"].append(code(0, EDITIONS - 1, 0))
 
-for name, value in [("catalog.json", catalog), ("record.json", {"student": "Ada", "terms": terms})]:
-    with open(name, "w") as file:
-        json.dump(value, file)
-
-command = [os.environ["PROGRAM"], "advise", "catalog.json", "record.json", "--term", f"T{TERMS - 1}"]
-advice = json.loads(subprocess.check_output(command + ["--json"], timeout=60))
+advice = advise(catalog, terms, "--json").advice()
 assert advice["binding"]["edition"] == "M0-E0"
 assert advice["binding"]["audit"]["credits_left"] == 3
 
 # Under each later edition, the pair with a missing half has to be taken whole.
 assert [other["cost"]["extra_credits"] for other in advice["alternatives"]] == [3] * (EDITIONS - 1)
 
-text = subprocess.check_output(command, timeout=60, text=True)
+text = advise(catalog, terms).text
 assert text.count("Cost of switching: 3 credits more") == EDITIONS - 1
 assert text.count("unused: already earned") == EDITIONS
 
@@ -67,9 +60,6 @@ for number, term in enumerate(terms[1:], 1):
     major = (number + 1) % MAJORS
     term.update(major=f"M{major}", petition=f"M{major}-E0")
 
-with open("record.json", "w") as file:
-    json.dump({"student": "Ada", "terms": terms}, file)
-
-granted = json.loads(subprocess.check_output(command + ["--json"], timeout=60))
+granted = advise(catalog, terms, "--json").advice()
 assert [step["binding"] for step in granted["history"][1:]] == [t["petition"] for t in terms[1:]]
 assert granted["binding"] == advice["binding"] and granted["alternatives"] == advice["alternatives"]
