@@ -4,6 +4,7 @@ import ./catalog { Draft }
 import ./helpers {
   ada_json, edition_of, example, group, university_json, with_closing, with_groups,
 }
+import ./record { RecordedTerm }
 
 const ada_report: [u8] = embed "../examples/ada.txt"
 
@@ -197,6 +198,41 @@ test "advise refuses a petition for an edition that the student can't hold" with
     expect run_command("advise university.json ben.json --term 2023-spring") == refusal(
       "CS-2019 can't be granted in 2023-spring: it was replaced before the student started"
     )
+  })
+}
+
+test "a petition for an edition that was replaced and has closed is refused for the closing"
+    with scenarios {
+  with_tool(() => {
+    terms = [
+      RecordedTerm { term: "2022-fall", major: "CS" },
+      RecordedTerm { term: "2026-fall", petition: "CS-2019" },
+    ]
+
+    write_file("ben.json", json.encode(Record { student: "Ben", terms }))
+    expect run_command("advise university.json ben.json --term 2026-fall")
+      == refusal("CS-2019 can't be granted in 2026-fall: it has closed")
+  })
+}
+
+test "an absence with a switch and a petition is refused for the switch, with or without JSON"
+    with scenarios {
+  message = "only an enrolled term can have major, switch_to or passed"
+  away = RecordedTerm {
+    term: "2022-spring",
+    status: :absent,
+    switch_to: "CS-2019",
+    petition: "CS-2019",
+  }
+
+  ben = Record { student: "Ben", terms: [RecordedTerm { term: "2021-fall", major: "CS" }, away] }
+  refused = curriculum.advise(helpers.university(), ben, "2022-spring").student catch e { "{e}" }
+  expect refused == "2022-spring: {message}"
+
+  with_tool(() => {
+    write_file("ben.json", json.encode(ben))
+    expect run_command("advise university.json ben.json --term 2022-spring")
+      == refusal("ben.json: \"terms[1]\": {message}")
   })
 }
 

@@ -1,5 +1,7 @@
 import ./catalog { DraftGroup }
-import ./helpers { ada, advise_on, group, student, university, with_closing, with_groups }
+import ./helpers {
+  ada, advise_on, enrolled_in, group, story, student, university, with_closing, with_groups,
+}
 import ./record { Record, RecordedTerm }
 
 const freshman = RecordedTerm { term: "2022-spring", major: "CS" }
@@ -20,6 +22,17 @@ test "a break is shown in the term that it happened" {
     No other edition is open.
 
     """
+}
+
+test "enrolling in an optional term ends a run of missed terms, and missing it doesn't" {
+  present = advise_on(enrolled_in("CS", ["2020-fall", "2021-summer", "2022-spring"]))
+  expect story(present.history).is_empty() and present.binding?.edition == "CS-2019"
+
+  away = advise_on(enrolled_in("CS", ["2020-fall", "2022-spring"]))
+  expect away.binding?.edition == "CS-2019"
+  expect render(away).contains(
+    "2021-fall    absent     -        continuous enrollment ended; lost CS-2019 (too many missed terms)\n"
+  )
 }
 
 test "a switch and a change of major are shown as the reasons for what they lost" {
