@@ -109,7 +109,14 @@ pub fn audit(edition: Edition, work: Coursework) -> Audit {
   }
 
   earned = work.carry(edition.required.map(course => course.code))
-  found = settle(edition, work.passes, earned, work.retakes, work.equivalences)
+  var outcomes = work.convert(edition.required, earned)
+  spare = courses_of_spare_passes(outcomes)
+  filling = groups.fill(edition.groups, spare, work.passes, work.equivalences)
+  proof groups.stay_within_their_worth(filling.placements, spare, edition.groups, work.equivalences)
+  room = keep_electives(edit outcomes, filling.placements, edition)
+  missing = edition.required.filter(course => not earned.has(course.code))
+  found = add_up(outcomes, missing, filling.progress, room)
+
   proof conversions_are_right(found, edition, work, earned)
   proof retakes_are_given_by_others(work)
   proof groups_do_no_harm(found, edition, work.passes, work.equivalences)
@@ -131,141 +138,103 @@ pub proof fn order_of_rows_is_ignored(edition: Edition, work: Coursework, shuffl
   }
 }
 
-fn settle(
-  edition: Edition,
-  passes: [Pass],
-  earned: Earned,
-  retakes: [Bool],
-  equivalences: Table,
-) -> Audit {
-  require retakes.size == passes.size
+// A spare pass is one that's neither converted nor already earned. This is its fate, unless room is
+// found for it.
+const no_room: Fate = :unused(Unused { reason: :electives_full })
 
-  // Every pass appears once, in order.
-  claim result.outcomes.size == passes.size
-  claim every at, outcome in result.outcomes { outcome.pass == passes[at] }
-
-  // A pass is converted exactly when a required course rests on it, so it's never an elective too.
-  claim every at, outcome in result.outcomes {
-    (outcome.fate is :converted(_))
-      == edition.required.any(course => helps_earn(at, course.code, earned))
+// Gives each pass the fate that it has before any is kept as an elective.
+fn Coursework.convert(self, required: [Course], earned: Earned) -> List<Outcome> {
+  claim result.size == @passes.size and has_no_electives(result)
+  claim every at, outcome in result {
+    outcome.pass == @passes[at]
+      and outcome.fate.converts_to(required.filter(course => helps_earn(at, course.code, earned)))
+      and (outcome.fate is :converted(_) or outcome.fate.is_repeat() == @retakes[at])
   }
 
-  claim result.converts_as(earned, edition)
-
-  // Any other pass is called a repeat exactly when it's a retake.
-  claim every at, outcome in result.outcomes {
-    outcome.fate is :converted(_) or outcome.fate.is_repeat() == retakes[at]
-  }
-
-  // No elective counts for more than it's worth, and none is turned away while there's room.
-  claim every outcome in result.outcomes {
-    outcome.fate.elective_credits() <= outcome.pass.course.credits
-  }
-
-  claim every outcome in result.outcomes {
-    if outcome.fate == :unused(Unused { reason: :electives_full }) {
-      result.elective_credits_left == 0
-    }
-  }
-
-  claim result.fills_groups(edition, passes, equivalences)
-  claim result.fills_electives(edition)
-
-  // What's left is the edition's free electives less those kept, each group's unfilled credits, and
-  // each required course not earned.
-  claim result.elective_credits_left
-    == edition.elective_credits - result.outcomes.sum(outcome => outcome.fate.free_credits())
-  claim result.missing == edition.required.filter(course => not earned.has(course.code))
-  claim result.credits_left
-    == result.missing.sum(course => course.credits)
-      + result.groups.sum(group => group.credits_left)
-      + result.elective_credits_left
-
-  settled =
-    List.filled_by(passes.size, at => settled_fate(at, retakes[at], edition.required, earned))
-  spare = unsettled(settled)
-  filling = groups.fill(edition.groups, spare.map(at => passes[at].course), passes, equivalences)
-  placed = spread(filling.placements, spare, passes.size)
-  proof groups.stay_within_their_worth(
-    filling.placements,
-    spare.map(at => passes[at].course),
-    edition.groups,
-    equivalences,
-  )
-  prove every at in spare {
-    groups.placed_credits(placed[at]) <= passes[at].course.credits
-  }
-
-  prove every at, pass in passes {
-    settled[at] is not none or groups.placed_credits(placed[at]) <= pass.course.credits
-  }
-
-  var outcomes = List<Outcome>(), room: Credits = edition.elective_credits
-  for at, pass in passes {
-    invariant outcomes.size == at and fill_free_electives(outcomes, edition, room)
-    invariant every done, outcome in outcomes {
-      outcome.pass == passes[done]
-        and if settled[done] is some(fate) {
-          outcome.fate == fate
-        } else {
-          outcome.fate.is_spare() and outcome.fate.group() == placed[done]
-        }
-    }
-
-    invariant every outcome in outcomes {
-      if outcome.fate == :unused(Unused { reason: :electives_full }) { room == 0 }
-    }
-
-    fate = settled[at] else spare_fate(pass.course, placed[at], room)
-    room -= fate.free_credits()
-    outcomes.push(Outcome { pass, fate })
-  }
-
-  proof spare_are_unsettled(spare, outcomes, settled)
-
-  prove spare_placements(outcomes) == filling.placements
-  prove spare_courses(outcomes) == spare.map(at => passes[at].course)
-
-  missing = edition.required.filter(course => not earned.has(course.code))
-  credits_left =
-    missing.sum(course => course.credits) + filling.progress.sum(group => group.credits_left) + room
-  Audit { outcomes, missing, groups: filling.progress, elective_credits_left: room, credits_left }
+  List.filled_by(@passes.size, at => Outcome {
+    pass: @passes[at],
+    fate: first_fate(at, @retakes[at], required, earned),
+  })
 }
 
-// The fate of a pass that's converted or already earned. Any other pass is spare.
-fn settled_fate(position: Int, is_retake: Bool, required: [Course], earned: Earned) -> Fate? {
-  claim if result is some(fate) { not fate.is_spare() }
-
+fn first_fate(position: Int, is_retake: Bool, required: [Course], earned: Earned) -> Fate {
   counts_as =
     required.filter(target => helps_earn(position, target.code, earned)).map(target => target.code)
   if not counts_as.is_empty() { return :converted(Conversion { counts_as }) }
-  if is_retake { :unused(Unused { reason: :repeat }) } else { none }
+  if is_retake { :unused(Unused { reason: :repeat }) } else { no_room }
 }
 
-fn unsettled(settled: [Fate?]) -> List<Int> {
-  claim result == range_list(0, settled.size).filter(at => settled[at] is none)
+fn courses_of_spare_passes(outcomes: [Outcome]) -> List<Course> {
+  proved require has_no_electives(outcomes)
 
-  List.filled_by(settled.size, at => at).filter(at => settled[at] is none)
+  claim result == spare_courses(outcomes)
+
+  outcomes.filter_map(outcome => {
+    if outcome.fate == no_room { some(outcome.pass.course) } else { none }
+  })
 }
 
-// Puts each spare pass's placement at that pass's position among them all.
-fn spread(placements: [Placement?], spare: [Int], size: Size) -> List<Placement?> {
-  proved require every turn, at in spare {
-    every earlier in spare[..turn] { earlier != at }
+// Gives each spare pass the next of the placements, and then what room there is among the free
+// electives. Returns the room that's left there.
+fn keep_electives(
+  edit outcomes: List<Outcome>,
+  placements: [Placement?],
+  edition: Edition,
+) -> Credits {
+  proved require has_no_electives(outcomes)
+  proved require groups.are_within_their_worth(placements, spare_courses(outcomes))
+
+  claim differ_only_in_room(outcomes, old outcomes)
+  claim spare_courses(outcomes) == spare_courses(old outcomes) by {
+    spare_line_up(outcomes, old outcomes)
   }
 
-  claim result.size == size and every turn, at in spare { result.get(at) == placements.get(turn) }
+  claim spare_placements(outcomes) == placements
+  claim fill_free_electives(outcomes, edition, result)
 
-  var placed = List<Placement?>.filled(size, none)
-  for turn, at in spare { placed[at] = placements[turn] }
-  placed
+  // No pass is turned away while there's room.
+  claim every outcome in outcomes {
+    if outcome.fate == :unused(Unused { reason: :electives_full }) { result == 0 }
+  }
+
+  var room = edition.elective_credits, next = 0
+  for at in 0..outcomes.size {
+    invariant differ_only_in_room(outcomes, old outcomes) and outcomes[at..] == (old outcomes)[at..]
+    invariant next == spare_courses((old outcomes)[..at]).size
+    invariant 0 <= next <= placements.size
+      and spare_placements(outcomes[..at]) == placements[..next]
+    invariant fill_free_electives(outcomes[..at], edition, room)
+    invariant every outcome in outcomes[..at] {
+      if outcome.fate == no_room { room == 0 }
+    }
+
+    if outcomes[at].fate != no_room { continue }
+    fate = spare_fate(outcomes[at].pass.course, placements[next], room)
+    room -= fate.free_credits()
+    outcomes[at].fate = fate
+    next += 1
+  }
+
+  room
 }
 
 // What a spare pass doesn't put in a group counts as free, as far as there's room.
 fn spare_fate(course: Course, group: Placement?, room: Credits) -> Fate {
-  if group is none and room == 0 { return :unused(Unused { reason: :electives_full }) }
+  if group is none and room == 0 { return no_room }
   placed: Credits = group?.credits else 0
   :elective(Elective { credits: placed + min(course.credits - placed, room), group })
+}
+
+fn add_up(
+  take outcomes: List<Outcome>,
+  take missing: List<Course>,
+  take progress: List<Progress>,
+  elective_credits_left: Credits,
+) -> Audit {
+  credits_left = missing.sum(course => course.credits)
+    + progress.sum(group => group.credits_left)
+    + elective_credits_left
+  Audit { outcomes, missing, groups: progress, elective_credits_left, credits_left }
 }
 
 fn helps_earn(position: Int, code: Str, earned: Earned) -> Bool {
@@ -507,16 +476,32 @@ spec fn Fate.group(self) -> Placement? {
   if self is :elective(kept) { kept.group } else { none }
 }
 
-spec fn spare_positions(outcomes: [Outcome]) -> [Int] {
-  range_list(0, outcomes.size).filter(at => outcomes[at].fate.is_spare())
+spec fn has_no_electives(outcomes: [Outcome]) -> Bool {
+  every outcome in outcomes { outcome.fate is not :elective(_) }
 }
 
 spec fn spare_courses(outcomes: [Outcome]) -> [Course] {
-  spare_positions(outcomes).map(at => outcomes[at].pass.course)
+  outcomes.filter(outcome => outcome.fate.is_spare()).map(outcome => outcome.pass.course)
 }
 
 spec fn spare_placements(outcomes: [Outcome]) -> [Placement?] {
-  spare_positions(outcomes).map(at => outcomes[at].fate.group())
+  outcomes.filter(outcome => outcome.fate.is_spare()).map(outcome => outcome.fate.group())
+}
+
+// Whether the passes and their fates are the same, but for the room in the groups and the
+// electives.
+spec fn differ_only_in_room(outcomes: [Outcome], others: [Outcome]) -> Bool {
+  outcomes.size == others.size and every at, outcome in outcomes {
+    outcome.pass == others[at].pass and outcome.fate.is_like(others[at].fate)
+  }
+}
+
+spec fn Fate.is_like(self, other: Fate) -> Bool {
+  if self is :converted(_) or other is :converted(_) {
+    self == other
+  } else {
+    @is_repeat() == other.is_repeat()
+  }
 }
 
 spec fn is_given_earlier(at: Int, passes: [Pass], equivalences: Table) -> Bool {

@@ -190,6 +190,12 @@ spec fn still_open(courses: [Course], passes: [Pass], equivalences: Table) -> [T
   courses.filter(course => not equivalences.gives(passed, course.code)).map(course => course.code)
 }
 
+// Whether each spare pass has a placement or none, and puts no more in a group than it's worth.
+pub spec fn are_within_their_worth(placements: [Placement?], spare: [Course]) -> Bool {
+  placements.size == spare.size
+    and every at, placement in placements { placed_credits(placement) <= spare[at].credits }
+}
+
 pub spec fn placed_credits(placement: Placement?) -> Credits { placement?.credits else 0 }
 
 // The hundredths that a placement puts in the group of this name.

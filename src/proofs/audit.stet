@@ -316,39 +316,30 @@ proof fn groups_fill_alike(
   passes: [Pass],
   table: Table,
 ) {
-  require found.has_every_pass(passes), other.has_every_pass(passes)
   require found.fills_groups(edition, passes, table), other.fills_groups(edition, passes, table)
-  require every at, outcome in found.outcomes { outcome.fate.is_like(other.outcomes[at].fate) }
+  require differ_only_in_room(found.outcomes, other.outcomes)
 
   claim found.groups == other.groups
   claim every at, outcome in found.outcomes {
     outcome.fate.group() == other.outcomes[at].fate.group()
   }
 
-  filter_same(
-    range_list(0, passes.size),
-    at => found.outcomes[at].fate.is_spare(),
-    at => other.outcomes[at].fate.is_spare(),
-  )
-  prove spare_positions(found.outcomes) == spare_positions(other.outcomes)
-  prove spare_courses(found.outcomes) == spare_courses(other.outcomes)
+  spare_line_up(found.outcomes, other.outcomes)
   prove spare_placements(found.outcomes) == spare_placements(other.outcomes)
-  prove every turn, at in spare_positions(found.outcomes) {
-    spare_placements(found.outcomes)[turn] == found.outcomes[at].fate.group()
-      and spare_placements(other.outcomes)[turn] == other.outcomes[at].fate.group()
-  }
-
-  prove every at, outcome in found.outcomes {
-    outcome.fate.is_spare() == spare_positions(found.outcomes).has(at)
-  }
 }
 
-// Whether two fates are the same, but for the room in the groups and among the electives.
-spec fn Fate.is_like(self, other: Fate) -> Bool {
-  if self is :converted(_) or other is :converted(_) {
-    self == other
-  } else {
-    @is_repeat() == other.is_repeat()
+proof fn spare_line_up(outcomes: [Outcome], others: [Outcome]) {
+  require differ_only_in_room(outcomes, others)
+
+  claim spare_courses(outcomes) == spare_courses(others)
+  claim if spare_placements(outcomes) == spare_placements(others) {
+    every at, outcome in outcomes { outcome.fate.group() == others[at].fate.group() }
+  }
+
+  decreases outcomes.size
+
+  if outcomes.size > 0 {
+    spare_line_up(outcomes[..outcomes.size - 1], others[..others.size - 1])
   }
 }
 
@@ -364,14 +355,6 @@ proof fn electives_fill_alike(found: Audit, other: Audit, edition: Edition, end:
   claim found.outcomes[..end] == other.outcomes[..end]
 
   if end > 0 { electives_fill_alike(found, other, edition, end - 1) }
-}
-
-proof fn spare_are_unsettled(spare: [Int], outcomes: [Outcome], settled: [Fate?]) {
-  require outcomes.size == settled.size
-  require every at, outcome in outcomes { outcome.fate.is_spare() == (settled[at] is none) }
-  require spare == range_list(0, settled.size).filter(at => settled[at] is none)
-
-  claim spare_positions(outcomes) == spare
 }
 
 proof fn groups_do_no_harm(found: Audit, edition: Edition, passes: [Pass], table: Table) {
@@ -410,9 +393,7 @@ proof fn groups_do_no_harm(found: Audit, edition: Edition, passes: [Pass], table
 }
 
 proof fn each_stays_within_its_worth(outcomes: [Outcome]) {
-  require every turn, placement in spare_placements(outcomes) {
-    groups.placed_credits(placement) <= spare_courses(outcomes)[turn].credits
-  }
+  require groups.are_within_their_worth(spare_placements(outcomes), spare_courses(outcomes))
 
   claim every outcome in outcomes {
     groups.placed_credits(outcome.fate.group()) <= outcome.pass.course.credits
@@ -436,23 +417,6 @@ proof fn only_spare_passes_count(outcomes: [Outcome], name: Text) {
   claim spare_courses(outcomes).sum(course => course.credits.units)
       - placements.sum(placement => groups.placed_credits(placement).units)
     == outcomes.sum(outcome => outcome.unplaced())
-
-  spec spare = outcomes.filter(outcome => outcome.fate.is_spare())
-  spare_are_found_in_order(outcomes.size, outcomes)
-  prove outcomes[..outcomes.size] == outcomes
-  prove spare_positions(outcomes).map(at => outcomes[at]) == spare
-  prove placements == spare.map(outcome => outcome.fate.group())
-  prove spare_courses(outcomes) == spare.map(outcome => outcome.pass.course)
-}
-
-proof fn spare_are_found_in_order(end: Int, outcomes: [Outcome]) {
-  require 0 <= end <= outcomes.size
-
-  claim range_list(0, end).filter(at => outcomes[at].fate.is_spare()).map(at => outcomes[at])
-    == outcomes[..end].filter(outcome => outcome.fate.is_spare())
-  decreases end
-
-  if end > 0 { spare_are_found_in_order(end - 1, outcomes) }
 }
 
 proof fn free_electives_take_all_they_can(

@@ -10,8 +10,7 @@ pub proof fn stay_within_their_worth(
 ) {
   require are_placed(placements, offered(spare, groups, equivalences), groups)
 
-  claim placements.size == spare.size
-  claim every at, placement in placements { placed_credits(placement) <= spare[at].credits }
+  claim are_within_their_worth(placements, spare)
 }
 
 // The groups gain just what the passes put in them, all together and one by one.
