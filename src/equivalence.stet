@@ -1,7 +1,7 @@
 // The table of equivalent courses, which carries passes through renames, splits and merges.
 import json { Json }
 
-part search, proofs/equivalence
+part tracer, proofs/equivalence
 
 // Having all the courses in `from` earns all those in `to`, but not the other way around.
 pub data Row { from: Codes, to: Codes, one_is_enough: Bool = false }
@@ -54,11 +54,11 @@ pub fn Table.carry(self, passed: [Text], wanted: [Text], required: [Text]) -> Ea
     every at: Int { behind.has(at) == @is_spent(at, passed, required, course) }
   }
 
-  search = Search(self, passed, required)
+  tracer = Tracer(self, passed, required)
   goals = Set.of(wanted)
   var earned = Earned(), given = Set<Text>()
   for position, code in passed {
-    invariant search.has_earned(given, position)
+    invariant tracer.has_earned(given, position)
     invariant every course: Text {
       earned.has(course) == (wanted.has(course) and given.has(course))
     }
@@ -68,8 +68,8 @@ pub fn Table.carry(self, passed: [Text], wanted: [Text], required: [Text]) -> Ea
     }
 
     spec before = given
-    added = search.give([code], edit given)
-    prove search.has_earned(given, position + 1)
+    added = tracer.give([code], edit given)
+    prove tracer.has_earned(given, position + 1)
     for done, course in added {
       invariant every other: Text {
         earned.has(other) == (wanted.has(other) and (before.has(other) or added[..done].has(other)))
@@ -80,7 +80,7 @@ pub fn Table.carry(self, passed: [Text], wanted: [Text], required: [Text]) -> Ea
       }
 
       if goals.has(course) {
-        earned[course] = search.spent_on(course, position + 1, given)
+        earned[course] = tracer.spent_on(course, position + 1, given)
       }
     }
   }
@@ -94,7 +94,7 @@ pub fn Table.given_by(self, passed: [Text]) -> Set<Text> {
   claim every course: Text { result.has(course) == @gives(passed, course) }
 
   var given = Set<Text>()
-  _ = Search(self, passed, required: []).give(passed, edit given)
+  _ = Tracer(self, passed, required: []).give(passed, edit given)
   proof nothing_else_is_credited(self, given.keys(), passed, [])
   given
 }
@@ -105,17 +105,17 @@ pub fn Table.retakes(self, passed: [Text]) -> List<Bool> {
   claim result.size == passed.size
   claim every at, is_retake in result { is_retake == @is_retake(at, passed) }
 
-  search = Search(self, passed, required: [])
+  tracer = Tracer(self, passed, required: [])
 
   // One sweep finds those that the earlier passes give, which then need no search of their own.
   var retakes = List<Bool>(), given = Set<Text>()
   for position, code in passed {
-    invariant search.has_earned(given, position) and retakes.size == position
+    invariant tracer.has_earned(given, position) and retakes.size == position
     invariant every at, is_retake in retakes { is_retake == @gives(passed[..at], passed[at]) }
 
     proof nothing_else_is_credited(self, given.keys(), passed[..position], [])
     retakes.push(given.has(code))
-    _ = search.give([code], edit given)
+    _ = tracer.give([code], edit given)
   }
 
   var later = Set<Text>()
@@ -133,10 +133,10 @@ pub fn Table.retakes(self, passed: [Text]) -> List<Bool> {
     invariant every kept in later { given.has(kept) }
 
     if retakes[at] { continue }
-    sources = search.sources(code, given)
-    proof sources_decide(search, at, later, code, sources, given)
+    sources = tracer.sources(code, given)
+    proof sources_decide(tracer, at, later, code, sources, given)
     proof is_retake_when(self, at, passed, later)
-    retakes[at] = search.earns_without(at, later, code, sources)
+    retakes[at] = tracer.earns_without(at, later, code, sources)
     prove retakes[at] == @is_retake(at, passed)
     if not retakes[at] { later.add(code) }
   }

@@ -1,4 +1,4 @@
-// Why a search that looks only at a course's sources finds what the rules on all the passes do.
+// Why a tracer that looks only at a course's sources finds what the rules on all the passes do.
 part of equivalence
 
 proof fn nothing_else_is_credited(table: Table, bound: [Text], passed: [Text], required: [Text]) {
@@ -12,138 +12,138 @@ proof fn nothing_else_is_credited(table: Table, bound: [Text], passed: [Text], r
 
 // Passes that aren't among a course's sources make no difference to it.
 proof fn only_sources_matter(
-  search: Search,
+  tracer: Tracer,
   more: [Text],
   fewer: [Text],
   course: Text,
   sources: Set<Text>,
   given: Set<Text>,
 ) {
-  require honors(search.table.rows, given.keys(), search.required),
-    search.are_sources(sources, course, given)
+  require honors(tracer.table.rows, given.keys(), tracer.required),
+    tracer.are_sources(sources, course, given)
   require every code in more {
     given.has(code) and if sources.has(code) { fewer.has(code) }
   }
 
-  claim if search.credits(more, course) { search.credits(fewer, course) }
+  claim if tracer.credits(more, course) { tracer.credits(fewer, course) }
 
   prove every bound: List<Text> {
-    if search.credits(more, course)
+    if tracer.credits(more, course)
         and (every code in fewer { bound.has(code) })
-        and honors(search.table.rows, bound, search.required) {
+        and honors(tracer.table.rows, bound, tracer.required) {
       bound.has(course)
     }
   } by {
     spec wider = given.keys().filter(code => bound.has(code) or not sources.has(code))
-    prove search.reaches_back(sources.keys(), given) and sources.has(course)
-    prove honors(search.table.rows, wider, search.required)
-    nothing_else_is_credited(search.table, wider, more, search.required)
+    prove tracer.reaches_back(sources.keys(), given) and sources.has(course)
+    prove honors(tracer.table.rows, wider, tracer.required)
+    nothing_else_is_credited(tracer.table, wider, more, tracer.required)
   }
 }
 
 proof fn sources_decide(
-  search: Search,
+  tracer: Tracer,
   at: Int,
   later: Set<Text>,
   course: Text,
   sources: Set<Text>,
   given: Set<Text>,
 ) {
-  spec others = search.passed[..at] + later.keys()
+  spec others = tracer.passed[..at] + later.keys()
 
-  require 0 <= at <= search.passed.size,
-    search.covers(given, at),
-    search.are_sources(sources, course, given)
+  require 0 <= at <= tracer.passed.size,
+    tracer.covers(given, at),
+    tracer.are_sources(sources, course, given)
   require every code in later { given.has(code) }
 
-  claim search.credits(search.among(sources, at, later), course) == search.credits(others, course)
+  claim tracer.credits(tracer.among(sources, at, later), course) == tracer.credits(others, course)
 
-  only_sources_matter(search, others, search.among(sources, at, later), course, sources, given)
+  only_sources_matter(tracer, others, tracer.among(sources, at, later), course, sources, given)
 }
 
 // A course that's credited was passed, or comes from a row whose old courses are credited.
-proof fn has_a_way(search: Search, passed: [Text], course: Text, given: Set<Text>) {
-  spec earned = given.keys().filter(code => search.credits(passed, code))
+proof fn has_a_way(tracer: Tracer, passed: [Text], course: Text, given: Set<Text>) {
+  spec earned = given.keys().filter(code => tracer.credits(passed, code))
 
-  require honors(search.table.rows, given.keys(), search.required)
+  require honors(tracer.table.rows, given.keys(), tracer.required)
   require every code in passed { given.has(code) }
-  require search.credits(passed, course)
+  require tracer.credits(passed, course)
 
-  claim passed.has(course) or any row in search.table.rows {
-    row.to.has(course) and qualifies(row, earned, search.required)
+  claim passed.has(course) or any row in tracer.table.rows {
+    row.to.has(course) and qualifies(row, earned, tracer.required)
   }
 
-  prove honors(search.table.rows, earned, search.required)
+  prove honors(tracer.table.rows, earned, tracer.required)
   spec rest = earned.filter(code => code != course)
   prove not ((every code in passed { rest.has(code) })
-    and honors(search.table.rows, rest, search.required))
+    and honors(tracer.table.rows, rest, tracer.required))
 }
 
 proof fn takes_the_only_way(
-  search: Search,
+  tracer: Tracer,
   passed: [Text],
   end: Int,
   course: Text,
   given: Set<Text>,
 ) {
-  require 0 <= end <= search.passed.size, search.covers(given, end)
-  require every code in passed { search.passed[..end].has(code) }
-  require search.credits(passed, course), search.has_one_way(course, end, given)
+  require 0 <= end <= tracer.passed.size, tracer.covers(given, end)
+  require every code in passed { tracer.passed[..end].has(code) }
+  require tracer.credits(passed, course), tracer.has_one_way(course, end, given)
 
-  claim if search.passed[..end].has(course) { passed.has(course) }
-  claim every row in search.table.rows {
-    if row.to.has(course) and qualifies(row, given.keys(), search.required) {
+  claim if tracer.passed[..end].has(course) { passed.has(course) }
+  claim every row in tracer.table.rows {
+    if row.to.has(course) and qualifies(row, given.keys(), tracer.required) {
       every code in row.from {
-        search.credits(passed, code) and given.has(code) and not search.required.has(code)
+        tracer.credits(passed, code) and given.has(code) and not tracer.required.has(code)
       }
     }
   }
 
-  spec earned = given.keys().filter(code => search.credits(passed, code))
-  has_a_way(search, passed, course, given)
-  prove every row in search.table.rows {
-    if qualifies(row, earned, search.required) { qualifies(row, given.keys(), search.required) }
+  spec earned = given.keys().filter(code => tracer.credits(passed, code))
+  has_a_way(tracer, passed, course, given)
+  prove every row in tracer.table.rows {
+    if qualifies(row, earned, tracer.required) { qualifies(row, given.keys(), tracer.required) }
   }
 }
 
 // With one way to each source, the course can't be earned without any of them that was passed.
 proof fn needs_every_source(
-  search: Search,
+  tracer: Tracer,
   passed: [Text],
   end: Int,
   course: Text,
   sources: Set<Text>,
   given: Set<Text>,
 ) {
-  require 0 <= end <= search.passed.size,
-    search.covers(given, end),
-    search.are_sources(sources, course, given)
-  require every code in sources { search.has_one_way(code, end, given) }
-  require every code in passed { search.passed[..end].has(code) }
-  require search.credits(passed, course)
+  require 0 <= end <= tracer.passed.size,
+    tracer.covers(given, end),
+    tracer.are_sources(sources, course, given)
+  require every code in sources { tracer.has_one_way(code, end, given) }
+  require every code in passed { tracer.passed[..end].has(code) }
+  require tracer.credits(passed, course)
 
   claim every code in sources {
-    if search.passed[..end].has(code) { passed.has(code) }
+    if tracer.passed[..end].has(code) { passed.has(code) }
   }
 
-  spec reach = sources.keys().filter(code => search.credits(passed, code))
-  prove search.reaches_back(sources.keys(), given) and sources.has(course)
+  spec reach = sources.keys().filter(code => tracer.credits(passed, code))
+  prove tracer.reaches_back(sources.keys(), given) and sources.has(course)
   prove every code in reach {
-    every row in search.table.rows {
-      if row.to.has(code) and qualifies(row, given.keys(), search.required) {
+    every row in tracer.table.rows {
+      if row.to.has(code) and qualifies(row, given.keys(), tracer.required) {
         every old_code in row.from { reach.has(old_code) }
       }
     }
   } by {
-    takes_the_only_way(search, passed, end, code, given)
+    takes_the_only_way(tracer, passed, end, code, given)
   }
 
-  prove search.reaches_back(reach, given) and reach.has(course)
+  prove tracer.reaches_back(reach, given) and reach.has(course)
   prove every code in sources { reach.has(code) }
   prove every code in sources {
-    if search.passed[..end].has(code) { passed.has(code) }
+    if tracer.passed[..end].has(code) { passed.has(code) }
   } by {
-    takes_the_only_way(search, passed, end, code, given)
+    takes_the_only_way(tracer, passed, end, code, given)
   }
 }
 
@@ -170,7 +170,7 @@ proof fn kept_are_enough(
 }
 
 proof fn is_spent_when(
-  search: Search,
+  tracer: Tracer,
   at: Int,
   end: Int,
   later: Set<Text>,
@@ -178,42 +178,42 @@ proof fn is_spent_when(
   sources: Set<Text>,
   given: Set<Text>,
 ) {
-  spec passed = search.passed
-  spec kept = search.table.spent_from(at + 1, passed, search.required, course)
+  spec passed = tracer.passed
+  spec kept = tracer.table.spent_from(at + 1, passed, tracer.required, course)
 
   require 0 <= at < end <= passed.size,
-    search.covers(given, end),
-    search.are_sources(sources, course, given)
-  require search.credits(passed[..end], course)
+    tracer.covers(given, end),
+    tracer.are_sources(sources, course, given)
+  require tracer.credits(passed[..end], course)
   require has_just(later, kept)
   require every code in later { passed[..end].has(code) and not passed[..=at].has(code) }
 
-  spec is_spent = search.table.is_spent(at, passed, search.required, course)
+  spec is_spent = tracer.table.is_spent(at, passed, tracer.required, course)
 
-  claim is_spent == not search.credits(search.among(sources, at, later), course)
-  claim search.table.spent_from(at, passed, search.required, course)
+  claim is_spent == not tracer.credits(tracer.among(sources, at, later), course)
+  claim tracer.table.spent_from(at, passed, tracer.required, course)
     == if is_spent { [passed[at]] + kept } else { kept }
   claim if not sources.has(passed[at]) or passed[..at].has(passed[at]) {
     not is_spent
-  } else if every code in sources { search.has_one_way(code, end, given) } {
+  } else if every code in sources { tracer.has_one_way(code, end, given) } {
     is_spent
   }
 
-  prove search.credits(passed, course)
-  prove is_spent == not search.credits(passed[..at] + later.keys(), course)
-  sources_decide(search, at, later, course, sources, given)
+  prove tracer.credits(passed, course)
+  prove is_spent == not tracer.credits(passed[..at] + later.keys(), course)
+  sources_decide(tracer, at, later, course, sources, given)
   if not sources.has(passed[at]) or passed[..at].has(passed[at]) {
-    kept_are_enough(search.table, at + 1, passed, later, search.required, course)
+    kept_are_enough(tracer.table, at + 1, passed, later, tracer.required, course)
     only_sources_matter(
-      search,
+      tracer,
       passed[..at + 1] + later.keys(),
       passed[..at] + later.keys(),
       course,
       sources,
       given,
     )
-  } else if not is_spent and every code in sources { search.has_one_way(code, end, given) } {
-    needs_every_source(search, passed[..at] + later.keys(), end, course, sources, given)
+  } else if not is_spent and every code in sources { tracer.has_one_way(code, end, given) } {
+    needs_every_source(tracer, passed[..at] + later.keys(), end, course, sources, given)
   }
 }
 

@@ -3,7 +3,7 @@
 part of equivalence
 
 // A course in `required` counts toward no other.
-type Search {
+type Tracer {
   table: read Table,
   passed: [Text],
   required: [Text],
@@ -14,17 +14,17 @@ type Search {
   claim every code, first in @firsts { 0 <= first < @passed.size and @passed[first] == code }
   claim every at, code in @passed { @firsts.get(code) is some(first) and first <= at }
 
-fn Search.new(table: Table, passed: [Text], required: [Text]) -> Search {
+fn Tracer.new(table: Table, passed: [Text], required: [Text]) -> Tracer {
   claim identical(result.table, table) and result.passed == passed and result.required == required
 
   var firsts = Map<Text, Int>()
   for at, code in passed { _ = firsts.get_or_insert(code, at) }
-  Search { table, passed, required, stops: Set.of(required), firsts }
+  Tracer { table, passed, required, stops: Set.of(required), firsts }
 }
 
 // Goes through the passes before `end` from last to first, and keeps those that the course can't do
 // without. `given` is all that they earn.
-fn Search.spent_on(self, course: Text, end: Int, given: Set<Text>) -> Set<Int> {
+fn Tracer.spent_on(self, course: Text, end: Int, given: Set<Text>) -> Set<Int> {
   proved require 0 <= end <= @passed.size and @covers(given, end)
   proved require @credits(@passed[..end], course)
 
@@ -58,7 +58,7 @@ fn Search.spent_on(self, course: Text, end: Int, given: Set<Text>) -> Set<Int> {
   spent
 }
 
-fn Search.has_several_ways(self, course: Text, end: Int, given: Set<Text>) -> Bool {
+fn Tracer.has_several_ways(self, course: Text, end: Int, given: Set<Text>) -> Bool {
   proved require 0 <= end <= @passed.size
 
   claim result or @has_one_way(course, end, given)
@@ -71,7 +71,7 @@ fn Search.has_several_ways(self, course: Text, end: Int, given: Set<Text>) -> Bo
 }
 
 // Whether the passes before `at`, with the later ones that are kept, earn the course.
-fn Search.earns_without(self, at: Int, later: Set<Text>, course: Text, sources: Set<Text>) -> Bool {
+fn Tracer.earns_without(self, at: Int, later: Set<Text>, course: Text, sources: Set<Text>) -> Bool {
   proved require 0 <= at <= @passed.size
 
   claim result == @credits(@among(sources, at, later), course)
@@ -83,7 +83,7 @@ fn Search.earns_without(self, at: Int, later: Set<Text>, course: Text, sources: 
   given.has(course)
 }
 
-fn Search.is_passed_before(self, end: Int, course: Text) -> Bool {
+fn Tracer.is_passed_before(self, end: Int, course: Text) -> Bool {
   claim if 0 <= end <= @passed.size { result == @passed[..end].has(course) }
 
   @firsts.get(course) is some(first) and first < end
@@ -91,7 +91,7 @@ fn Search.is_passed_before(self, end: Int, course: Text) -> Bool {
 
 // Finds the courses in `given` that can have a part in earning this one, which include itself. No
 // other pass matters to it, and these are usually few.
-fn Search.sources(self, course: Text, given: Set<Text>) -> Set<Text> {
+fn Tracer.sources(self, course: Text, given: Set<Text>) -> Set<Text> {
   claim @are_sources(result, course, given)
 
   var sources = Set.of([course]), fresh: List<Text> = [course]
@@ -118,7 +118,7 @@ fn Search.sources(self, course: Text, given: Set<Text>) -> Set<Text> {
 }
 
 // Lists the old courses that `given` brings to each met row that leads to one of these.
-fn Search.used_for(self, courses: [Text], given: Set<Text>) -> List<Text> {
+fn Tracer.used_for(self, courses: [Text], given: Set<Text>) -> List<Text> {
   claim every code in result {
     @is_carried(code, given) and any row in @table.rows {
       row.from.has(code) and @meets(row, given) and any course in courses { row.to.has(course) }
@@ -145,7 +145,7 @@ fn Search.used_for(self, courses: [Text], given: Set<Text>) -> List<Text> {
 
 // Adds courses to `given`, with all that the rows then give, and returns those that are new. It
 // works in rounds, so that a wide merge is tested once for many of its courses.
-fn Search.give(self, courses: [Text], edit given: Set<Text>) -> List<Text> {
+fn Tracer.give(self, courses: [Text], edit given: Set<Text>) -> List<Text> {
   proved require honors(@table.rows, given.keys(), @required)
 
   claim given.has_all(old given) and every code in courses { given.has(code) }
@@ -205,7 +205,7 @@ fn Search.give(self, courses: [Text], edit given: Set<Text>) -> List<Text> {
 }
 
 // Lists the new courses of each row that one of these helps to meet.
-fn Search.offered_for(self, courses: [Text], given: Set<Text>) -> List<Text> {
+fn Tracer.offered_for(self, courses: [Text], given: Set<Text>) -> List<Text> {
   claim every code in result {
     any row in @table.rows { @meets(row, given) and row.to.has(code) }
   }
@@ -240,7 +240,7 @@ fn add_new(courses: [Text], edit known: Set<Text>) -> List<Text> {
 }
 
 // Finds the rows that `side` lists for any of these courses, and that are met.
-fn Search.met_rows(self, side: RowIndex, courses: [Text], given: Set<Text>) -> List<Size> {
+fn Tracer.met_rows(self, side: RowIndex, courses: [Text], given: Set<Text>) -> List<Size> {
   proved require every _, indexes in side {
     every index in indexes { index < @table.rows.size }
   }
@@ -267,7 +267,7 @@ fn Search.met_rows(self, side: RowIndex, courses: [Text], given: Set<Text>) -> L
   listed.keys().filter(index => @meets(@table.rows[index], given))
 }
 
-fn Search.meets(self, row: Row, given: Set<Text>) -> Bool {
+fn Tracer.meets(self, row: Row, given: Set<Text>) -> Bool {
   claim result == qualifies(row, given.keys(), @required)
 
   if row.one_is_enough {
@@ -277,35 +277,35 @@ fn Search.meets(self, row: Row, given: Set<Text>) -> Bool {
   }
 }
 
-fn Search.is_carried(self, code: Text, given: Set<Text>) -> Bool {
+fn Tracer.is_carried(self, code: Text, given: Set<Text>) -> Bool {
   given.has(code) and not @stops.has(code)
 }
 
-spec fn Search.credits(self, passed: [Text], course: Text) -> Bool {
+spec fn Tracer.credits(self, passed: [Text], course: Text) -> Bool {
   @table.credits(passed, @required, course)
 }
 
 // Whether `given` has the passes before `end`, and all that the rows promise for what it has.
-spec fn Search.covers(self, given: Set<Text>, end: Int) -> Bool {
+spec fn Tracer.covers(self, given: Set<Text>, end: Int) -> Bool {
   (every at, code in @passed {
     if at < end { given.has(code) }
   }) and honors(@table.rows, given.keys(), @required)
 }
 
 // Whether it also has nothing else.
-spec fn Search.has_earned(self, given: Set<Text>, end: Int) -> Bool {
+spec fn Tracer.has_earned(self, given: Set<Text>, end: Int) -> Bool {
   0 <= end <= @passed.size
     and @covers(given, end)
     and every code in given { @credits(@passed[..end], code) }
 }
 
 // The sources that are passed before `at`, or are in `later`.
-spec fn Search.among(self, sources: Set<Text>, at: Int, later: Set<Text>) -> [Text] {
+spec fn Tracer.among(self, sources: Set<Text>, at: Int, later: Set<Text>) -> [Text] {
   sources.keys().filter(code => @is_passed_before(at, code) or later.has(code))
 }
 
 // Whether `sources` is the least set that has the course and reaches back through the rows.
-spec fn Search.are_sources(self, sources: Set<Text>, course: Text, given: Set<Text>) -> Bool {
+spec fn Tracer.are_sources(self, sources: Set<Text>, course: Text, given: Set<Text>) -> Bool {
   opaque
 
   sources.has(course) and @reaches_back(sources.keys(), given) and every reach: List<Text> {
@@ -316,7 +316,7 @@ spec fn Search.are_sources(self, sources: Set<Text>, course: Text, given: Set<Te
 }
 
 // Whether `reach` has the old courses that `given` brings to each met row that leads into it.
-spec fn Search.reaches_back(self, reach: [Text], given: Set<Text>) -> Bool {
+spec fn Tracer.reaches_back(self, reach: [Text], given: Set<Text>) -> Bool {
   every row in @table.rows {
     if @meets(row, given) and (any code in row.to { reach.has(code) }) {
       every code in row.from {
@@ -327,7 +327,7 @@ spec fn Search.reaches_back(self, reach: [Text], given: Set<Text>) -> Bool {
 }
 
 // Whether a met row that gives the course is the only way to it, and needs all of its old courses.
-spec fn Search.has_one_way(self, course: Text, end: Int, given: Set<Text>) -> Bool {
+spec fn Tracer.has_one_way(self, course: Text, end: Int, given: Set<Text>) -> Bool {
   every index, row in @table.rows {
     if row.to.has(course) and @meets(row, given) {
       not row.one_is_enough
