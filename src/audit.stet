@@ -3,6 +3,7 @@ import json { Json }
 import ./editions { Amount, Course, Credits, Edition }
 import ./equivalence { Earned, Table }
 import ./groups { Placement, Progress }
+import ./offers { total }
 import ./placing
 import ./record { Pass }
 

@@ -1,7 +1,7 @@
 // Finds the groups that compete for too few credits. This only tells the search where to look for a
 // bound, so a wrong answer could make it slow, but couldn't change a placing.
 import ./editions { Credits }
-import ./placing { Offer }
+import ./offers { Offer, most_added }
 
 // Says of each group whether it's among those that would lack the most credits together, even if a
 // pass could be divided among groups. They're the minimum cut of a flow from passes to groups.
@@ -15,7 +15,7 @@ pub fn short_groups(offers: [Offer], rooms: [Credits]) -> List<Bool> {
     offers,
     rooms,
     fitting,
-    unspent: offers.map(offer => placing.most_added(offer, rooms)),
+    unspent: offers.map(offer => most_added(offer, rooms)),
     sent: List.filled(offers.size * rooms.size, 0),
     is_asked: List.filled(rooms.size, false),
   }

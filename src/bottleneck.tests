@@ -11,7 +11,7 @@ test "a group is short only if no other group can make way for it" {
 fn lack_of(is_chosen: [Bool], offers: [Offer], rooms: [Credits]) -> Amount {
   chosen = List.filled_by(rooms.size, group => group).filter(group => is_chosen[group])
   chosen.sum(group => rooms[group]) - offers.sum(offer => {
-    min(placing.most_added(offer, rooms), chosen.sum(group => min(offer[group], rooms[group])))
+    min(most_added(offer, rooms), chosen.sum(group => min(offer[group], rooms[group])))
   })
 }
 

@@ -1,7 +1,8 @@
 // Which spare passes fit an edition's groups, and how far they fill them.
 import ./editions { Amount, Course, Credits, Group }
 import ./equivalence { Table }
-import ./placing { Offer }
+import ./offers { Offer, added, total }
+import ./placing
 import ./record { Pass }
 
 part proofs/groups
@@ -29,7 +30,7 @@ pub fn fill(groups: [Group], spare: [Course], passes: [Pass], equivalences: Tabl
     equivalences,
   )
 
-  placed = placing.place(offers(spare, groups, equivalences), groups)
+  placed = placing.place(list_offers(spare, groups, equivalences), groups)
   Filling {
     placements: placed.shares.map(share => share.map(it => Placement {
       name: groups[it.group].name,
@@ -62,7 +63,7 @@ fn not_given(courses: [Course], passes: [Pass], equivalences: Table) -> List<Tex
 }
 
 // Says what each spare pass can bring to each group.
-fn offers(spare: [Course], groups: [Group], equivalences: Table) -> List<Offer> {
+fn list_offers(spare: [Course], groups: [Group], equivalences: Table) -> List<Offer> {
   claim result == offered(spare, groups, equivalences)
 
   by_group = groups.map(group => credits_brought(spare, group, equivalences))
@@ -154,7 +155,7 @@ pub spec fn are_placed(placements: [Placement?], offers: [Offer], groups: [Group
     if placing.chosen(offers[at..], rooms, groups) is some(group) {
       placement is some(it)
         and it.name == groups[group].name
-        and it.credits == placing.added(offers[at], rooms, group)
+        and it.credits == added(offers[at], rooms, group)
     } else {
       placement is none
     }

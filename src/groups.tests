@@ -14,7 +14,7 @@ fn brought(spare: Str, listed: Str) -> List<Credits> {
 
 test "a pass fits each group that lists its course" {
   groups = [listing("CS310 CS360"), listing("CS360 HU100")]
-  expect offers(courses("CS360 MA101 CS310"), groups, university().equivalences)
+  expect list_offers(courses("CS360 MA101 CS310"), groups, university().equivalences)
     == [[3, 3], [0, 0], [3, 0]]
 }
 

@@ -385,7 +385,7 @@ proof fn groups_do_no_harm(found: Audit, edition: Edition, passes: [Pass], table
   only_spare_passes_count(outcomes, "")
   free_electives_take_all_they_can(outcomes.size, outcomes, edition, found.elective_credits_left)
 
-  spec unfilled = placing.total(placing.rooms_after(offers.size, offers, edition.groups))
+  spec unfilled = total(placing.rooms_after(offers.size, offers, edition.groups))
   prove found.groups.sum(group => group.credits_left.units) == unfilled
   prove every other: List<Int> { unfilled <= placing.left_by(other, offers, edition.groups) } by {
     placing.no_placing_leaves_less(other, offers, edition.groups)

@@ -24,7 +24,7 @@ pub proof fn credits_are_kept(
 
   require are_placed(placements, offers, groups), 0 <= count <= offers.size
 
-  claim placing.total(rooms)
+  claim total(rooms)
     == groups.sum(group => group.credits.units)
       - placements[..count].sum(placement => placed_credits(placement).units)
   claim if editions.have_own_names(groups) {

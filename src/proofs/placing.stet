@@ -1,226 +1,5 @@
-// Why the search's shortcuts lose nothing, and why no placing does better than the one chosen.
+// Why the rule on ties picks a group, and why no placing does better than the one chosen.
 part of placing
-
-proof fn least_is_least(offers: [Offer], rooms: [Credits], group: Int) {
-  require offers.size > 0
-
-  claim least_left(offers, rooms) <= least_left(offers[1..], placed_in(group, offers[0], rooms))
-
-  least_is_least_within(rooms.size, offers, rooms, if 0 <= group < rooms.size { group } else { -1 })
-}
-
-proof fn least_is_least_within(end: Int, offers: [Offer], rooms: [Credits], group: Int) {
-  require offers.size > 0, -1 <= group < end
-
-  claim least_within(end, offers, rooms)
-    <= least_left(offers[1..], placed_in(group, offers[0], rooms))
-  decreases end
-
-  if group < end - 1 { least_is_least_within(end - 1, offers, rooms, group) }
-}
-
-// A group for the first pass that leaves the least, or -1 for none.
-spec fn a_best_group(offers: [Offer], rooms: [Credits]) -> Int {
-  require offers.size > 0
-
-  claim -1 <= result < rooms.size
-  claim least_left(offers, rooms) == least_left(offers[1..], placed_in(result, offers[0], rooms))
-
-  a_best_within(rooms.size, offers, rooms)
-}
-
-spec fn a_best_within(end: Int, offers: [Offer], rooms: [Credits]) -> Int {
-  require offers.size > 0, end >= 0
-
-  claim -1 <= result < end
-  claim least_within(end, offers, rooms)
-    == least_left(offers[1..], placed_in(result, offers[0], rooms))
-  decreases end
-
-  if end == 0 or least_within(end, offers, rooms) != least_within(end - 1, offers, rooms) {
-    return end - 1
-  }
-
-  a_best_within(end - 1, offers, rooms)
-}
-
-proof fn least_is_in_range(offers: [Offer], rooms: [Credits]) {
-  claim 0 <= least_left(offers, rooms) <= total(rooms)
-
-  if offers.size > 0 {
-    least_is_in_range(offers[1..], rooms)
-    least_is_in_range(offers[1..], placed_in(a_best_group(offers, rooms), offers[0], rooms))
-  }
-}
-
-proof fn less_room_leaves_no_more(offers: [Offer], less: [Credits], more: [Credits]) {
-  require less.size == more.size, every group, room in less { room <= more[group] }
-
-  claim least_left(offers, less) <= least_left(offers, more)
-
-  if offers.size > 0 {
-    spec group = a_best_group(offers, more)
-    least_is_least(offers, less, group)
-    less_room_leaves_no_more(
-      offers[1..],
-      placed_in(group, offers[0], less),
-      placed_in(group, offers[0], more),
-    )
-  }
-}
-
-// A pass that adds to some group never does better by going to none.
-proof fn an_open_group_is_best(offers: [Offer], rooms: [Credits]) {
-  require offers.size > 0
-
-  claim every group in -1..rooms.size {
-    least_left(offers, rooms) <= least_left(offers[1..], placed_in(group, offers[0], rooms))
-  } by {
-    least_is_least(offers, rooms, group)
-  }
-
-  claim if any group in 0..rooms.size { added(offers[0], rooms, group) > 0 } {
-    any group in 0..rooms.size { may_go_to(group, offers, rooms) }
-  } else {
-    least_left(offers, rooms) == least_left(offers[1..], rooms)
-  }
-
-  spec best = a_best_group(offers, rooms)
-  if added(offers[0], rooms, best) == 0 {
-    prove every group in 0..rooms.size {
-      least_left(offers[1..], placed_in(group, offers[0], rooms)) == least_left(offers, rooms)
-    } by {
-      less_room_leaves_no_more(offers[1..], placed_in(group, offers[0], rooms), rooms)
-    }
-  }
-}
-
-// A pass that adds to no group but `only` may as well go there before the earlier ones are placed.
-proof fn no_choice_goes_first(
-  earlier: [Offer],
-  offer: Offer,
-  later: [Offer],
-  rooms: [Credits],
-  only: Int,
-) {
-  spec all = earlier + [offer] + later
-  spec rest = earlier + later
-  spec left = placed_in(only, offer, rooms)
-
-  require every group in 0..rooms.size { group == only or added(offer, rooms, group) == 0 }
-
-  claim least_left(all, rooms) == least_left(rest, left)
-
-  decreases earlier.size
-
-  if earlier.is_empty() {
-    least_is_least(all, rooms, only)
-    less_room_leaves_no_more(later, left, placed_in(a_best_group(all, rooms), offer, rooms))
-  } else {
-    prove every group in -1..rooms.size {
-      least_left(all[1..], placed_in(group, earlier[0], rooms))
-        == least_left(rest[1..], placed_in(group, earlier[0], left))
-    } by {
-      no_choice_goes_first(earlier[1..], offer, later, placed_in(group, earlier[0], rooms), only)
-    }
-
-    least_is_least(all, rooms, a_best_group(rest, left))
-    least_is_least(rest, left, a_best_group(all, rooms))
-  }
-}
-
-proof fn pooling_leaves_no_more(offers: [Offer], rooms: [Credits], given: [Int]) {
-  require given.size == offers.size
-  require every at, most in given {
-    0 <= most and every group in 0..rooms.size { added(offers[at], rooms, group).units <= most }
-  }
-
-  claim max(0, total(rooms) - given.sum()) <= least_left(offers, rooms)
-  decreases offers.size
-
-  if offers.size > 0 {
-    spec left = placed_in(a_best_group(offers, rooms), offers[0], rooms)
-    pooling_leaves_no_more(offers[1..], left, given[1..])
-  }
-}
-
-spec fn supply(offers: [Offer], group: Int) -> Int {
-  claim result >= 0
-
-  offers.sum(offer => (offer.get(group) else 0).units)
-}
-
-// Room that the passes couldn't fill between them is left unfilled, and changes nothing else.
-proof fn spare_room_is_left(offers: [Offer], rooms: [Credits], less: [Credits]) {
-  require less.size == rooms.size
-  require every group, room in less {
-    room == rooms[group] or supply(offers, group) <= room.units and room <= rooms[group]
-  }
-
-  claim least_left(offers, rooms) == least_left(offers, less) + total(rooms) - total(less)
-  decreases offers.size
-
-  if offers.size > 0 {
-    prove every group in -1..rooms.size {
-      least_left(offers[1..], placed_in(group, offers[0], rooms))
-        == least_left(offers[1..], placed_in(group, offers[0], less)) + total(rooms) - total(less)
-    } by {
-      spare_room_is_left(
-        offers[1..],
-        placed_in(group, offers[0], rooms),
-        placed_in(group, offers[0], less),
-      )
-    }
-
-    least_is_least(offers, rooms, a_best_group(offers, less))
-    least_is_least(offers, less, a_best_group(offers, rooms))
-  }
-}
-
-// Any pass may as well be placed first.
-proof fn may_go_first(
-  earlier: [Offer],
-  offer: Offer,
-  later: [Offer],
-  rooms: [Credits],
-  group: Int,
-) {
-  spec all = earlier + [offer] + later
-  spec rest = earlier + later
-  spec left = placed_in(group, offer, rooms)
-
-  claim least_left(all, rooms) <= least_left(rest, left)
-
-  decreases earlier.size
-
-  if earlier.is_empty() {
-    least_is_least(all, rooms, group)
-  } else {
-    spec best = a_best_group(rest, left)
-    spec next = placed_in(best, earlier[0], rooms)
-    prove placed_in(group, offer, next) == placed_in(best, earlier[0], left)
-    may_go_first(earlier[1..], offer, later, next, group)
-    least_is_least(all, rooms, best)
-  }
-}
-
-proof fn no_order_leaves_more(offers: [Offer], shuffled: [Offer], rooms: [Credits]) {
-  require is_permutation(offers, shuffled)
-
-  claim least_left(shuffled, rooms) <= least_left(offers, rooms)
-  decreases offers.size
-
-  if offers.size > 0 {
-    spec at = shuffled.find(offers[0]) else 0
-    spec best = a_best_group(offers, rooms)
-    may_go_first(shuffled[..at], offers[0], shuffled[at + 1..], rooms, best)
-    no_order_leaves_more(
-      offers[1..],
-      shuffled[..at] + shuffled[at + 1..],
-      placed_in(best, offers[0], rooms),
-    )
-  }
-}
 
 // Of the groups that the first pass may go to, `best` lists the fewest courses, and is then first.
 proof fn first_in_rank_is_chosen(best: Share, offers: [Offer], rooms: [Credits], groups: [Group]) {
