@@ -9,7 +9,7 @@ import ./editions { Course, Edition }
 import ./entitlement
 import ./rights { Entry }
 
-part proofs/record
+part record_json, proofs/record
 
 // The terms may come in any order. The student was absent in any term that's left out.
 pub data Record { student: Text, terms: List<RecordedTerm> }
@@ -47,33 +47,6 @@ fn RecordedTerm.clash(self) -> Clash? {
   }
 
   if @petition is none { none } else { :petition_while_away }
-}
-
-// Any record can be written, but only one whose terms have no clash can be read.
-pub Record is Json {
-  fn put_to(self, edit out: json.Out, levels: format.Levels) {
-    WrittenRecord { student: @student, terms: @terms }.put_to(edit out, levels)
-  }
-
-  fn get_from<I: format.Reader of json.In>(edit input: I, levels: format.Levels) -> Record? {
-    found = try ReadRecord.get_from(edit input, levels)
-    Record { student: found.student, terms: found.terms.map(line => line) }
-  }
-}
-
-data WrittenRecord is Json { student: Text, terms: List<RecordedTerm> }
-data ReadRecord is Json { student: Text, terms: List<ReadTerm> }
-
-// Only the JSON reader builds one of these, and it turns a broken rule into an error.
-type ReadTerm = RecordedTerm
-  where it.clash() != :activity_while_away,
-    "only an enrolled term can have major, switch_to or passed",
-    it.clash() != :petition_while_away, "only an enrolled term can have a petition",
-    it.clash() != :petition_and_switch, "a term can't have both switch_to and a petition"
-
-// Reads a record. An unknown field is refused, since a misspelled one could hide a leave or a pass.
-pub fn Record.from_json(source: [u8]) -> Record fails json.Error {
-  json.decode_strict<Record>(source)
 }
 
 pub data Pass { course: Course, term: Text }
