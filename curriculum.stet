@@ -72,5 +72,5 @@ pub type CatalogError = catalog.CatalogError
 pub type GroupFault = catalog.GroupFault
 pub type RecordError = record.RecordError
 pub type Clash = record.Clash
-pub type Obstacle = record.Obstacle
+pub type Obstacle = editions.Obstacle
 pub type ForbiddenSwitch = history.ForbiddenSwitch

@@ -26,6 +26,27 @@ pub data Edition {
 
 pub fn Edition.is_closed(self, day: Date) -> Bool { @closes is some(last_day) and last_day < day }
 
+// Why a student can't hold an edition of their own major.
+pub type Obstacle = closed | not_opened | replaced
+
+Obstacle is Shown {
+  fn text(self) -> Text {
+    match self {
+      :closed => "it has closed"
+      :not_opened => "it hasn't opened"
+      :replaced => "it was replaced before the student started"
+    }
+  }
+}
+
+// What keeps the edition from a student whose rights run from `since`, in a term that starts
+// `today`.
+pub fn Edition.obstacle(self, today: Date, since: Date) -> Obstacle? {
+  if @is_closed(today) { return :closed }
+  if today < @opens { return :not_opened }
+  if @replaced is some(day) and day <= since { :replaced } else { none }
+}
+
 pub spec fn have_own_names(groups: [Group]) -> Bool {
   every at, group in groups {
     every earlier in groups[..at] { earlier.name != group.name }

@@ -1,11 +1,10 @@
 // A student's record, and how it's checked against the catalog and laid out term by term.
 import format
 import json { Json }
-import time { Date }
 import ./calendar { Term }
 import ./catalog { Catalog }
 import ./continuity { Attendance }
-import ./editions { Course, Edition }
+import ./editions { Course, Obstacle }
 import ./entitlement
 import ./rights { Entry }
 
@@ -65,9 +64,6 @@ pub type RecordError =
   | petition_outside_major(term: Text, edition: Text)
   | cannot_be_granted(term: Text, edition: Text, obstacle: Obstacle)
 
-// Why a student couldn't hold the edition that their petition names.
-pub type Obstacle = closed | not_opened | replaced
-
 RecordError is Shown {
   fn text(self) -> Text {
     match self {
@@ -80,16 +76,6 @@ RecordError is Shown {
       :no_major(term) => "the record gives no major for the enrollment in {term}"
       :petition_outside_major(term, name) => "{name}, granted in {term}, isn't of that term's major"
       :cannot_be_granted(term, name, obstacle) => "{name} can't be granted in {term}: {obstacle}"
-    }
-  }
-}
-
-Obstacle is Shown {
-  fn text(self) -> Text {
-    match self {
-      :closed => "it has closed"
-      :not_opened => "it hasn't opened"
-      :replaced => "it was replaced before the student started"
     }
   }
 }
@@ -169,16 +155,10 @@ fn check_petitions(entries: [Entry]) {
 
   for entry in entries {
     granted = entry.petition else continue
-    if obstacle_to(granted, entry.term.starts, started: entries[0].term.starts) is some(obstacle) {
+    if granted.obstacle(entry.term.starts, since: entries[0].term.starts) is some(obstacle) {
       fail RecordError.cannot_be_granted(entry.term.name, granted.name, obstacle)
     }
   }
-}
-
-fn obstacle_to(granted: Edition, today: Date, started: Date) -> Obstacle? {
-  if granted.is_closed(today) { return :closed }
-  if today < granted.opens { return :not_opened }
-  if granted.replaced is some(day) and day <= started { :replaced } else { none }
 }
 
 fn Record.by_position(self, catalog: Catalog) -> Map<Int, RecordedTerm> {

@@ -40,11 +40,7 @@ pub fn Standing.holds(self, edition: Edition) -> Bool {
       or edition.replaced is some(replacing) and replacing <= @since
   }
 
-  is_outdated = edition.replaced is some(day) and day <= @since
-  edition.major == @major
-    and edition.opens <= @today
-    and not edition.is_closed(@today)
-    and not is_outdated
+  edition.major == @major and edition.obstacle(@today, @since) is none
 }
 
 pub fn Standing.held(self, editions: [Edition]) -> List<Edition> {

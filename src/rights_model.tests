@@ -5,9 +5,10 @@ import ./advice { Advice, advise }
 import ./calendar { Term }
 import ./catalog { Catalog, Draft, DraftEdition }
 import ./continuity { Attendance, MajorChange, Rules }
+import ./editions { Obstacle }
 import ./helpers { day_in, offered, student }
 import ./history { ForbiddenSwitch, Loss, Step }
-import ./record { Obstacle, RecordedTerm }
+import ./record { RecordedTerm }
 import ./rights { Reason }
 
 // An edition, with years in place of dates.
