@@ -251,11 +251,13 @@ spec fn Advice.assessments(self) -> [Assessment] {
   if @binding is some(binding) { [binding] + others } else { others }
 }
 
-// The passes that are shown under the binding edition, or else with no edition.
-spec fn Advice.own_passes(self) -> [Pass] {
-  binding = @binding else return @unused else []
-  binding.audit.outcomes.map(outcome => outcome.pass)
+// The passes that are shown under each edition, and with no edition if none binds.
+spec fn Advice.lists_of_passes(self) -> [[Pass]] {
+  under_editions = @assessments().map(assessment => assessment.passes())
+  if @binding is none { [@unused else []] + under_editions } else { under_editions }
 }
+
+spec fn Assessment.passes(self) -> [Pass] { @audit.outcomes.map(outcome => outcome.pass) }
 
 spec fn Advice.offers(self, edition: Edition) -> Bool {
   @binding?.edition == edition.name

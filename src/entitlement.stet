@@ -111,20 +111,6 @@ pub spec fn is_recent_enough(edition: Edition, entries: [Entry], rules: Rules) -
   rights_from(entries, rules) is some(day) and not was_replaced_by(day, edition)
 }
 
-// With no petition, the rights run from the latest renewal.
-pub proof fn without_a_petition(entries: [Entry], rules: Rules) {
-  require every entry in entries { entry.petition is none }
-
-  claim every edition: Edition {
-    is_recent_enough(edition, entries, rules)
-      == (began(entries, rules) is some(start) and every at in start..entries.size {
-        if renewal(at, start, entries, rules) is some(day) { not was_replaced_by(day, edition) }
-      })
-  }
-
-  if entries.size > 0 { without_a_petition(entries[..entries.size - 1], rules) }
-}
-
 pub spec fn was_replaced_by(day: Date, edition: Edition) -> Bool {
   edition.replaced is some(replaced) and replaced <= day
 }
@@ -174,4 +160,19 @@ pub spec fn is_cause(reason: Reason, edition: Edition, entries: [Entry], rules: 
       and entry.switch_to is some(chosen)
       and edition.opens < chosen.opens
   }
+}
+
+// With no petition, the rights run from the latest renewal. No other proof needs this. It's a check
+// on `rights_from`, which goes term by term as the code does, and so could share a slip with it.
+pub proof fn without_a_petition(entries: [Entry], rules: Rules) {
+  require every entry in entries { entry.petition is none }
+
+  claim every edition: Edition {
+    is_recent_enough(edition, entries, rules)
+      == (began(entries, rules) is some(start) and every at in start..entries.size {
+        if renewal(at, start, entries, rules) is some(day) { not was_replaced_by(day, edition) }
+      })
+  }
+
+  if entries.size > 0 { without_a_petition(entries[..entries.size - 1], rules) }
 }

@@ -137,18 +137,17 @@ pub proof fn petitions_do_no_harm(
   }
 }
 
-// Under every edition offered, each course that I passed by then appears as often as I passed it.
+// Each course that I passed by then appears as often as I passed it, under every edition offered,
+// and in my own part of the advice even when no edition binds me.
 pub proof fn no_pass_is_lost(catalog: Catalog, record: Record, term: Str, other_major: Text?) {
   claim if advise(catalog, record, term, other_major) returns given {
-    every assessment in given.assessments() {
+    every shown in given.lists_of_passes() {
       every line in record.terms {
         if catalog.calendar.position(line.term) is some(at)
             and catalog.calendar.position(term) is some(last)
             and at <= last {
           every code in line.passed {
-            assessment.audit.outcomes.count(
-              outcome => outcome.pass.term == line.term and outcome.pass.course.code == code
-            ) == line.passed.count_of(code)
+            times_passed(shown, line.term, code) == line.passed.count_of(code)
           }
         }
       }
@@ -158,29 +157,7 @@ pub proof fn no_pass_is_lost(catalog: Catalog, record: Record, term: Str, other_
   if advise(catalog, record, term, other_major) returns given {
     spec passes = record.transcript(catalog, term).passes
     prove every assessment in given.assessments() { assessment.audit.has_every_pass(passes) }
-    prove every assessment in given.assessments() {
-      assessment.audit.outcomes.map(outcome => outcome.pass) == passes
-    }
-  }
-}
-
-// Each also appears as often in my own part of the advice, even when no edition binds me.
-pub proof fn passes_always_appear(catalog: Catalog, record: Record, term: Str, other_major: Text?) {
-  claim if advise(catalog, record, term, other_major) returns given {
-    every line in record.terms {
-      if catalog.calendar.position(line.term) is some(at)
-          and catalog.calendar.position(term) is some(last)
-          and at <= last {
-        every code in line.passed {
-          times_passed(given.own_passes(), line.term, code) == line.passed.count_of(code)
-        }
-      }
-    }
-  }
-
-  if advise(catalog, record, term, other_major) returns given {
-    spec passes = record.transcript(catalog, term).passes
-    prove if given.binding is some(binding) { binding.audit.has_every_pass(passes) }
-    prove given.own_passes() == passes
+    prove every assessment in given.assessments() { assessment.passes() == passes }
+    prove every shown in given.lists_of_passes() { shown == passes }
   }
 }

@@ -102,27 +102,3 @@ pub fn why_lost(edition: Edition, before: Standing, after: Standing?, day: Date)
   if now.holds(edition) { return none }
   if now.major != before.major { :changed_major } else { :switched }
 }
-
-// Whatever a term brings, an edition that the student held is either kept, or lost for a reason
-// that really happened.
-pub proof fn no_edition_is_lost_without_cause(
-  edition: Edition,
-  before: Standing,
-  entry: Entry,
-  started: Date,
-  rules: Rules,
-) {
-  require before.holds(edition), before.today <= entry.term.starts
-
-  claim match why_lost(edition, before, advance(before, entry, started, rules), entry.term.starts) {
-    none => advance(before, entry, started, rules) is some(after) and after.holds(edition)
-    some(:closed) => edition.closes is some(day) and day < entry.term.starts
-    some(:missed_terms) => entry.attendance is :absent
-      and not entry.term.optional
-      and before.missed.after(:absent, false, rules) is none
-    some(:changed_major) => entry.attendance is :enrolled and entry.major != before.major
-    some(:switched) => entry.attendance is :enrolled
-      and entry.switch_to is some(chosen)
-      and edition.opens < chosen.opens
-  }
-}
