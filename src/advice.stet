@@ -7,7 +7,7 @@ import ./continuity { Rules }
 import ./editions { Amount, Course, Edition }
 import ./entitlement { began, is_open_to, is_opened_by_change, is_orderly, names_oldest_open }
 import ./equivalence { Table }
-import ./history { Step }
+import ./history { History, Step }
 import ./record { Pass, Record, RecordError, times_passed }
 import ./rights { Entry, Standing }
 
@@ -109,11 +109,7 @@ pub fn advise(catalog: Catalog, record: Record, term: Str, other_major: Text? = 
   transcript = record.transcript(catalog, term)
   replayed = history.replay(transcript.entries, catalog.editions, catalog.rules)
   standing = replayed.standing else panic("an enrollment gives a standing")
-
-  // The claims on a replay are about orderly terms, and a transcript's always are.
-  proof is_in_order(record, transcript.entries, catalog, term)
-  proof history.holds_what_is_open(standing, transcript.entries, catalog.rules)
-  proof grants_are_held(replayed.steps, record, transcript.entries, catalog, term)
+  proof replay_is_true(replayed, record, transcript.entries, catalog, term)
 
   work = Coursework(transcript.passes, catalog.equivalences)
   binding = standing.binding(catalog.editions).map(edition => assess(edition, work))
@@ -124,34 +120,8 @@ pub fn advise(catalog: Catalog, record: Record, term: Str, other_major: Text? = 
     open.append(opened)
   }
 
-  prove every edition: Edition {
-    open.has(edition)
-      == (catalog.editions.has(edition)
-        and (is_open_to(edition, transcript.entries, catalog.rules)
-          or other_major == edition.major
-            and is_opened_by_change(edition, transcript.entries, catalog.rules)))
-  } by {
-    history.recent_enough_since(standing, transcript.entries, catalog.rules)
-  }
-
-  var alternatives = List<Alternative>()
-  for at, edition in open {
-    invariant every alternative in alternatives {
-      alternative.assessment.is_right(transcript.passes, catalog)
-        and any listed in open { listed.name == alternative.assessment.edition }
-    }
-
-    invariant every done in open[..at] {
-      binding?.edition == done.name
-        or any alternative in alternatives { alternative.assessment.edition == done.name }
-    }
-
-    if binding?.edition == edition.name { continue }
-    assessment = assess(edition, work)
-    cost = binding.map(current => switching_cost(current.audit, assessment.audit))
-    alternatives.push(Alternative { assessment, cost })
-  }
-
+  alternatives = assess_alternatives(open, binding, work)
+  proof alternatives_are_right(alternatives, open, work, catalog)
   Advice {
     student: record.student,
     term,
@@ -187,6 +157,34 @@ fn held_by_enrolling_in(major: Str, entries: [Entry], catalog: Catalog) -> List<
   replayed = history.replay(instead, catalog.editions, catalog.rules)
   standing = replayed.standing else panic("an enrollment gives a standing")
   standing.held(catalog.editions)
+}
+
+// Assesses each of the open editions but the binding one, and prices a switch to it.
+fn assess_alternatives(
+  open: [Edition],
+  binding: Assessment?,
+  work: Coursework,
+) -> List<Alternative> {
+  claim every alternative in result {
+    alternative.is_priced_against(binding) and any edition in open {
+      alternative.assessment.is_of(edition, work.passes, work.equivalences)
+    }
+  }
+
+  claim every edition in open {
+    binding?.edition == edition.name
+      or any alternative in result { alternative.assessment.edition == edition.name }
+  }
+
+  var alternatives = List<Alternative>()
+  for edition in open {
+    if binding?.edition == edition.name { continue }
+    assessment = assess(edition, work)
+    cost = binding.map(current => switching_cost(current.audit, assessment.audit))
+    alternatives.push(Alternative { assessment, cost })
+  }
+
+  alternatives
 }
 
 fn assess(edition: Edition, work: Coursework) -> Assessment {

@@ -1,6 +1,52 @@
 // What follows for advice from the way that a record is laid out.
 part of advice
 
+// The claims on a replay are about orderly terms, and a transcript's always are.
+proof fn replay_is_true(
+  replayed: History,
+  record: Record,
+  entries: [Entry],
+  catalog: Catalog,
+  term: Str,
+) {
+  spec rules = catalog.rules
+
+  require record.is_laid_out_as(entries, catalog, term), entitlement.can_all_be_granted(entries)
+  require if is_orderly(entries) {
+    history.sums_up(replayed.standing, entries, rules)
+      and history.tells(replayed.steps, entries, catalog.editions, rules)
+  }
+
+  claim is_orderly(entries) and holds_each_grant(replayed.steps, entries, catalog)
+  claim if replayed.standing is some(standing) {
+    entries.last()?.major == standing.major and every edition: Edition {
+      standing.holds(edition) == is_open_to(edition, entries, rules)
+    }
+  }
+
+  is_in_order(record, entries, catalog, term)
+  history.holds_what_is_open(replayed.standing, entries, rules)
+  grants_are_held(replayed.steps, record, entries, catalog, term)
+  if replayed.standing is some(standing) { history.recent_enough_since(standing, entries, rules) }
+}
+
+proof fn alternatives_are_right(
+  alternatives: [Alternative],
+  open: [Edition],
+  work: Coursework,
+  catalog: Catalog,
+) {
+  require identical(work.equivalences, catalog.equivalences)
+  require every edition in open { catalog.editions.has(edition) }
+  require every alternative in alternatives {
+    any edition in open {
+      alternative.assessment.is_of(edition, work.passes, work.equivalences)
+    }
+  }
+
+  claim every alternative in alternatives { alternative.assessment.is_right(work.passes, catalog) }
+}
+
 proof fn is_in_order(record: Record, entries: [Entry], catalog: Catalog, term: Str) {
   require record.is_laid_out_as(entries, catalog, term)
 
