@@ -158,6 +158,5 @@ pub proof fn no_pass_is_lost(catalog: Catalog, record: Record, term: Str, other_
     spec passes = record.transcript(catalog, term).passes
     prove every assessment in given.assessments() { assessment.audit.has_every_pass(passes) }
     prove every assessment in given.assessments() { assessment.passes() == passes }
-    prove every shown in given.lists_of_passes() { shown == passes }
   }
 }

@@ -25,9 +25,13 @@ proof fn replay_is_true(
   }
 
   is_in_order(record, entries, catalog, term)
-  history.holds_what_is_open(replayed.standing, entries, rules)
   grants_are_held(replayed.steps, record, entries, catalog, term)
-  if replayed.standing is some(standing) { history.recent_enough_since(standing, entries, rules) }
+
+  // The standing has the last term's major and day, and so holds just what the rules leave open.
+  if replayed.standing is some(standing) {
+    history.recent_enough_since(standing, entries, rules)
+    history.holds_what_is_open(standing, entries, rules)
+  }
 }
 
 proof fn alternatives_are_right(

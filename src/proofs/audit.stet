@@ -264,7 +264,6 @@ proof fn is_right_in_any_order(found: Audit, edition: Edition, work: Coursework,
     equivalence.agree_in_any_order(listed, shuffled, turn, work.in_turn, required, course.code)
   }
 
-  prove found.converts_in_turn(edition, work.passes, shuffled)
   prove found.owes_the_rest(edition, work.passes, shuffled)
   prove found.fills_groups(edition, work.passes, shuffled) by {
     spec spare = spare_courses(found.outcomes)
@@ -325,7 +324,6 @@ proof fn groups_fill_alike(
   }
 
   spare_line_up(found.outcomes, other.outcomes)
-  prove spare_placements(found.outcomes) == spare_placements(other.outcomes)
 }
 
 proof fn spare_line_up(outcomes: [Outcome], others: [Outcome]) {
