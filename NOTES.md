@@ -24,8 +24,6 @@
 14. A bad record is refused with an error that the caller can catch, and never stops their program.
 
 ## Other rules
-- Advice is as of the term asked about. The student is taken to enroll in it, whatever status the record
-  gives it. Its passes count, and later terms are left out.
 - Leave and absence before the first enrollment mean nothing. Leave after a break doesn't undo it, and leave
   doesn't put off a closing date.
 - Approved leave or an enrollment, even in an optional term, ends a run of missed terms.
@@ -33,22 +31,13 @@
   major doesn't reset that total. Passes never expire.
 - Under `restart`, going back to an earlier major doesn't bring back its old editions. Under
   `keep_start` it does, but a switch moves the start up to the chosen edition's opening, for every major.
-- If an edition closes while the one that it replaced still runs, a newcomer never falls back on the older
-  one. They have no edition until the next one opens.
 - If a petition's edition has closed, and was also replaced before the student started, the reason given
   is the closing.
 - A petition is spent in its term. A later break, switch, or change of major under `restart` takes away what
   it gave, and returning to that major doesn't bring it back.
 - A group that asks for negative credits is refused, like one that asks for none.
-- The parts of a merge are placed one by one, so they may go to different groups.
 - In the JSON, an audit of an edition without groups has an empty `groups`.
-- A student can't decline a conversion. So if two courses merged into one that is worth less than the
-  first of them, passing the second can leave more credits to earn than before, though never more
-  required courses.
-- A course that the edition requires counts as itself, and toward no other required course. So an
-  edition that lists both an old course and its replacement needs both.
 - A pass that several rows name counts toward each, as a split does.
-- A converted pass is spent whole, even if the edition requires just one part of its split.
 - A row may not name a course twice, so a course that is split or absorbs another needs a new code.
 - Names and codes are compared exactly. Unknown fields and names are refused, except that the courses,
   majors and editions in terms after the one asked about aren't looked up.
